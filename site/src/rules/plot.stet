@@ -1,0 +1,60 @@
+// What the forester measured, and the limits that she chose.
+import json { Json }
+import ./geometry { Circle, Point, Rectangle, Segment, foot }
+
+pub table Quality | label: Str {
+  good            | "Good"
+  fair            | "Fair"
+  poor            | "Poor"
+}
+
+pub Quality is Json
+
+// A stem's diameter at breast height is in tenths of an inch.
+pub const inch = 10
+
+pub type Diameter = Int where 1 * inch <= it <= 120 * inch
+pub type Height = Int where 5 * foot <= it <= 350 * foot
+pub type CrownRadius = Int where 1 * foot <= it <= 75 * foot
+
+pub data Tree {
+  tag: Text,
+  species: Text,
+  position: Point,
+  diameter: Diameter,
+  height: Height,
+  crown_radius: CrownRadius,
+  quality: Quality,
+  is_habitat: Bool,
+}
+
+pub Tree is Json
+
+// The rules know a tree by its index in `trees`.
+pub data Plot { name: Text, bounds: Rectangle, trees: List<Tree>, streams: List<Segment> }
+  where bounds.west < bounds.east and bounds.south < bounds.north
+
+pub Plot is Json
+
+// Density is basal area, in square feet to the acre.
+pub type MinDensity = Int where 0 <= it <= 300, "Enter a whole number from 0 to 300."
+pub type GapFeet = Int where 5 <= it <= 200, "Enter a whole number from 5 to 200."
+pub type BufferFeet = Int where 0 <= it <= 300, "Enter a whole number from 0 to 300."
+
+pub data Limits {
+  min_density: MinDensity = 80,
+  max_gap_feet: GapFeet = 30,
+  buffer_feet: BufferFeet = 25,
+}
+
+pub Limits is Json
+
+// The ground that's under the crown, or within `margin` of its edge.
+pub fn Tree.crown_with(self, margin: Int) -> Circle {
+  Circle { center: @position, radius: @crown_radius + margin }
+}
+
+pub fn Plot.is_in_buffer(self, tree: Tree, buffer_feet: BufferFeet) -> Bool {
+  around_stem = Circle { center: tree.position, radius: buffer_feet * foot }
+  @streams.any(segment => around_stem.touches(segment))
+}
