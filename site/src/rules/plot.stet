@@ -58,3 +58,5 @@ pub fn Plot.is_in_buffer(self, tree: Tree, buffer_feet: BufferFeet) -> Bool {
   around_stem = Circle { center: tree.position, radius: buffer_feet * foot }
   @streams.any(segment => around_stem.touches(segment))
 }
+
+pub fn Limits.gap_radius(self) -> Size { @max_gap_feet * foot / 2 }

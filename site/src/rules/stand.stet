@@ -1,0 +1,215 @@
+// A plot with the forester's verdicts. No Stand can hold a cut that breaks its limits.
+import ./density { basal_area_factor, density_of, stem_size }
+import ./gaps { find_gap }
+import ./geometry { Point }
+import ./plot { Limits, Plot, Tree }
+
+pub table Mark | label: Str {
+  cut          | "Cut"
+  leave        | "Leave"
+  favored      | "Favored"
+}
+
+// Why a tree can't be cut.
+pub type Obstacle = habitat | buffer | density | gap
+
+// `marks` is keyed by each tree's index, and has the verdicts in the order they were given.
+pub type Stand {
+  pub readonly plot: Plot,
+  pub readonly limits: Limits,
+  pub readonly marks: Map<Int, Mark>,
+}
+  claim every index, _ in @marks { 0 <= index < @plot.trees.size }
+  // No habitat tree is cut, and nor is any tree in a stream's buffer.
+  claim every index in 0..@plot.trees.size { not (@is_cut(index) and @is_protected(index)) }
+  // If anything is cut, what's left is as dense as the forester asked.
+  claim if any index in 0..@plot.trees.size { @is_cut(index) } { @is_dense_with(@stems_left()) }
+  // A circle as wide as the gap limit that touched a crown before the thinning still touches one.
+  claim every center: Point {
+    every index in 0..@plot.trees.size {
+      if @plot.bounds.has(center) and @closes_gap(index, center) {
+        any other in 0..@plot.trees.size { not @is_cut(other) and @closes_gap(other, center) }
+      }
+    }
+  }
+
+pub spec fn Stand.is_protected(self, index: Int) -> Bool {
+  require 0 <= index < @plot.trees.size
+
+  @plot.trees[index].is_habitat or @plot.is_in_buffer(@plot.trees[index], @limits.buffer_feet)
+}
+
+pub spec fn Stand.stems_left(self) -> Int { uncut_stems(@plot.trees, @marks, @plot.trees.size) }
+
+// The sizes of the stems that aren't cut, among the first `count` trees.
+spec fn uncut_stems(trees: [Tree], marks: Map<Int, Mark>, count: Int) -> Int {
+  if not (0 < count <= trees.size) { return 0 }
+  uncut_stems(trees, marks, count - 1) + uncut_stem(trees[count - 1], marks.get(count - 1))
+}
+
+fn uncut_stem(tree: Tree, mark: Mark?) -> Int {
+  if mark == Mark.cut { 0 } else { stem_size(tree) }
+}
+
+// Changing one tree's mark changes the sum by that tree's stem alone.
+proof fn one_stem_changes(
+  trees: [Tree],
+  before: Map<Int, Mark>,
+  after: Map<Int, Mark>,
+  index: Int,
+  count: Int,
+) {
+  require 0 <= index < trees.size and 0 <= count <= trees.size
+  require every other: Int { other == index or after.get(other) == before.get(other) }
+
+  spec change =
+    uncut_stem(trees[index], after.get(index)) - uncut_stem(trees[index], before.get(index))
+  claim uncut_stems(trees, after, count)
+    == uncut_stems(trees, before, count) + (if index < count { change } else { 0 })
+
+  if count > 0 { one_stem_changes(trees, before, after, index, count - 1) }
+}
+
+pub spec fn Stand.is_dense_with(self, stems: Int) -> Bool {
+  stems * basal_area_factor >= @limits.min_density * 1000 * @plot.bounds.area()
+}
+
+// Whether this tree's crown touches the circle around `center` that's as wide as the gap limit.
+pub spec fn Stand.closes_gap(self, index: Int, center: Point) -> Bool {
+  require 0 <= index < @plot.trees.size
+
+  @plot.trees[index].crown_with(@limits.gap_radius()).has(center)
+}
+
+// Whether each such circle that this tree touches is touched by another standing tree too.
+pub spec fn Stand.leaves_no_gap(self, index: Int) -> Bool {
+  require 0 <= index < @plot.trees.size
+
+  every center: Point {
+    if @plot.bounds.has(center) and @closes_gap(index, center) {
+      any other in 0..@plot.trees.size {
+        other != index and not @is_cut(other) and @closes_gap(other, center)
+      }
+    }
+  }
+}
+
+// All that the limits ask of a cut.
+pub spec fn Stand.may_cut(self, index: Int) -> Bool {
+  require 0 <= index < @plot.trees.size
+
+  not @is_protected(index)
+    and @is_dense_with(@stems_left() - @standing_stem(index))
+    and @leaves_no_gap(index)
+}
+
+pub fn Stand.new(take plot: Plot, limits: Limits) -> Stand { Stand { plot, limits, marks: Map() } }
+
+pub fn Stand.is_cut(self, index: Int) -> Bool { @marks.get(index) == Mark.cut }
+
+fn Stand.standing_stem(self, index: Int) -> Int {
+  uncut_stem(@plot.trees[index], @marks.get(index))
+}
+
+fn Stand.standing_stems(self) -> Int {
+  claim result == @stems_left()
+
+  var stems = 0
+  for index in 0..@plot.trees.size {
+    invariant stems == uncut_stems(@plot.trees, @marks, index)
+
+    stems += @standing_stem(index)
+  }
+
+  stems
+}
+
+pub fn Stand.density(self) -> Int { density_of(@standing_stems(), @plot.bounds) }
+
+pub fn Stand.density_without(self, index: Int) -> Int {
+  density_of(@standing_stems() - @standing_stem(index), @plot.bounds)
+}
+
+// Every standing tree but this one.
+pub fn Stand.others(self, index: Int) -> List<Tree> {
+  claim every other, tree in @plot.trees { other == index or @is_cut(other) or result.has(tree) }
+  claim every tree in result { @stands_among(tree, index, @plot.trees.size) }
+
+  var others = List<Tree>()
+  for at, tree in @plot.trees {
+    invariant every done in 0..at {
+      done == index or @is_cut(done) or others.has(@plot.trees[done])
+    }
+
+    invariant every found in others { @stands_among(found, index, at) }
+
+    if at != index and not @is_cut(at) { others.push(tree) }
+  }
+
+  others
+}
+
+// Whether `tree` is standing, is one of the plot's first `count`, and isn't the one at `except`.
+pub spec fn Stand.stands_among(self, tree: Tree, except: Int, count: Int) -> Bool {
+  any at in 0..count {
+    at != except and not @is_cut(at) and @plot.trees.get(at) == tree
+  }
+}
+
+pub fn Stand.obstacle(self, index: Int) -> Obstacle? {
+  require 0 <= index < @plot.trees.size
+  claim (result is none) == @may_cut(index)
+
+  tree = @plot.trees[index]
+  if tree.is_habitat { return :habitat }
+  if @plot.is_in_buffer(tree, @limits.buffer_feet) { return :buffer }
+  if @thins_too_far(index) { return :density }
+  if @opens_gap(index) { return :gap }
+  none
+}
+
+fn Stand.thins_too_far(self, index: Int) -> Bool {
+  require 0 <= index < @plot.trees.size
+  claim result == not @is_dense_with(@stems_left() - @standing_stem(index))
+
+  @density_without(index) < @limits.min_density * 1000
+}
+
+fn Stand.opens_gap(self, index: Int) -> Bool {
+  require 0 <= index < @plot.trees.size
+  claim result == not @leaves_no_gap(index)
+
+  find_gap(@plot.bounds, @limits.gap_radius(), @plot.trees[index], @others(index)) is not none
+}
+
+// Gives a tree its verdict, or with none takes that away. Only a cut is ever refused.
+pub fn Stand.set_mark(edit self, index: Int, mark: Mark?) {
+  require 0 <= index < @plot.trees.size
+  claim fails == (mark == Mark.cut and not (old self).may_cut(index))
+  claim if fails { identical(self, old self) } else { @marks.get(index) == mark }
+  claim every other: Int {
+    other == index or @marks.get(other) == (old @marks).get(other)
+  }
+
+  claim @plot == old @plot and @limits == old @limits
+
+  if mark == Mark.cut and @obstacle(index) is some(obstacle) { fail obstacle }
+
+  // A changed verdict moves to the end, since it's now the latest.
+  @marks.retain((other, _) => other != index)
+  if mark is some(given) { @marks[index] = given }
+  proof one_stem_changes(@plot.trees, old @marks, @marks, index, @plot.trees.size)
+}
+
+// Gives the verdicts in order, and leaves out any that are refused or name no tree. So when the
+// limits are tightened, the earliest cuts are the ones that stay.
+pub fn Stand.marked(take plot: Plot, limits: Limits, marks: Map<Int, Mark>) -> Stand {
+  var stand = Stand(plot, limits)
+  for index, mark in marks {
+    if 0 <= index < stand.plot.trees.size {
+      stand.set_mark(index, mark) catch _ { continue }
+    }
+  }
+
+  stand
+}

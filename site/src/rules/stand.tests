@@ -1,0 +1,48 @@
+import ./fixtures { at, loose, square_plot, stand_of, tree_at }
+import ./geometry { Segment }
+
+// Each of these 12-inch stems adds 3.42 square feet to the acre.
+fn row_of_four() -> List<Tree> { [35, 45, 55, 65].map(x => tree_at(x, 50)) }
+
+test "a habitat tree and a tree in the buffer can be favored, but not cut" {
+  trees = [tree_at(50, 50, is_habitat: true), tree_at(10, 50), tree_at(11, 50)]
+  plot = square_plot(trees, streams: [Segment { from: at(0, 0), to: at(0, 100) }])
+  var stand = Stand(plot, Limits { ..loose, buffer_feet: 10 })
+  expect stand.set_mark(0, :cut) fails :habitat
+  expect stand.set_mark(1, :cut) fails :buffer
+  stand.set_mark(1, :favored)
+  stand.set_mark(2, :cut)
+  expect stand.marks.values() == [:favored, :cut]
+}
+
+test "cuts stop at the density, and taking one back makes room for another" {
+  var stand = stand_of(row_of_four(), Limits { ..loose, min_density: 10 })
+  stand.set_mark(0, :cut)
+  expect stand.density() == 10_263
+  expect stand.set_mark(1, :cut) fails :density
+  stand.set_mark(0, none)
+  stand.set_mark(1, :cut)
+}
+
+test "two cuts that are each allowed can't be made together if they'd open a gap" {
+  ring = [tree_at(25, 50), tree_at(75, 50), tree_at(50, 25), tree_at(50, 75)]
+  twins = [tree_at(50, 50), tree_at(50, 50)]
+  var stand = stand_of(twins[..] + ring, Limits { ..loose, max_gap_feet: 29 })
+  expect stand.obstacle(1) is none
+  stand.set_mark(0, :cut)
+  expect stand.set_mark(1, :cut) fails :gap
+
+  // The opening is exactly 30 feet across, which isn't beyond a limit of 30.
+  wider = Stand.marked(stand.plot, Limits { ..loose, max_gap_feet: 30 }, stand.marks)
+  expect wider.obstacle(1) is none
+}
+
+test "tighter limits take back the latest cuts, and keep the other verdicts" {
+  var stand = stand_of(row_of_four())
+  stand.set_mark(0, :leave)
+  stand.set_mark(2, :cut)
+  stand.set_mark(0, :cut)
+  stand.set_mark(3, :favored)
+  tighter = Stand.marked(stand.plot, Limits { ..loose, min_density: 10 }, stand.marks)
+  expect tighter.marks.keys() == [2, 3]
+}
