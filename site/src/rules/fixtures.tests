@@ -45,6 +45,8 @@ type Girth = Int where 4 <= it <= 24
 // Generated trees are all within 60 feet, so that they get in each other's way.
 pub data Seedling { x: Feet, y: Feet, inches: Girth, quality: Quality, habitat_roll: u8 }
 
+pub type Grove = List<Seedling> where it.size <= 20
+
 pub fn grown_plot(seedlings: [Seedling]) -> Plot {
   trees = seedlings.map(
     it => tree_at(

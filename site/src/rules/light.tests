@@ -1,4 +1,4 @@
-import ./fixtures { Seedling, grown_plot, loose, stand_of, tree_at }
+import ./fixtures { Grove, grown_plot, loose, stand_of, tree_at }
 
 test "crowding grows with the overlap and with the rival's height" {
   // The growing space is 30 feet across, and a crown 10 feet away reaches over half of it.
@@ -24,9 +24,7 @@ test "a cut tree stops taking light, but one that's left or favored doesn't" {
   expect light_percent(stand, 0, without: 2) == 100
 }
 
-test "a cut darkens no tree, and gives each the light that was forecast" (
-  seedlings: List<Seedling>,
-) {
+test "a cut darkens no tree, and gives each the light that was forecast" (seedlings: Grove) {
   var stand = Stand(grown_plot(seedlings), loose)
   for cut in 0..seedlings.size {
     before = copy stand

@@ -1,0 +1,71 @@
+import ./fixtures { Grove, grown_plot, loose, stand_of, tree_at }
+import ./plot { Limits, Tree }
+
+fn order(stand: Stand) -> List<Int> { queue_for(stand).ready.map(it => it.index) }
+
+test "the tree that most crowds a good neighbor comes first, until it has a verdict" {
+  var stand = stand_of([tree_at(50, 50, :good), tree_at(70, 50), tree_at(40, 50), tree_at(5, 5)])
+  expect queue_for(stand).ready[0] == Suggestion { index: 2, neighbor: 0, urgency: 500 }
+  expect order(stand) == [2, 1]
+  stand.set_mark(2, each(Mark.cut, Mark.leave))
+  expect order(stand) == [1]
+}
+
+test "favoring a tree brings its rivals to the front" {
+  var stand = stand_of([tree_at(20, 20, :good), tree_at(30, 20), tree_at(80, 80), tree_at(65, 80)])
+  expect order(stand) == [1]
+  stand.set_mark(2, :favored)
+  expect order(stand) == [3, 1]
+}
+
+test "nothing is suggested for the sake of a tree that's been cut" {
+  var stand = stand_of([tree_at(50, 50, :good), tree_at(60, 50), tree_at(40, 50)])
+  stand.set_mark(0, :cut)
+  expect order(stand) == []
+}
+
+test "a good tree isn't given up for a smaller one, unless that's favored" {
+  var stand = stand_of([tree_at(50, 50, :good, inches: 20), tree_at(60, 50, :good)])
+  expect order(stand) == [1]
+  stand.set_mark(1, :favored)
+  expect order(stand) == [0]
+}
+
+test "the worst rival is passed over if it's a habitat tree" {
+  stand = stand_of([tree_at(50, 50, :good), tree_at(55, 50, is_habitat: true), tree_at(30, 50)])
+  expect order(stand) == [2]
+  expect queue_for(stand).held == [:habitat]
+}
+
+expect order(stand_of([])) == []
+
+// This and the next measure a stand again in floating point, sharing no code with the rules.
+fn basal_area(trees: [Tree]) -> F64 {
+  square_feet = trees.sum(tree => 3.14159265 * (F64(tree.diameter) / 240.0).powi(2))
+  square_feet * 43_560.0 / 3600.0
+}
+
+fn feet_to_nearest_crown(trees: [Tree], x: Int, y: Int) -> F64 {
+  var nearest = F64.infinity()
+  for tree in trees {
+    to_stem = F64(tree.position.x - 10 * x).hypot(F64(tree.position.y - 10 * y))
+    nearest = min(nearest, (to_stem - F64(tree.crown_radius)) / 10.0)
+  }
+
+  nearest
+}
+
+test "cutting all that's suggested does none of the harm that the limits forbid" (grove: Grove) {
+  var stand = Stand(grown_plot(grove), Limits { min_density: 40, max_gap_feet: 24, buffer_feet: 5 })
+  while queue_for(stand).ready.first() is some(next) { stand.set_mark(next.index, :cut) }
+
+  (before, after) = (stand.plot.trees, stand.others(-1))
+  expect after.count(tree => tree.is_habitat) == before.count(tree => tree.is_habitat)
+  expect basal_area(after) >= min(40.0, basal_area(before))
+  for x in 0..=60 by 3 {
+    for y in 0..=60 by 3 {
+      expect feet_to_nearest_crown(after, x, y) <= 12.0
+        or feet_to_nearest_crown(before, x, y) > 12.0
+    }
+  }
+}
