@@ -1,0 +1,25 @@
+import ./fixtures { tree_at }
+
+test "sawtimber is close to the published table" {
+  // The table gives 180 board feet for two logs at 16 inches, and 56 for one log at 12 inches.
+  expect volume_of(tree_at(0, 0, :good, inches: 16, height: 64)) == Volume { board_feet: 177 }
+  expect volume_of(tree_at(0, 0, :fair, inches: 12, height: 59)) == Volume { board_feet: 56 }
+}
+
+test "a poor or small stem is cordwood, and a sapling is nothing" {
+  // That's 0.785 square feet × 60 feet × 0.42 / 80.
+  expect volume_of(tree_at(0, 0, :poor, inches: 12)) == Volume { cords: 0.25 }
+  expect volume_of(tree_at(0, 0, :good, inches: 10)) == Volume { cords: 0.17 }
+  expect volume_of(tree_at(0, 0, :good, inches: 4)) == Volume {}
+}
+
+test "a conifer makes sawlogs at a smaller size" {
+  expect volume_of(tree_at(0, 0, inches: 9, species: "White Pine")).board_feet > 0
+  expect is_conifer("Douglas-fir") and is_conifer("Pine, red") and not is_conifer("Fire cherry")
+}
+
+test "no tree has a negative volume, or an impossible estimate" (tree: Tree) {
+  expect volume_of(tree).board_feet >= 0 and volume_of(tree).cords >= 0
+  expect usual_height(tree.diameter) <= 95 * foot
+  expect usual_crown_radius(tree.species, tree.diameter) > 3 * foot
+}
