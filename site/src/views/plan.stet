@@ -1,0 +1,80 @@
+// The plot as it's seen from above. SVG's y runs down the screen, so each y here is negated.
+import ../rules/geometry { Rectangle, foot }
+import ../rules/plot { Tree }
+import ../rules/timber { is_conifer }
+import ../session
+import ./colors { species_color }
+import ./shapes { crown_outline }
+import ./words
+
+pub view Plan() {
+  live bounds = session.stand.plot.bounds
+  live trees = session.stand.plot.trees
+
+  // Labels and marks are drawn at this scale, so that they're the same size on any plot.
+  live unit = F64(max(@bounds.width(), @bounds.depth() * 4 / 3)) / 800.0
+  live margin = 30.0 * @unit
+  live shortest_first =
+    List.filled_by(@trees.size, index => index).sorted_by(it => @trees[it].height)
+
+  <svg
+    class="plan"
+    role="img"
+    aria-label="Plan of the plot"
+    viewBox="{F64(@bounds.west) - @margin} {F64(-@bounds.north) - @margin} {F64(@bounds.width()) + 2.0 * @margin} {F64(@bounds.depth()) + 2.5 * @margin}"
+  >
+    <Ground bounds={@bounds}/>
+    for index in @shortest_first {
+      tree = @trees.get(index) else continue
+      <Crown index={index} tree={tree}/>
+    }
+    <Scale bounds={@bounds} unit={@unit}/>
+  </svg>
+}
+
+view Ground(bounds: Rectangle) {
+  live streams =
+    session.stand.plot.streams.map(it => "M{it.from.x},{-it.from.y}L{it.to.x},{-it.to.y}").join("")
+
+  // An inner <svg> cuts off whatever part of a buffer is outside the plot.
+  <svg
+    x={bounds.west}
+    y={-bounds.north}
+    width={bounds.width()}
+    height={bounds.depth()}
+    viewBox="{bounds.west} {-bounds.north} {bounds.width()} {bounds.depth()}"
+  >
+    <rect
+      class="ground"
+      x={bounds.west}
+      y={-bounds.north}
+      width={bounds.width()}
+      height={bounds.depth()}
+    />
+    <path class="buffer" d={@streams} stroke-width={2 * session.stand.limits.buffer_feet * foot}/>
+    <path class="stream" d={@streams} stroke-width={4 * foot}/>
+  </svg>
+}
+
+view Crown(index: Int, tree: Tree) {
+  <g transform="translate({tree.position.x} {-tree.position.y})">
+    <path
+      class="crown species-{species_color(tree.species)}"
+      data-index={index}
+      d={crown_outline(tree.crown_radius, is_conifer(tree.species), index)}
+    >
+      <title>{words.tree_name(tree)}</title>
+    </path>
+  </g>
+}
+
+view Scale(bounds: Rectangle, unit: F64) {
+  live feet =
+    [500, 200, 100, 50, 20, 10, 5].first_where(it => F64(it * foot) <= 200.0 * unit) else 1
+  live length = F64(@feet * foot) / unit
+
+  <g class="scale" transform="translate({bounds.west} {-bounds.south}) scale({unit})">
+    <path d="M0,30v5h{@length}v-5"/>
+    <text x={@length + 8.0} y="37">"{@feet} ft · north is up"</text>
+  </g>
+}
