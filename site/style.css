@@ -13,7 +13,7 @@
   --habitat: #7a3aa8;
 }
 
-body { background: var(--paper) }
+html, body { background: var(--paper) }
 
 .species-0 { --foliage: #4c8a45 }
 .species-1 { --foliage: #96b552 }
@@ -36,3 +36,12 @@ body { background: var(--paper) }
 .masthead hgroup { flex: 1 1 15rem; min-width: 0 }
 .masthead h1 { font-size: 1.25rem; line-height: 1.2 }
 .masthead p { margin: 0; font-size: 0.8rem; overflow-wrap: anywhere }
+
+.panel { min-width: 0; padding: 1rem; border: 1px solid var(--border); border-radius: 0.8rem; background: var(--card) }
+.eyebrow { color: var(--muted-foreground); font-size: 0.72rem; font-weight: 600; letter-spacing: 0.06em; text-transform: uppercase }
+
+.marking { display: grid; grid-template-columns: minmax(0, 1fr); gap: 0.75rem }
+
+@media (min-width: 60rem) {
+  .marking { grid-template-columns: 29rem minmax(0, 1fr); align-items: start }
+}

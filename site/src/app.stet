@@ -1,12 +1,16 @@
 import icons { Icon }
 import ./session
+import ./views/docket { Docket }
 import ./views/plan { Plan }
 import ./views/words
 
 view Page() {
   <div class="app">
     <Masthead/>
-    <main><Plan/></main>
+    <main class="marking">
+      <Docket/>
+      <Plan/>
+    </main>
   </div>
 }
 

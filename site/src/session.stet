@@ -1,9 +1,41 @@
-// The plot that's being marked.
-import ./rules/plot { Limits }
-import ./rules/stand { Stand }
+// The forester's work, which is saved in the browser, and the tree that she's looking at.
+import json { Json }
+import storage
+import ./rules/plot { Limits, Plot }
+import ./rules/queue { case_against, queue_for }
+import ./rules/stand { Mark, Stand }
 import ./rules/tally { species_of }
 import ./sample { sample_plot }
 
-pub var stand = Stand(sample_plot(), Limits {})
+pub data Work { plot: Frozen<Plot>, limits: Limits = Limits {}, marks: Map<Int, Mark> = Map() }
+pub Work is Json
 
+live saved = storage.slot("thinning", Work { plot: Frozen.of(sample_plot()) })
+
+// A tree that she chose herself, in place of the queue's.
+pub var picked: Int? = none
+
+// The saved verdicts are given afresh, so even ones that were edited by hand keep to the limits.
+pub live stand = Stand.marked(@saved.value.plot.value, @saved.value.limits, @saved.value.marks)
 pub live species = species_of(@stand.plot)
+pub live queue = queue_for(@stand)
+pub live current: Int? = if @picked is some(index) { index } else { @queue.ready.first()?.index }
+
+// The good neighbor that the current tree crowds most.
+pub live crowded: Int? = if @current is some(index) {
+  case_against(@stand, index)?.neighbor
+} else {
+  none
+}
+
+// With none, this goes back to the queue.
+pub fn pick(index: Int?) { @picked = index }
+
+// Gives the current tree its verdict, unless that's a cut that the limits forbid.
+pub fn give(mark: Mark?) {
+  index = @current else return
+  var next = copy @stand
+  next.set_mark(index, mark) catch _ { return }
+  @saved.set(Work { ..@saved.value, marks: next.marks })
+  @picked = none
+}

@@ -1,4 +1,5 @@
 // A plot with the forester's verdicts. No Stand can hold a cut that breaks its limits.
+import json { Json }
 import ./density { basal_area_factor, density_of, stem_size }
 import ./gaps { find_gap }
 import ./geometry { Point }
@@ -9,6 +10,8 @@ pub table Mark | label: Str {
   leave        | "Leave"
   favored      | "Favored"
 }
+
+pub Mark is Json
 
 // Why a tree can't be cut.
 pub type Obstacle = habitat | buffer | density | gap

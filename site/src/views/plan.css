@@ -10,6 +10,34 @@
   stroke: #14281a80;
   stroke-width: 0.75px;
   vector-effect: non-scaling-stroke;
+  transition: scale 0.8s ease-in-out, fill 0.8s;
+}
+
+.crown, .stem { cursor: pointer }
+.crown:hover { stroke: white; stroke-width: 2px }
+.crown.felled { scale: 0 }
+@media (prefers-reduced-motion: reduce) { .crown { transition: none } }
+
+.unmarked { fill: #22301ecc }
+.cut { stroke: var(--cut); stroke-width: 3; stroke-linecap: round }
+.leave { fill: white; stroke: #22301e; stroke-width: 1.2 }
+.favored { fill: var(--favored); stroke: white; stroke-width: 1.6 }
+.habitat { fill: var(--habitat); stroke: white; stroke-width: 1.4 }
+
+.ring { color: var(--favored); pointer-events: none }
+.ring.current { color: var(--cut) }
+.ring circle { fill: none; stroke: currentColor; stroke-width: 3.5 }
+.ring .halo { stroke: white; stroke-width: 7 }
+
+.ring text {
+  fill: currentColor;
+  stroke: white;
+  stroke-width: 5;
+  stroke-linejoin: round;
+  paint-order: stroke;
+  font-size: 17px;
+  font-weight: 700;
+  text-anchor: middle;
 }
 
 .scale path { fill: none; stroke: var(--muted-foreground); stroke-width: 1.5 }

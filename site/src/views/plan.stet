@@ -1,6 +1,7 @@
 // The plot as it's seen from above. SVG's y runs down the screen, so each y here is negated.
 import ../rules/geometry { Rectangle, foot }
 import ../rules/plot { Tree }
+import ../rules/stand { Mark }
 import ../rules/timber { is_conifer }
 import ../session
 import ./colors { species_color }
@@ -28,6 +29,8 @@ pub view Plan() {
       tree = @trees.get(index) else continue
       <Crown index={index} tree={tree}/>
     }
+    for index, tree in @trees key index { <Stem index={index} tree={tree} unit={@unit}/> }
+    <Spotlight unit={@unit}/>
     <Scale bounds={@bounds} unit={@unit}/>
   </svg>
 }
@@ -60,11 +63,66 @@ view Crown(index: Int, tree: Tree) {
   <g transform="translate({tree.position.x} {-tree.position.y})">
     <path
       class="crown species-{species_color(tree.species)}"
+      class.felled={session.stand.is_cut(index)}
+      role="presentation"
       data-index={index}
+      on.click={session.pick(index)}
       d={crown_outline(tree.crown_radius, is_conifer(tree.species), index)}
     >
       <title>{words.tree_name(tree)}</title>
     </path>
+  </g>
+}
+
+// The stems are drawn over all the crowns, so that an overtopped tree can still be picked.
+view Stem(index: Int, tree: Tree, unit: F64) {
+  // On a large plot the marks shrink, or they'd hide the crowns.
+  live scale = min(unit, F64(tree.crown_radius) / 12.0)
+
+  <g
+    class="stem"
+    role="presentation"
+    data-index={index}
+    transform="translate({tree.position.x} {-tree.position.y}) scale({@scale})"
+    on.click={session.pick(index)}
+  >
+    <title>{words.tree_name(tree)}</title>
+    <circle r="9" fill="transparent"/>
+    <Paint mark={session.stand.marks.get(index)} is_habitat={tree.is_habitat}/>
+  </g>
+}
+
+// The sign on a stem. Each has a shape of its own as well as a color.
+pub view Paint(mark: Mark?, is_habitat: Bool = false) {
+  <g class="paint">
+    if is_habitat { <path class="habitat" d="M0,-9L9,0L0,9L-9,0Z"/> }
+    match mark {
+      some(:cut) => <path class="cut" d="M-4.5,-4.5L4.5,4.5M-4.5,4.5L4.5,-4.5"/>
+      some(:leave) => <rect class="leave" x="-4" y="-4" width="8" height="8"/>
+      some(:favored) => <circle class="favored" r="6"/>
+      none => <circle class="unmarked" r="1.8"/>
+    }
+  </g>
+}
+
+// Rings the tree that's being judged, and the good neighbor that it crowds.
+view Spotlight(unit: F64) {
+  if session.crowded is some(index) { <Ring index={index} unit={unit} is_current={false}/> }
+  if session.current is some(index) { <Ring index={index} unit={unit} is_current={true}/> }
+}
+
+view Ring(index: Int, unit: F64, is_current: Bool) {
+  tree = session.stand.plot.trees.get(index) else return
+  radius = F64(tree.crown_radius) / unit + 2.0
+
+  <g
+    class="ring"
+    class.current={is_current}
+    transform="translate({tree.position.x} {-tree.position.y}) scale({unit})"
+  >
+    <circle class="halo" r={radius}/>
+    <circle r={radius}/>
+    <text y="-9">{tree.tag}</text>
   </g>
 }
 

@@ -1,6 +1,7 @@
 // How measurements are written on the page.
 import ../rules/geometry { Rectangle, foot }
 import ../rules/plot { Tree }
+import ../rules/timber { Volume }
 
 // Writes a number of tenths, with no decimal point if it's whole.
 pub fn tenths(count: Int) -> Text {
@@ -11,6 +12,14 @@ pub fn feet(length: Int) -> Text { "{tenths(length)} ft" }
 
 pub fn acres(bounds: Rectangle) -> Text {
   "{(F64(bounds.area()) / F64(43_560 * foot * foot)).to_fixed(2)} acres"
+}
+
+// A density is rounded down, so that one that's just under a limit doesn't read as the limit.
+pub fn density(thousandths: Int) -> Text { "{thousandths / 1000}.{thousandths / 100 % 10}" }
+
+pub fn volume(amount: Volume) -> Text {
+  if amount.board_feet > 0 { return "{amount.board_feet.with_commas()} bd ft" }
+  if amount.cords > 0 { "{amount.cords} cords" } else { "None" }
 }
 
 pub fn tree_name(tree: Tree) -> Text { "{tree.species} {tree.tag}" }

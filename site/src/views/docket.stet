@@ -1,0 +1,118 @@
+// The tree that's up for a verdict, and the buttons that give one.
+import icons { Icon }
+import ../rules/plot { Tree }
+import ../rules/stand { Mark, Obstacle }
+import ../rules/timber { volume_of }
+import ../session
+import ./words
+
+pub view Docket() {
+  <section class="docket panel" aria-label="Verdict" tabindex="-1">
+    if session.current is some(index) and session.stand.plot.trees.get(index) is some(tree) {
+      <Heading index={index} tree={tree}/>
+      <Verdicts index={index}/>
+    } else {
+      <Finished/>
+    }
+  </section>
+}
+
+view Heading(index: Int, tree: Tree) {
+  <header aria-live="polite" aria-atomic="true">
+    <p class="eyebrow">
+      if session.picked is none {
+        <span>"Next of {session.queue.ready.size} in the queue"</span>
+      } else {
+        <span>"Your pick"</span>
+        <button class="link" on.click={session.pick(none)}>"Back to the queue"</button>
+      }
+    </p>
+    <h2>{words.tree_name(tree)}</h2>
+    <p class="facts">
+      "{tree.quality.label} stem · {words.tenths(tree.diameter)} in · {words.feet(tree.height)} tall"
+      " · {words.volume(volume_of(tree))}"
+    </p>
+    <p class="reason"><Reason index={index}/></p>
+  </header>
+}
+
+view Reason(index: Int) {
+  if session.crowded is some(other) and session.stand.plot.trees.get(other) is some(neighbor) {
+    kind = if session.stand.marks.get(other) == Mark.favored { "favored" } else { "good" }
+    "It crowds " <b>{words.tree_name(neighbor)}</b>
+    ", a {kind} {words.tenths(neighbor.diameter)}-inch tree."
+  } else if session.stand.is_cut(index) {
+    "It's marked for cutting, so it competes with no one."
+  } else {
+    "No better tree is waiting for its room."
+  }
+}
+
+view Verdicts(index: Int) {
+  live obstacle = session.stand.obstacle(index)
+  live given: Mark? = session.stand.marks.get(index)
+
+  <div class="verdicts">
+    <Verdict mark={:cut} given={@given} disabled={@obstacle is not none}>
+      <Icon name={icons.axe}/>"Cut"
+    </Verdict>
+    <Verdict mark={:leave} given={@given}><Icon name={icons.tree_deciduous}/>"Leave"</Verdict>
+    <Verdict mark={:favored} given={@given}><Icon name={icons.star}/>"Favor"</Verdict>
+  </div>
+  if @obstacle is some(obstacle) { <p class="alert warning">{refusal(obstacle)}</p> }
+  if @given is some(given) {
+    <p class="given">
+      "Marked: {given.label}. "
+      <button class="link" on.click={session.give(none)}>"Clear the mark"</button>
+    </p>
+  }
+}
+
+view Verdict(mark: Mark, given: Mark?, disabled: Bool = false, children: view()) {
+  // The second half of a double click would judge the next tree before she has seen it.
+  <button
+    class="verdict-{mark.name}"
+    disabled={disabled or given == mark}
+    on.click={if event.click_count != 2 { session.give(mark) }}
+  >
+    children()
+  </button>
+}
+
+fn refusal(obstacle: Obstacle) -> Text {
+  limits = session.stand.limits
+  match obstacle {
+    :habitat => "This is a habitat tree, so it can't be cut."
+    :buffer => "It's within {limits.buffer_feet} ft of a stream, so it can't be cut."
+    :density => "Cutting it would leave less than {limits.min_density} sq ft to the acre."
+    :gap => "Cutting it would open a gap more than {limits.max_gap_feet} ft across."
+  }
+}
+
+table held_for(obstacle: Obstacle) -> Str {
+  :habitat => "kept for habitat"
+  :buffer  => "in a stream buffer"
+  :density => "needed to keep the density"
+  :gap     => "needed to keep a gap closed"
+}
+
+view Finished() {
+  live held = session.queue.held
+
+  <div class="finished">
+    <Icon name={icons.sun}/>
+    <h2>"Nothing more to suggest"</h2>
+    if @held.is_empty() {
+      <p>"No unmarked tree is crowding a better one."</p>
+    } else {
+      <p>"The unmarked trees that still crowd a good neighbor have to stay:"</p>
+      <ul>
+        for obstacle in Obstacle.all {
+          count = @held.count(it => it == obstacle)
+          if count > 0 { <li><b>"{count}"</b>" {held_for(obstacle)}"</li> }
+        }
+      </ul>
+    }
+    <p class="muted">"You can still pick a tree on the plan, to favor it or change its mark."</p>
+  </div>
+}
