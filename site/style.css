@@ -43,5 +43,11 @@ html, body { background: var(--paper) }
 .marking { display: grid; grid-template-columns: minmax(0, 1fr); gap: 0.75rem }
 
 @media (min-width: 60rem) {
-  .marking { grid-template-columns: 29rem minmax(0, 1fr); align-items: start }
+  .marking {
+    grid-template: "docket scores" auto "docket plan" minmax(0, 1fr) / minmax(27rem, 36%) minmax(0, 1fr);
+    height: max(38rem, 100dvh - 5.25rem);
+  }
+
+  .marking > .docket { grid-area: docket; overflow-y: auto }
+  .marking > .scoreboard { grid-area: scores }
 }

@@ -2,6 +2,7 @@ import icons { Icon }
 import ./session
 import ./views/docket { Docket }
 import ./views/plan { Plan }
+import ./views/scoreboard { Scoreboard }
 import ./views/words
 
 view Page() {
@@ -10,6 +11,7 @@ view Page() {
     <main class="marking">
       <Docket/>
       <Plan/>
+      <Scoreboard/>
     </main>
   </div>
 }

@@ -1,10 +1,12 @@
 // The forester's work, which is saved in the browser, and the tree that she's looking at.
 import json { Json }
 import storage
+import ./rules/forecast { Effect, conditions_in, effects_of_cutting, gap_from_cutting }
+import ./rules/geometry { Circle }
 import ./rules/plot { Limits, Plot }
 import ./rules/queue { case_against, queue_for }
 import ./rules/stand { Mark, Stand }
-import ./rules/tally { species_of }
+import ./rules/tally { species_of, tally_all }
 import ./sample { sample_plot }
 
 pub data Work { plot: Frozen<Plot>, limits: Limits = Limits {}, marks: Map<Int, Mark> = Map() }
@@ -17,7 +19,14 @@ pub var picked: Int? = none
 
 // The saved verdicts are given afresh, so even ones that were edited by hand keep to the limits.
 pub live stand = Stand.marked(@saved.value.plot.value, @saved.value.limits, @saved.value.marks)
-pub live species = species_of(@stand.plot)
+pub live conditions = conditions_in(@stand)
+pub live tally = tally_all(@stand)
+
+live plot = @saved.value.plot
+pub live species = species_of(@plot.value)
+pub live unthinned = Stand(@plot.value, Limits {})
+pub live conditions_before = conditions_in(@unthinned)
+
 pub live queue = queue_for(@stand)
 pub live current: Int? = if @picked is some(index) { index } else { @queue.ready.first()?.index }
 
@@ -27,6 +36,14 @@ pub live crowded: Int? = if @current is some(index) {
 } else {
   none
 }
+
+pub live effects: List<Effect> = if @current is some(index) {
+  effects_of_cutting(@stand, index)
+} else {
+  []
+}
+
+pub live gap: Circle? = if @current is some(index) { gap_from_cutting(@stand, index) } else { none }
 
 // With none, this goes back to the queue.
 pub fn pick(index: Int?) { @picked = index }

@@ -36,9 +36,11 @@ pub data Plot { name: Text, bounds: Rectangle, trees: List<Tree>, streams: List<
 
 pub Plot is Json
 
+pub const widest_gap_limit = 200
+
 // Density is basal area, in square feet to the acre.
 pub type MinDensity = Int where 0 <= it <= 300, "Enter a whole number from 0 to 300."
-pub type GapFeet = Int where 5 <= it <= 200, "Enter a whole number from 5 to 200."
+pub type GapFeet = Int where 5 <= it <= widest_gap_limit, "Enter a whole number from 5 to 200."
 pub type BufferFeet = Int where 0 <= it <= 300, "Enter a whole number from 0 to 300."
 
 pub data Limits {

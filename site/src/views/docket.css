@@ -1,5 +1,4 @@
 .docket { display: flex; flex-direction: column; gap: 0.7rem; outline: none }
-.docket > :global(*) { flex: none }
 p { margin: 0 }
 h2 { margin: 0.15rem 0; font-family: var(--font-heading); font-size: 1.7rem; line-height: 1.2; overflow-wrap: anywhere }
 .eyebrow { display: flex; justify-content: space-between; align-items: baseline }

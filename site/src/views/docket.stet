@@ -4,6 +4,7 @@ import ../rules/plot { Tree }
 import ../rules/stand { Mark, Obstacle }
 import ../rules/timber { volume_of }
 import ../session
+import ./neighbors { Forecast }
 import ./words
 
 pub view Docket() {
@@ -11,6 +12,7 @@ pub view Docket() {
     if session.current is some(index) and session.stand.plot.trees.get(index) is some(tree) {
       <Heading index={index} tree={tree}/>
       <Verdicts index={index}/>
+      if not session.stand.is_cut(index) { <Forecast index={index}/> }
     } else {
       <Finished/>
     }

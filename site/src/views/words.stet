@@ -1,6 +1,6 @@
 // How measurements are written on the page.
-import ../rules/geometry { Rectangle, foot }
-import ../rules/plot { Tree }
+import ../rules/geometry { Circle, Rectangle, foot }
+import ../rules/plot { Tree, widest_gap_limit }
 import ../rules/timber { Volume }
 
 // Writes a number of tenths, with no decimal point if it's whole.
@@ -16,6 +16,14 @@ pub fn acres(bounds: Rectangle) -> Text {
 
 // A density is rounded down, so that one that's just under a limit doesn't read as the limit.
 pub fn density(thousandths: Int) -> Text { "{thousandths / 1000}.{thousandths / 100 % 10}" }
+
+// The circle touches no crown, so the gap is a little wider, and is rounded up to the next foot.
+// That way a gap reads as wider than the limit just when the limit forbids it.
+pub fn gap(widest: Circle?) -> Text {
+  circle = widest else return "no gap"
+  across = circle.radius * 2 / foot
+  if across >= widest_gap_limit { "a gap of over {across} ft" } else { "a gap of {across + 1} ft" }
+}
 
 pub fn volume(amount: Volume) -> Text {
   if amount.board_feet > 0 { return "{amount.board_feet.with_commas()} bd ft" }

@@ -1,0 +1,28 @@
+import test_tabs { css }
+import ../glade { open_glade, open_trees }
+import ../rules/fixtures { loose, tree_at }
+
+with test_tabs
+
+test "every figure follows each cut" {
+  tab = open_glade()
+  expect tab.texts(css(".scoreboard b")) == ["23.9", "47%", "1", "0"]
+  tab.click("Cut")
+  expect tab.texts(css(".scoreboard b")) == ["20.5", "62%", "1", "0"]
+  tab.click("Cut")
+  expect tab.texts(css("#density dd")) == ["17.1 sq ft/acre", "From 23.9. The limit is 10."]
+  expect tab.texts(css("#light dd")) == ["69% on average", "47% before thinning"]
+  expect tab.texts(css("#harvest dd")) == ["75 bd ft", "and 0.25 cords, from 2 trees"]
+}
+
+test "a tree that loses its only shelter is counted as at risk, and the cut one isn't" {
+  tab = open_trees([tree_at(50, 50, :good), tree_at(60, 50)], loose)
+  tab.click("Cut")
+  expect tab.texts(css("#exposure dd")) == ["1 tree", "0 before thinning"]
+}
+
+test "a plot with no good tree says so" {
+  tab = open_trees([tree_at(50, 50)], loose)
+  expect tab.is_visible("No good tree is standing.")
+  expect tab.is_visible("No unmarked tree is crowding a better one.")
+}
