@@ -5,12 +5,14 @@ import ../rules/stand { Mark, Obstacle }
 import ../rules/timber { volume_of }
 import ../session
 import ./neighbors { Forecast }
+import ./side_view { SideView }
 import ./words
 
 pub view Docket() {
   <section class="docket panel" aria-label="Verdict" tabindex="-1">
     if session.current is some(index) and session.stand.plot.trees.get(index) is some(tree) {
       <Heading index={index} tree={tree}/>
+      <SideView index={index} tree={tree}/>
       <Verdicts index={index}/>
       if not session.stand.is_cut(index) { <Forecast index={index}/> }
     } else {

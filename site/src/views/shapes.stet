@@ -26,3 +26,11 @@ pub fn crown_outline(radius: Int, is_spiky: Bool, seed: Int) -> Text {
 fn polar(distance: F64, angle: F64) -> Text {
   "{(distance * angle.cos()).to_fixed(1)},{(distance * angle.sin()).to_fixed(1)}"
 }
+
+// A conifer's crown as it's seen from the side, reaching 100 each way from the origin.
+pub fn conifer_outline() -> Text {
+  tiers = [(36, -48), (18, -52), (60, 0), (32, -6), (82, 50), (46, 42), (100, 100)]
+  right = tiers.map(((x, y)) => "{x},{y}")
+  left = tiers.reversed().map(((x, y)) => "{-x},{y}")
+  "M0,-100L{right.join(" ")} 0,86 {left.join(" ")}Z"
+}
