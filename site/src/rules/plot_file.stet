@@ -1,0 +1,173 @@
+// Reads a plot from a spreadsheet's CSV. Most rows are trees. A row whose species is "stream" is a
+// point along the stream that its tag names, and one whose species is "corner" marks the boundary.
+import csv
+import ./geometry { Coordinate, Point, Rectangle, Segment, foot, max_coordinate }
+import ./plot { Plot, Quality, Tree }
+import ./stand { Mark }
+import ./timber { usual_crown_radius, usual_height }
+
+// Each verdict compares every pair of trees, so a larger plot would be slow to mark.
+pub const max_trees = 1000
+
+pub data Survey { plot: Plot, marks: Map<Int, Mark>, has_corners: Bool }
+pub data Unreadable { problems: List<Text> }
+
+type BadRow { why: Text }
+
+type Draft {
+  trees: List<Tree> = [],
+  marks: Map<Int, Mark> = Map(),
+  corners: List<Point> = [],
+  streams: Map<Text, List<Point>> = Map(),
+}
+
+// The habitat column has to be there, or a misspelled heading would leave those trees unprotected.
+const required_columns: List<Text> = ["tag", "species", "x", "y", "dbh", "quality", "habitat"]
+
+fn unreadable(problem: Str) -> Unreadable { Unreadable { problems: [problem] } }
+
+// A file with any bad row is refused whole, since a missing tree would skew all that's around it.
+pub fn read_survey(name: Str, text: Str) -> Survey {
+  draft = read_rows(text) catch csv.ParseError(e) { fail unreadable("This isn't valid CSV: {e}.") }
+  if draft.trees.is_empty() { fail unreadable("There are no trees in it.") }
+
+  has_corners = not draft.corners.is_empty()
+  stems = draft.trees.map(tree => tree.position)
+  bounds = if has_corners { bounds_of(draft.corners, 0) } else { bounds_of(stems, 5 * foot) }
+  if bounds.area() == 0 {
+    fail unreadable("Give two opposite corners of the plot, or none.")
+  }
+
+  if draft.trees.first_where(tree => not bounds.has(tree.position)) is some(stray) {
+    fail unreadable("Tree {stray.tag} is outside the plot's corners.")
+  }
+
+  streams = draft.streams.values().flat_map(points => segments_through(points))
+  Survey {
+    plot: Plot { name, bounds, trees: draft.trees, streams },
+    marks: draft.marks,
+    has_corners,
+  }
+}
+
+fn read_rows(text: Str) -> Draft {
+  separator = csv.guess_separator(text)
+  repaired = csv.repair(text, separator)
+  var row = csv.named_reader(repaired, separator)
+  row.rename_columns(name => name.trim().lower_ascii())
+  missing = required_columns.filter(name => not row.names.has(name))
+  if not missing.is_empty() {
+    fail unreadable("The first row needs these headings: {missing.join(", ")}.")
+  }
+
+  var draft = Draft {}, problems = List<Text>()
+  while row.next() {
+    if row.row.all(it => it.is_blank()) { continue }
+    draft.add(row) catch bad { problems.push("Line {row.line}: {bad.why}.") }
+    if draft.trees.size > max_trees {
+      fail unreadable("It has over {max_trees.with_commas()} trees. Split it into smaller plots.")
+    }
+  }
+
+  if not problems.is_empty() { fail Unreadable { problems } }
+  draft
+}
+
+fn Draft.add(edit self, row: csv.Reader) {
+  farthest = max_coordinate / foot
+  position = Point {
+    x: tenths(row, "x", -farthest, farthest),
+    y: tenths(row, "y", -farthest, farthest),
+  }
+
+  match cell(row, "species").lower_ascii() {
+    "corner" => @corners.push(position)
+    "stream" => @streams.get_or_insert(cell(row, "tag").lower_ascii(), []).push(position)
+    else => {
+      tree = read_tree(row, position)
+      if @trees.any(other => other.tag == tree.tag) {
+        fail BadRow { why: "tag {tree.tag} is used twice" }
+      }
+
+      if read_mark(row) is some(mark) { @marks[@trees.size] = mark }
+      @trees.push(tree)
+    }
+  }
+}
+
+fn read_tree(row: csv.Reader, position: Point) -> Tree {
+  (tag, species) = (cell(row, "tag"), capitalized(cell(row, "species")))
+  if tag.is_empty() or species.is_empty() {
+    fail BadRow { why: "a tree needs a tag and a species" }
+  }
+
+  diameter = tenths(row, "dbh", 1, 120)
+  height = if cell(row, "height").is_empty() {
+    usual_height(diameter)
+  } else {
+    tenths(row, "height", 5, 350)
+  }
+
+  crown_radius = if cell(row, "crown_radius").is_empty() {
+    usual_crown_radius(species, diameter)
+  } else {
+    tenths(row, "crown_radius", 1, 75)
+  }
+
+  quality = Quality.from_name(cell(row, "quality").lower_ascii())
+    else fail BadRow { why: "quality must be good, fair or poor" }
+  is_habitat = match cell(row, "habitat").lower_ascii() {
+    "yes" | "y" | "x" | "true" | "1" => true
+    "no" | "n" | "" | "false" | "0" => false
+    else => fail BadRow { why: "habitat must be yes, no or blank" }
+  }
+
+  Tree { tag, species, position, diameter, height, crown_radius, quality, is_habitat }
+}
+
+fn read_mark(row: csv.Reader) -> Mark? {
+  word = cell(row, "mark").lower_ascii()
+  mark = Mark.from_name(word)
+  if mark is none and word != "" {
+    fail BadRow { why: "mark must be cut, leave, favored or blank" }
+  }
+
+  mark
+}
+
+fn cell(row: csv.Reader, column: Str) -> Text {
+  csv.unescape_formula((row.get(column) else "").trim())
+}
+
+fn tenths(row: csv.Reader, column: Str, least: Int, most: Int) -> Int {
+  number = cell(row, column).to_float() else F64.nan()
+  (number * 10.0).round().to_int(least * 10, most * 10)
+    else fail BadRow { why: "{column} must be a number from {least} to {most}" }
+}
+
+// "RED OAK" and "red oak" are one species.
+fn capitalized(name: Str) -> Text {
+  lower = name.lower_ascii()
+  initial = lower.first_bytes(1)
+  initial.upper_ascii() + lower[initial.size..]
+}
+
+fn bounds_of(points: [Point], margin: Int) -> Rectangle {
+  (west, east) = span_of(points.map(point => Int(point.x)), margin)
+  (south, north) = span_of(points.map(point => Int(point.y)), margin)
+  Rectangle { west, south, east, north }
+}
+
+fn span_of(values: [Int], margin: Int) -> (Coordinate, Coordinate) {
+  (some(low), some(high)) = (values.min(), values.max()) else panic("there's always a point")
+  (max(low - margin, -max_coordinate), min(high + margin, max_coordinate))
+}
+
+// If each point of a stream had a tag of its own, the banks between them would have no buffer.
+fn segments_through(points: [Point]) -> List<Segment> {
+  if points.size < 2 {
+    fail unreadable("A stream needs two or more rows with the same tag.")
+  }
+
+  List.filled_by(points.size - 1, at => Segment { from: points[at], to: points[at + 1] })
+}

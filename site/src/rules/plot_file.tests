@@ -1,0 +1,65 @@
+import ./fixtures { at }
+
+const headings = "tag,species,x,y,dbh,quality,habitat\n"
+
+fn problems_in(text: Str) -> List<Text> {
+  _ = read_survey("Lot", text) catch e { return e.problems }
+  []
+}
+
+test "a file has trees, corners and streams, however it's capitalized and separated" {
+  rows = """
+    Tag, Species ,X,Y,DBH,Quality,Habitat,Mark
+    ,Corner,-50,-50,,,,
+    ,corner,50,60,,,,
+    a,stream,0,0,,,,
+    b,stream,9,9,,,,
+    A,stream,0,20,,,,
+    b,stream,9,30,,,,
+    ,,,,,,,
+    7,RED OAK,-10.26,20,12,Good,Yes,favored
+    """
+  survey = read_survey("Lot", rows.replace(",", each(",", "\t", ";")))
+  expect survey.plot.bounds == Rectangle { west: -500, south: -500, east: 500, north: 600 }
+  expect survey.plot.streams.map(it => (it.from, it.to))
+    == [(at(0, 0), at(0, 20)), (at(9, 9), at(9, 30))]
+  oak = survey.plot.trees[0]
+  expect oak.species == "Red oak" and oak.is_habitat and oak.position == Point { x: -103, y: 200 }
+  expect oak.diameter == 120 and oak.height == 670 and oak.crown_radius == 102
+  expect survey.marks.get(0) == Mark.favored
+}
+
+test "with no corners, the plot reaches five feet past its trees" {
+  survey = read_survey("Lot", headings + "1,Ash,10,2000,12,good,")
+  expect survey.plot.bounds == Rectangle { west: 50, south: 19_950, east: 150, north: 20_000 }
+}
+
+test "every bad row is reported, with its line" {
+  rows = "1,Ash,1,1,12,good,\n1,Ash,2,2,12,good,\n2,Ash,1e99,2,12,good,\n3,Ash,3,3,,good,\n"
+  expect problems_in(headings + rows + "4,Ash,3,3,9,fine,\n5,Ash,3,3,9,fair,den") == [
+    "Line 3: tag 1 is used twice.",
+    "Line 4: x must be a number from -2000 to 2000.",
+    "Line 5: dbh must be a number from 1 to 120.",
+    "Line 6: quality must be good, fair or poor.",
+    "Line 7: habitat must be yes, no or blank.",
+  ]
+}
+
+test "a file that makes no plot is refused" {
+  ash = headings + "1,Ash,10,10,12,good,\n"
+  expect problems_in(headings) == ["There are no trees in it."]
+  expect problems_in("tag,species,x,y,quality")
+    == ["The first row needs these headings: dbh, habitat."]
+  expect problems_in(ash + ",corner,0,0,,,") == ["Give two opposite corners of the plot, or none."]
+  expect problems_in(ash + ",corner,0,0,,,\n,corner,5,5,,,")
+    == ["Tree 1 is outside the plot's corners."]
+  expect problems_in(ash + "a,stream,0,0,,,")
+    == ["A stream needs two or more rows with the same tag."]
+  expect problems_in(ash + "\"2,Ash").size == 1 and problems_in("").size == 1
+}
+
+test "a plot can have a thousand trees, and no more" {
+  rows = List.filled_by(1001, tag => "{tag},Ash,{tag},0,12,good,\n")
+  expect problems_in(headings + rows[1..].join("")) == []
+  expect problems_in(headings + rows.join("")).size == 1
+}
