@@ -1,29 +1,46 @@
-import icons { Icon }
+import widgets/shortcuts { Command, Listener }
+import widgets/tooltips { Tooltips }
+import ./rules/stand { Mark }
 import ./session
 import ./views/docket { Docket }
+import ./views/masthead { Masthead }
 import ./views/plan { Plan }
 import ./views/scoreboard { Scoreboard }
-import ./views/words
+
+type Action = give(Mark) | undo | redo
+
+live commands = [
+  Command { id: Action.give(:cut), label: "Cut", keys: "c" },
+  Command { id: Action.give(:leave), label: "Leave", keys: "l" },
+  Command { id: Action.give(:favored), label: "Favor", keys: "f" },
+  Command { id: Action.undo, label: "Undo", keys: "mod+z" },
+  Command { id: Action.redo, label: "Redo", keys: "mod+shift+z" },
+]
 
 view Page() {
-  <div class="app">
+  var listener = Listener()
+
+  fn press(event: KeyEvent) {
+    match @listener.press(event, @commands) else return {
+      // A key that's held down would run through the queue unseen.
+      :give(mark) => if not event.repeat { session.give(mark) }
+      :undo => session.undo()
+      :redo => session.redo()
+    }
+  }
+
+  <div class="app" on.keydown={press(event)}>
     <Masthead/>
+    if session.is_unreadable {
+      <p class="alert warning">
+        "The work that was saved here couldn't be read, so this is the sample."
+      </p>
+    }
     <main class="marking">
       <Docket/>
       <Plan/>
       <Scoreboard/>
     </main>
+    <Tooltips/>
   </div>
-}
-
-view Masthead() {
-  live plot = session.stand.plot
-
-  <header class="masthead">
-    <Icon name={icons.trees}/>
-    <hgroup>
-      <h1>"Cut or Leave This Tree"</h1>
-      <p>"{@plot.name} · {words.acres(@plot.bounds)} · {@plot.trees.size.with_noun("tree")}"</p>
-    </hgroup>
-  </header>
 }

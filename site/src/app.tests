@@ -1,4 +1,5 @@
 import test_tabs { css, open_tab }
+import ./glade { heading, open_glade, pick }
 
 with test_tabs
 
@@ -6,4 +7,34 @@ test "the first visit shows the sample plot" {
   tab = open_tab("/")
   expect tab.is_visible("Alder Brook sample · 0.99 acres · 150 trees")
   expect tab.count(css(".plan .crown")) == 150
+}
+
+test "the keys give verdicts and undo them, but can't cut a habitat tree" {
+  tab = open_glade()
+  tab.press("c")
+  expect heading(tab) == "Beech 3"
+  tab.press("ctrl+z")
+  expect heading(tab) == "Red maple 2" and tab.is_disabled("Undo")
+  tab.click("Redo")
+  pick(tab, 4)
+  tab.press("c")
+  expect heading(tab) == "Beech 4" and tab.count(css(".crown.felled")) == 1
+  tab.press("f")
+  expect tab.count(css(".stem .favored")) == 1
+  tab.click("Undo")
+  expect heading(tab) == "Beech 4" and tab.count(css(".stem .favored")) == 0
+}
+
+test "an undo can't erase another tab's work" {
+  first = open_glade()
+  first.click("Cut")
+  open_tab("/").click("Cut")
+  expect first.count(css(".crown.felled")) == 2 and first.is_disabled("Undo")
+}
+
+test "saved work that's damaged is reported" {
+  tab = open_glade()
+  tab.store(:local, "thinning", "nonsense")
+  tab.reload()
+  expect tab.has_text(css(".app > .alert"), "couldn't be read")
 }

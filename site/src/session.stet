@@ -1,6 +1,7 @@
 // The forester's work, which is saved in the browser, and the tree that she's looking at.
 import json { Json }
 import storage
+import extra/undo { History }
 import ./rules/forecast { Effect, conditions_in, effects_of_cutting, gap_from_cutting }
 import ./rules/geometry { Circle }
 import ./rules/plot { Limits, Plot }
@@ -12,7 +13,17 @@ import ./sample { sample_plot }
 pub data Work { plot: Frozen<Plot>, limits: Limits = Limits {}, marks: Map<Int, Mark> = Map() }
 pub Work is Json
 
-live saved = storage.slot("thinning", Work { plot: Frozen.of(sample_plot()) })
+live saved = storage.slot(
+  "thinning",
+  Work { plot: Frozen.of(sample_plot()) },
+  on.outside_change: forget_history(),
+)
+
+// Each step has the tree that was picked, so that undoing a verdict shows that tree again.
+var history = History<(Work, Int?)>.new()
+pub live can_undo = @history.can_undo()
+pub live can_redo = @history.can_redo()
+pub live is_unreadable = @saved.is_unreadable
 
 // A tree that she chose herself, in place of the queue's.
 pub var picked: Int? = none
@@ -28,7 +39,12 @@ pub live unthinned = Stand(@plot.value, Limits {})
 pub live conditions_before = conditions_in(@unthinned)
 
 pub live queue = queue_for(@stand)
-pub live current: Int? = if @picked is some(index) { index } else { @queue.ready.first()?.index }
+
+pub live current: Int? = if @picked is some(index) and index < @stand.plot.trees.size {
+  index
+} else {
+  @queue.ready.first()?.index
+}
 
 // The good neighbor that the current tree crowds most.
 pub live crowded: Int? = if @current is some(index) {
@@ -53,6 +69,39 @@ pub fn give(mark: Mark?) {
   index = @current else return
   var next = copy @stand
   next.set_mark(index, mark) catch _ { return }
-  @saved.set(Work { ..@saved.value, marks: next.marks })
+  commit(Work { ..@saved.value, marks: next.marks })
+}
+
+pub fn set_limits(limits: Limits) {
+  commit(Work {
+    ..@saved.value,
+    limits,
+    marks: Stand.marked(@stand.plot, limits, @stand.marks).marks,
+  })
+}
+
+fn commit(work: Work) {
+  if work != @saved.value { @history.record((@saved.value, @picked)) }
+  show((work, none))
+}
+
+fn show(step: (Work, Int?)) {
+  @saved.set(step.0)
+  @picked = step.1
+}
+
+pub fn undo() {
+  var step = (copy @saved.value, copy @picked)
+  if @history.undo(edit step) { show(step) }
+}
+
+pub fn redo() {
+  var step = (copy @saved.value, copy @picked)
+  if @history.redo(edit step) { show(step) }
+}
+
+// Once another tab has saved, an undo here would erase its work.
+fn forget_history() {
+  @history.clear()
   @picked = none
 }

@@ -18,3 +18,6 @@ h2 { margin: 0.15rem 0; font-family: var(--font-heading); font-size: 1.7rem; lin
 .finished > :global(svg) { width: 3rem; height: 3rem; color: #d9a514 }
 .finished ul { display: grid; gap: 0.3rem; margin: 0; padding: 0; list-style: none }
 .finished b { display: inline-block; min-width: 2ch; font-size: 1.1rem; text-align: end }
+
+kbd { border: 1px solid currentColor; background: none; box-shadow: none; color: inherit; font-size: 0.65rem; opacity: 0.7 }
+@media (width < 40rem) { kbd { display: none } }

@@ -58,10 +58,14 @@ view Verdicts(index: Int) {
 
   <div class="verdicts">
     <Verdict mark={:cut} given={@given} disabled={@obstacle is not none}>
-      <Icon name={icons.axe}/>"Cut"
+      <Icon name={icons.axe}/>"Cut"<kbd aria-hidden="true">"C"</kbd>
     </Verdict>
-    <Verdict mark={:leave} given={@given}><Icon name={icons.tree_deciduous}/>"Leave"</Verdict>
-    <Verdict mark={:favored} given={@given}><Icon name={icons.star}/>"Favor"</Verdict>
+    <Verdict mark={:leave} given={@given}>
+      <Icon name={icons.tree_deciduous}/>"Leave"<kbd aria-hidden="true">"L"</kbd>
+    </Verdict>
+    <Verdict mark={:favored} given={@given}>
+      <Icon name={icons.star}/>"Favor"<kbd aria-hidden="true">"F"</kbd>
+    </Verdict>
   </div>
   if @obstacle is some(obstacle) { <p class="alert warning">{refusal(obstacle)}</p> }
   if @given is some(given) {

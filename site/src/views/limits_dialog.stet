@@ -1,0 +1,63 @@
+// The form in which the forester chooses her limits.
+import widgets/dialog { Dialog }
+import ../rules/plot { BufferFeet, GapFeet, Limits, MinDensity }
+import ../rules/stand { Stand }
+import ../session
+import ./words
+
+pub view LimitsDialog(on.close) {
+  var density: MinDensity? = session.stand.limits.min_density
+  var gap: GapFeet? = session.stand.limits.max_gap_feet
+  var buffer: BufferFeet? = session.stand.limits.buffer_feet
+  live chosen = limits_from(@density, @gap, @buffer)
+
+  fn apply() {
+    session.set_limits(@chosen else return)
+    on.close()
+  }
+
+  <Dialog aria-label="Choose the limits" on.close={on.close()}>
+    <h2>"Choose the limits"</h2>
+    <form on.submit={apply()}>
+      <label>
+        "Least density, in sq ft/acre"
+        <input id="least-density" inputmode="numeric" required value={edit @density}/>
+        <small>
+          "The basal area to keep. It was {words.density(session.unthinned.density())} before thinning."
+        </small>
+      </label>
+      <label>
+        "Widest gap, in feet"
+        <input id="widest-gap" inputmode="numeric" required value={edit @gap}/>
+        <small>"The widest circle of open sky that a cut may leave between crowns."</small>
+      </label>
+      <label>
+        "Stream buffer, in feet"
+        <input id="stream-buffer" inputmode="numeric" required value={edit @buffer}/>
+        <small>"No stem this close to a stream is cut."</small>
+      </label>
+      if @chosen is some(limits) { <CutsTakenBack limits={limits}/> }
+      <footer>
+        <button type="button" on.click={on.close()}>"Cancel"</button>
+        <button class="primary">"Apply"</button>
+      </footer>
+    </form>
+  </Dialog>
+}
+
+fn limits_from(density: MinDensity?, gap: GapFeet?, buffer: BufferFeet?) -> Limits? {
+  Limits { min_density: try density, max_gap_feet: try gap, buffer_feet: try buffer }
+}
+
+view CutsTakenBack(limits: Limits) {
+  live after = Stand.marked(session.stand.plot, limits, session.stand.marks)
+  live tags = session.stand.marks.keys()
+    .filter(it => not @after.marks.has(it))
+    .map(it => @after.plot.trees[it].tag)
+
+  if not @tags.is_empty() {
+    <p class="alert warning" role="status">
+      "These limits take back {@tags.size.with_noun("cut")}: {@tags.join(", ")}."
+    </p>
+  }
+}

@@ -1,0 +1,33 @@
+import test_tabs { css }
+import ../glade { open_glade }
+
+with test_tabs
+
+test "each tighter limit says which cuts it takes back, and that can be undone" {
+  tab = open_glade()
+  tab.click("Cut")
+  tab.click("Cut")
+  tab.click("Limits")
+  (field, typed, warning, left) = each(
+    ("#least-density", "18", "1 cut: 3", 1),
+    ("#stream-buffer", "40", "1 cut: 2", 1),
+    ("#widest-gap", "30", "2 cuts: 2, 3", 0),
+  )
+  tab.type(css(field), typed)
+  expect tab.is_visible("These limits take back {warning}.")
+  tab.click("Apply")
+  expect tab.count(css(".crown.felled")) == left
+  tab.click("Undo")
+  expect tab.count(css(".crown.felled")) == 2
+}
+
+test "a limit that's blank or out of range isn't applied, and Cancel forgets it" {
+  tab = open_glade()
+  tab.click("Limits")
+  tab.type(css("#widest-gap"), each("", "4", "c"))
+  tab.click("Apply")
+  tab.click("Cancel")
+  expect tab.is_disabled("Undo")
+  tab.click("Limits")
+  expect tab.value(css("#widest-gap")) == "200"
+}
