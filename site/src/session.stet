@@ -80,6 +80,11 @@ pub fn set_limits(limits: Limits) {
   })
 }
 
+pub fn load(plot: Plot, marks: Map<Int, Mark>) {
+  limits = @stand.limits
+  commit(Work { plot: Frozen.of(plot), limits, marks: Stand.marked(plot, limits, marks).marks })
+}
+
 fn commit(work: Work) {
   if work != @saved.value { @history.record((@saved.value, @picked)) }
   show((work, none))

@@ -2,10 +2,12 @@
 import icons { Icon }
 import ../session
 import ./limits_dialog { LimitsDialog }
+import ./plot_dialog { PlotDialog }
 import ./words
 
 pub view Masthead() {
   var is_choosing_limits = false
+  var is_loading = false
   live plot = session.stand.plot
 
   <header class="masthead">
@@ -36,7 +38,9 @@ pub view Masthead() {
       <button on.click={@is_choosing_limits = true}>
         <Icon name={icons.sliders_horizontal}/>"Limits"
       </button>
+      <button on.click={@is_loading = true}><Icon name={icons.folder_open}/>"Load a plot"</button>
     </div>
   </header>
+  if @is_loading { <PlotDialog on.close={@is_loading = false}/> }
   if @is_choosing_limits { <LimitsDialog on.close={@is_choosing_limits = false}/> }
 }

@@ -1,0 +1,51 @@
+// The files that the page gives out.
+import browser
+import csv
+import ./rules/geometry { Point }
+import ./rules/stand { Stand }
+import ./views/words { tenths }
+
+// Writes the plot and its marks as rules/plot_file reads them.
+pub fn plot_csv(stand: Stand) -> Text {
+  var out = csv.Writer.for_people(',')
+  out.write_row([
+    "tag", "species", "x", "y", "dbh", "quality", "habitat", "height", "crown_radius", "mark",
+  ])
+  bounds = stand.plot.bounds
+  out.write_row(point_row("", "corner", Point { x: bounds.west, y: bounds.south }))
+  out.write_row(point_row("", "corner", Point { x: bounds.east, y: bounds.north }))
+
+  var stream = 0
+  for at, segment in stand.plot.streams {
+    if at == 0 or stand.plot.streams[at - 1].to != segment.from {
+      stream += 1
+      out.write_row(point_row("S{stream}", "stream", segment.from))
+    }
+
+    out.write_row(point_row("S{stream}", "stream", segment.to))
+  }
+
+  for index, tree in stand.plot.trees {
+    out.write_row([
+      tree.tag,
+      tree.species,
+      tenths(tree.position.x),
+      tenths(tree.position.y),
+      tenths(tree.diameter),
+      tree.quality.name,
+      if tree.is_habitat { "yes" } else { "" },
+      tenths(tree.height),
+      tenths(tree.crown_radius),
+      stand.marks.get(index)?.name else "",
+    ])
+  }
+
+  out.take_text()
+}
+
+fn point_row(tag: Str, kind: Str, point: Point) -> List<Text> {
+  [tag, kind, tenths(point.x), tenths(point.y), "", "", "", "", "", ""]
+}
+
+// Excel needs the byte-order mark to read the file as UTF-8.
+pub fn download(name: Str, text: Str) { Files.download(File(["\u{feff}{text}"], "{name}.csv")) }

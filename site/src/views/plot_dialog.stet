@@ -1,0 +1,136 @@
+// Loads a plot from a file, after showing what's in it.
+import icons { Icon }
+import uploads { DropZone, FileButton }
+import widgets/dialog { Dialog }
+import ../downloads { download, plot_csv }
+import ../rules/plot_file { Survey, read_survey }
+import ../rules/stand { Stand }
+import ../sample { sample_plot }
+import ../session
+import ./words
+
+const max_bytes = 5_000_000
+const problems_shown = 5
+
+const example = """
+  tag,species,x,y,dbh,quality,habitat
+  1,Red oak,52,40.5,16.2,good,
+  2,Beech,61,44,21,poor,yes
+  ,corner,0,0,,,
+  ,corner,200,150,,,
+  Brook,stream,0,120,,,
+  Brook,stream,200,135,,,
+  """
+
+type Chosen = nothing | refused(List<Text>) | ready(Survey)
+
+pub view PlotDialog(on.close) {
+  var chosen = Chosen.nothing
+
+  action open_file(files: List<File>) {
+    restart if running
+
+    file = files.first() else return
+    @chosen = :nothing
+    if Files.size(file) > max_bytes {
+      @chosen = :refused(["It's too large to be a list of trees."])
+    } else if await Files.read_text(file) is some(text) {
+      @chosen = choice_from(Files.name(file).cut_last('.').0, text)
+    } else {
+      @chosen = :refused(["It isn't text. Save it from your spreadsheet as CSV UTF-8."])
+    }
+  }
+
+  fn load() {
+    :ready(survey) = @chosen else return
+    session.load(survey.plot, survey.marks)
+    on.close()
+  }
+
+  <Dialog aria-label="Load a plot" on.close={on.close()}>
+    <h2>"Load a plot"</h2>
+    <DropZone class="empty chooser" on.files={open_file(value)}>
+      <FileButton accept=".csv,.tsv,.txt" multiple={false} on.files={open_file(value)}>
+        "Choose or drop a CSV file"
+      </FileButton>
+      <button
+        class="link"
+        on.click={@chosen = :ready(Survey { plot: sample_plot(), marks: Map(), has_corners: true })}
+      >
+        "Use a fresh sample"
+      </button>
+    </DropZone>
+    if @chosen is :refused(problems) { <Problems problems={problems}/> }
+    if @chosen is :ready(survey) { <Preview survey={survey}/> } else { <FileFormat/> }
+    <footer>
+      <button class="ghost" on.click={download(session.stand.plot.name, plot_csv(session.stand))}>
+        <Icon name={icons.download}/>"Save the open plot"
+      </button>
+      <button on.click={on.close()}>"Cancel"</button>
+      <button class="primary" disabled={@chosen is not :ready(_)} on.click={load()}>"Load"</button>
+    </footer>
+  </Dialog>
+}
+
+fn choice_from(name: Str, text: Str) -> Chosen {
+  survey = read_survey(name, text) catch e { return :refused(e.problems) }
+  :ready(survey)
+}
+
+view Problems(problems: List<Text>) {
+  <div class="alert danger problems" role="alert">
+    <b>"That file can't be loaded."</b>
+    for i, problem in problems key i {
+      if i < problems_shown { <span>{problem}</span> }
+    }
+    if problems.size > problems_shown { <span>"…and {problems.size - problems_shown} more."</span> }
+  </div>
+}
+
+view Preview(survey: Survey) {
+  plot = survey.plot
+  limits = session.stand.limits
+  dropped = survey.marks.size - Stand.marked(plot, limits, survey.marks).marks.size
+
+  <div class="preview stack" role="status">
+    <p>
+      <b>{plot.name}</b>
+      " has {plot.trees.size.with_noun("tree")} on {words.acres(plot.bounds)}, at "
+      "{words.density(Stand(plot, limits).density())} sq ft/acre, with "
+      {plot.trees.count(tree => tree.is_habitat).with_noun("habitat tree")}
+      if plot.streams.is_empty() { " and no stream." } else { " and a stream buffer." }
+    </p>
+    if not survey.has_corners {
+      <p class="alert warning">
+        "It has no corners, so its area and density are estimated from where its trees stand."
+      </p>
+    }
+    if dropped > 0 {
+      <p class="alert warning">"Your limits take back {dropped} of its cuts."</p>
+    }
+    <p class="muted">"It takes the place of the open plot and its marks."</p>
+  </div>
+}
+
+view FileFormat() {
+  <pre>{example}</pre>
+  <ul class="format muted">
+    <li>
+      <b>"x"</b>
+      " and "
+      <b>"y"</b>
+      " are feet east and north of any stake, and "
+      <b>"dbh"</b>
+      " is inches."
+    </li>
+    <li><b>"quality"</b> " is good, fair or poor. Room is made for the good."</li>
+    <li>"Add " <b>"height"</b> " and " <b>"crown_radius"</b> " in feet, or they're estimated."</li>
+    <li>
+      "Two "
+      <b>"corner"</b>
+      " rows give the plot's rectangle, and "
+      <b>"stream"</b>
+      " rows trace a stream."
+    </li>
+  </ul>
+}

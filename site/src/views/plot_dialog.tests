@@ -1,0 +1,35 @@
+import test_tabs { BrowserTab, css }
+import ../glade { heading, open_glade }
+
+with test_tabs
+
+const back_lot = "tag,species,x,y,dbh,quality,habitat,mark\nA,Ash,5,5,12,good,,\nB,Elm,15,5,12,poor,,\nC,Elm,95,95,24,poor,yes,cut"
+
+fn drop(tab: BrowserTab, name: Str, text: Str) {
+  tab.add_file(name, "text/csv", text.bytes)
+  tab.drop_files(css(".chooser"), [name])
+}
+
+test "a file is previewed, loaded without its forbidden cut, and undone" {
+  tab = open_glade()
+  tab.click("Cut")
+  tab.click("Load a plot")
+  drop(tab, "Back lot.csv", back_lot)
+  expect tab.texts(css(".preview p"))[0]
+    == "Back lot has 3 trees on 0.23 acres, at 20.5 sq ft/acre, with 1 habitat tree and no stream."
+  expect tab.is_visible("Your limits take back 1 of its cuts.")
+  tab.click("Load")
+  expect heading(tab) == "Elm B" and tab.count(css(".crown.felled")) == 0
+  tab.click("Undo")
+  expect heading(tab) == "Beech 3"
+}
+
+test "a bad file after a good one can't be loaded" {
+  tab = open_glade()
+  tab.click("Load a plot")
+  drop(tab, "good.csv", back_lot)
+  drop(tab, "bad.csv", back_lot.replace("good", "great"))
+  expect tab.is_visible("Line 2: quality must be good, fair or poor.") and tab.is_disabled("Load")
+  tab.click("Cancel")
+  expect heading(tab) == "Red maple 2"
+}
