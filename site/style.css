@@ -40,6 +40,9 @@ html, body { background: var(--paper) }
 .panel { min-width: 0; padding: 1rem; border: 1px solid var(--border); border-radius: 0.8rem; background: var(--card) }
 .eyebrow { color: var(--muted-foreground); font-size: 0.72rem; font-weight: 600; letter-spacing: 0.06em; text-transform: uppercase }
 
+.screen { margin: 0; padding: 0 }
+@media print { .screen-only { display: none } }
+
 .marking { display: grid; grid-template-columns: minmax(0, 1fr); gap: 0.75rem }
 
 @media (min-width: 60rem) {

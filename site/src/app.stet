@@ -1,11 +1,18 @@
 import widgets/shortcuts { Command, Listener }
+import widgets/tabs { Panel, Tabs }
 import widgets/tooltips { Tooltips }
 import ./rules/stand { Mark }
 import ./session
 import ./views/docket { Docket }
 import ./views/masthead { Masthead }
 import ./views/plan { Plan }
+import ./views/report { Report }
 import ./views/scoreboard { Scoreboard }
+
+table Screen | label: Str {
+  marking    | "Marking"
+  report     | "Owner's report"
+}
 
 type Action = give(Mark) | undo | redo
 
@@ -18,28 +25,47 @@ live commands = [
 ]
 
 view Page() {
+  var screen = Screen.marking
   var listener = Listener()
 
   fn press(event: KeyEvent) {
     match @listener.press(event, @commands) else return {
       // A key that's held down would run through the queue unseen.
-      :give(mark) => if not event.repeat { session.give(mark) }
+      :give(mark) => if @screen == :marking and not event.repeat { session.give(mark) }
       :undo => session.undo()
       :redo => session.redo()
     }
   }
 
   <div class="app" on.keydown={press(event)}>
-    <Masthead/>
+    <Masthead>
+      <Tabs
+        id="screens"
+        aria-label="Screens"
+        items={Screen.all}
+        selected={@screen}
+        on.select={@screen = value}
+      >
+        view label(tab) { {tab.label} }
+      </Tabs>
+    </Masthead>
     if session.is_unreadable {
       <p class="alert warning">
         "The work that was saved here couldn't be read, so this is the sample."
       </p>
     }
-    <main class="marking">
-      <Docket/>
-      <Plan/>
-      <Scoreboard/>
+    <main>
+      <Panel id="screens" class="screen">
+        if @screen == :report {
+          <Report/>
+        } else {
+          <div class="marking">
+            <Docket on.finish={@screen = :report}/>
+            <Plan/>
+            <Scoreboard/>
+          </div>
+        }
+      </Panel>
     </main>
     <Tooltips/>
   </div>

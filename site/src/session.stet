@@ -87,7 +87,8 @@ pub fn load(plot: Plot, marks: Map<Int, Mark>) {
 
 fn commit(work: Work) {
   if work != @saved.value { @history.record((@saved.value, @picked)) }
-  show((work, none))
+  @saved.set(work)
+  @picked = none
 }
 
 fn show(step: (Work, Int?)) {

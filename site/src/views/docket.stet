@@ -8,7 +8,7 @@ import ./neighbors { Forecast }
 import ./side_view { SideView }
 import ./words
 
-pub view Docket() {
+pub view Docket(on.finish) {
   <section class="docket panel" aria-label="Verdict" tabindex="-1">
     if session.current is some(index) and session.stand.plot.trees.get(index) is some(tree) {
       <Heading index={index} tree={tree}/>
@@ -16,7 +16,7 @@ pub view Docket() {
       <Verdicts index={index}/>
       if not session.stand.is_cut(index) { <Forecast index={index}/> }
     } else {
-      <Finished/>
+      <Finished on.finish={on.finish()}/>
     }
   </section>
 }
@@ -104,7 +104,7 @@ table held_for(obstacle: Obstacle) -> Str {
   :gap     => "needed to keep a gap closed"
 }
 
-view Finished() {
+view Finished(on.finish) {
   live held = session.queue.held
 
   <div class="finished">
@@ -121,6 +121,7 @@ view Finished() {
         }
       </ul>
     }
+    <button class="primary" on.click={on.finish()}>"See the owner's report"</button>
     <p class="muted">"You can still pick a tree on the plan, to favor it or change its mark."</p>
   </div>
 }

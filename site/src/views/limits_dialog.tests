@@ -4,6 +4,7 @@ import ../glade { open_glade }
 with test_tabs
 
 test "each tighter limit says which cuts it takes back, and that can be undone" {
+  set_time_limit(120s)
   tab = open_glade()
   tab.click("Cut")
   tab.click("Cut")

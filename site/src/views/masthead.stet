@@ -5,17 +5,18 @@ import ./limits_dialog { LimitsDialog }
 import ./plot_dialog { PlotDialog }
 import ./words
 
-pub view Masthead() {
+pub view Masthead(children: view()) {
   var is_choosing_limits = false
   var is_loading = false
   live plot = session.stand.plot
 
-  <header class="masthead">
+  <header class="masthead screen-only">
     <Icon name={icons.trees}/>
     <hgroup>
       <h1>"Cut or Leave This Tree"</h1>
       <p>"{@plot.name} · {words.acres(@plot.bounds)} · {@plot.trees.size.with_noun("tree")}"</p>
     </hgroup>
+    children()
     <div class="row">
       <button
         class="ghost icon"

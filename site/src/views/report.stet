@@ -1,0 +1,67 @@
+// What the owner gets: the harvest, the woods that remain, and the marking list.
+import icons { Icon }
+import extra/data_table { column }
+import ../downloads { download }
+import ../rules/marking_list { marking_list, marking_list_csv }
+import ../session
+import ./mix { SizeChart, SpeciesTable }
+import ./plan { Plan }
+import ./scoreboard { Scoreboard }
+
+pub view Report() {
+  live name = session.stand.plot.name
+  live limits = session.stand.limits
+  live favored = session.stand.marks.count((_, mark) => mark == :favored)
+
+  <article class="report">
+    <header>
+      <hgroup>
+        <h2>"Thinning plan for {@name}"</h2>
+        <p id="summary">
+          "Cut {session.tally.trees_cut} of {session.tally.trees_before.with_noun("tree")}, and favor {@favored}. "
+          "No cut takes the stand below {@limits.min_density} sq ft/acre, opens a gap over {@limits.max_gap_feet} ft, "
+          "or takes a habitat tree or one within {@limits.buffer_feet} ft of a stream."
+        </p>
+      </hgroup>
+      <div class="row screen-only">
+        <button on.click={download("{@name} marking list", marking_list_csv(session.stand))}>
+          <Icon name={icons.download}/>"Download the list"
+        </button>
+        <button class="primary" on.click={Window.print()}>
+          <Icon name={icons.printer}/>"Print"
+        </button>
+      </div>
+    </header>
+    <Scoreboard/>
+    <section class="panel">
+      <h3>"The species that remain, and the timber from each"</h3><SpeciesTable/>
+    </section>
+    <div class="pair">
+      <section class="panel"><h3>"The sizes that remain"</h3><SizeChart/></section>
+      <section class="panel"><h3>"The woods after thinning"</h3><Plan/></section>
+    </div>
+    <section class="panel"><h3>"Marking list"</h3><MarkingList/></section>
+    <p class="muted">
+      "Volumes are estimates from each tree's diameter, height and quality, by the International "
+      "¼-inch rule. Light and wind risk are indexes for comparing choices, and aren't measured."
+    </p>
+  </article>
+}
+
+view MarkingList() {
+  live entries = marking_list(session.stand)
+  live columns = [
+    column("tag", "Tag"), column("mark", "Mark"), column("species", "Species"),
+    column("quality", "Quality"), column("dbh", "Inches"), column("x", "Feet east"),
+    column("y", "Feet north"), column("board_feet", "Board feet"), column("cords", "Cords"),
+  ]
+  live table = data_table.table(@entries, entry => entry.tag, @columns, is_paged: false)
+
+  <data_table.Table
+    table={@table}
+    label="Marking list"
+    empty="No tree is marked to cut or favor yet."
+    cards={false}
+    class="marking-list"
+  />
+}

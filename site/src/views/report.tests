@@ -1,0 +1,53 @@
+import test_tabs { BrowserTab, css }
+import ../glade { open_glade, pick }
+
+with test_tabs
+
+fn thinned_glade() -> BrowserTab {
+  tab = open_glade()
+  tab.click("Cut")
+  tab.click("Cut")
+  pick(tab, 1)
+  tab.click("Favor")
+  pick(tab, 5)
+  tab.click("Leave")
+  tab.click("See the owner's report")
+  tab
+}
+
+test "the marking list has the cut and the favored trees, on the page and in its file" {
+  tab = thinned_glade()
+  rows = [
+    "2,Cut,Red maple,Poor,12.0,60.0,50.0,0,0.25",
+    "3,Cut,Beech,Fair,12.0,50.0,30.0,75,0.00",
+    "1,Favored,Red oak,Good,16.0,50.0,50.0,0,0.00",
+  ]
+  expect tab.texts(css(".marking-list td")).join(",") == rows.join(",")
+  expect tab.has_text(
+    css("#summary"),
+    "Cut 2 of 5 trees, and favor 1. No cut takes the stand below 10 sq",
+  )
+  tab.click("Download the list")
+  expect tab.downloads()[0].body.contains(rows.join("\r\n"))
+}
+
+test "the mix has what remains of each species and size" {
+  // Of 1,008 square inches, 720 are left: 400 of beech, 256 of oak and 64 of hemlock.
+  tab = thinned_glade()
+  expect tab.texts(css(".species-mix td")).join(" ")
+    == [
+      "Beech 56% 54% 1 1 75 0.00",
+      "Red oak 36% 25% 1 0 0 0.00",
+      "Red maple 0% 14% 0 1 0 0.25",
+      "Hemlock 9% 6% 1 0 0 0.00",
+    ].join(" ")
+  expect tab.texts(css(".sizes .count"))
+    == ["0 of 0", "0 of 0", "1 of 1", "0 of 2", "1 of 1", "1 of 1"]
+}
+
+test "the keys give no verdict while the report is showing" {
+  tab = open_glade()
+  tab.click("Owner's report")
+  tab.press("c")
+  expect tab.is_visible("No tree is marked to cut or favor yet.")
+}
