@@ -5,7 +5,8 @@
 :root {
   --font-heading: "Iowan Old Style", "Palatino Linotype", Palatino, Georgia, serif;
   --paper: light-dark(#f5f2e8, #151713);
-  --sunlit: #f7e9b0;
+  --sunlit: #fbf0c2;
+  --buffer: #b5dbe0;
 
   /* These are the colors of a forester's marking paint. */
   --cut: #c8430b;
@@ -15,16 +16,31 @@
 
 html, body { background: var(--paper) }
 
-.species-0 { --foliage: #4c8a45 }
-.species-1 { --foliage: #96b552 }
-.species-2 { --foliage: #c9a94a }
-.species-3 { --foliage: #2f7a6e }
-.species-4 { --foliage: #a67f5b }
-.species-5 { --foliage: #2c5238 }
-.species-6 { --foliage: #8cc4a0 }
-.species-7 { --foliage: #6f7430 }
-.species-8 { --foliage: #a9788c }
-.species-9 { --foliage: #979d94 }
+.species-0 { --foliage: #5a9147 }
+.species-1 { --foliage: #9db955 }
+.species-2 { --foliage: #c7a545 }
+.species-3 { --foliage: #7fb592 }
+.species-4 { --foliage: #7b8339 }
+.species-5 { --foliage: #b98a63 }
+.species-6 { --foliage: #a3a898 }
+.species-7 { --foliage: #2f7468 }
+.species-8 { --foliage: #27503c }
+.species-9 { --foliage: #4d7388 }
+.species-10 { --foliage: #566660 }
+
+.quality-0 { --foliage: #2f7a45 }
+.quality-1 { --foliage: #a9bd84 }
+.quality-2 { --foliage: #a8957f }
+
+.light-0 { --foliage: #2b3f45 }
+.light-1 { --foliage: #35695c }
+.light-2 { --foliage: #62a05a }
+.light-3 { --foliage: #b5c94a }
+.light-4 { --foliage: #f2c230 }
+
+.wind-0 { --foliage: #8db596 }
+.wind-1 { --foliage: #e0b34f }
+.wind-2 { --foliage: #a8324a }
 
 .swatched { display: inline-flex; align-items: center; gap: 0.4em }
 .swatch { flex: none; width: 0.8em; height: 0.8em; border-radius: 50%; background: var(--foliage) }

@@ -5,7 +5,7 @@ import ./rules/stand { Mark }
 import ./session
 import ./views/docket { Docket }
 import ./views/masthead { Masthead }
-import ./views/plan { Plan }
+import ./views/plan_panel { PlanPanel }
 import ./views/report { Report }
 import ./views/scoreboard { Scoreboard }
 
@@ -61,7 +61,7 @@ view Page() {
         } else {
           <div class="marking">
             <Docket on.finish={@screen = :report}/>
-            <Plan/>
+            <PlanPanel/>
             <Scoreboard/>
           </div>
         }

@@ -57,9 +57,9 @@ fn grow(edit rng: random.Rng, position: Point) -> Tree {
   is_wet = is_near_brook(position, 45)
   shares = Species.all.map(it => if is_wet { it.wet_share } else { it.dry_share })
   species = Species.all[rng.weighted(shares) else panic("the shares are positive")]
-  inches = species.inches * (0.5 + 0.5 * rng.float() + 0.85 * rng.float().powi(2))
+  inches = species.inches * (0.55 + 0.5 * rng.float() + 0.45 * rng.float())
   diameter = (inches * F64(inch)).to_int_clamped()
-  quality: Quality = if inches > 8.0 and rng.chance(species.good_odds) {
+  quality: Quality = if inches > max(10.0, 0.9 * species.inches) and rng.chance(species.good_odds) {
     :good
   } else if rng.chance(0.6) {
     :fair
@@ -75,6 +75,6 @@ fn grow(edit rng: random.Rng, position: Point) -> Tree {
     height: usual_height(diameter) + rng.between(-6, 6) * foot,
     crown_radius: usual_crown_radius(species.label, diameter) + rng.between(-5, 10),
     quality,
-    is_habitat: quality == :poor and inches > 14.0 and rng.chance(0.6),
+    is_habitat: quality == :poor and inches > 13.0 and rng.chance(0.6),
   }
 }

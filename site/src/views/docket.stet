@@ -9,7 +9,7 @@ import ./side_view { SideView }
 import ./words
 
 pub view Docket(on.finish) {
-  <section class="docket panel" aria-label="Verdict" tabindex="-1">
+  <section id="docket" class="docket panel" aria-label="Verdict" tabindex="-1">
     if session.current is some(index) and session.stand.plot.trees.get(index) is some(tree) {
       <Heading index={index} tree={tree}/>
       <SideView index={index} tree={tree}/>

@@ -1,7 +1,9 @@
 .plan { display: block; width: 100%; user-select: none }
+.plan.live { height: 100% }
+.plan:not(.live) { pointer-events: none }
 .ground { fill: var(--sunlit) }
 .buffer, .stream { fill: none; stroke-linecap: round }
-.buffer { stroke: #b5dbe0 }
+.buffer { stroke: var(--buffer) }
 .stream { stroke: #2f86b5 }
 
 .crown {
@@ -24,12 +26,21 @@
 .favored { fill: var(--favored); stroke: white; stroke-width: 1.6 }
 .habitat { fill: var(--habitat); stroke: white; stroke-width: 1.4 }
 
+.gap {
+  fill: #fffbe680;
+  stroke: #2b2a20;
+  stroke-width: 1.5px;
+  stroke-dasharray: 4 3;
+  vector-effect: non-scaling-stroke;
+  pointer-events: none;
+}
+
 .ring { color: var(--favored); pointer-events: none }
 .ring.current { color: var(--cut) }
 .ring circle { fill: none; stroke: currentColor; stroke-width: 3.5 }
 .ring .halo { stroke: white; stroke-width: 7 }
 
-.ring text {
+.ring text, .tag {
   fill: currentColor;
   stroke: white;
   stroke-width: 5;
@@ -39,6 +50,8 @@
   font-weight: 700;
   text-anchor: middle;
 }
+
+.tag { color: #8f2e05; stroke-width: 2.5; font-size: 11px }
 
 .scale path { fill: none; stroke: var(--muted-foreground); stroke-width: 1.5 }
 .scale text { fill: var(--muted-foreground); font-size: 14px }

@@ -1,37 +1,60 @@
 // The plot as it's seen from above. SVG's y runs down the screen, so each y here is negated.
-import ../rules/geometry { Rectangle, foot }
+import ../rules/exposure { wind_risk }
+import ../rules/geometry { Point, Rectangle, foot }
 import ../rules/plot { Tree }
 import ../rules/stand { Mark }
 import ../rules/timber { is_conifer }
 import ../session
-import ./colors { species_color }
+import ./colors { Lens, band_for, species_color }
 import ./shapes { crown_outline }
 import ./words
 
-pub view Plan() {
+// The part of the ground that's drawn, which is the plot and a margin. Labels and marks are drawn
+// in multiples of `unit`, so that they're the same size on any plot.
+pub type Frame { left: F64, top: F64, width: F64, height: F64, unit: F64 }
+
+pub fn frame_around(bounds: Rectangle) -> Frame {
+  unit = F64(max(bounds.width(), bounds.depth() * 4 / 3)) / 700.0
+  margin = 32.0 * unit
+  Frame {
+    left: F64(bounds.west) - margin,
+    top: F64(-bounds.north) - margin,
+    width: F64(bounds.width()) + 2.0 * margin,
+    height: F64(bounds.depth()) + 2.4 * margin,
+    unit,
+  }
+}
+
+// How far across and down the picture a point is, from 0 to 1.
+pub fn Frame.share_at(self, point: Point) -> (F64, F64) {
+  ((F64(point.x) - @left) / @width, (F64(-point.y) - @top) / @height)
+}
+
+// A plan that `is_live` shows the tree that's being judged, and lets the forester pick another.
+pub view Plan(lens: Lens, is_live: Bool = false) {
   live bounds = session.stand.plot.bounds
   live trees = session.stand.plot.trees
-
-  // Labels and marks are drawn at this scale, so that they're the same size on any plot.
-  live unit = F64(max(@bounds.width(), @bounds.depth() * 4 / 3)) / 800.0
-  live margin = 30.0 * @unit
-  live shortest_first =
-    List.filled_by(@trees.size, index => index).sorted_by(it => @trees[it].height)
+  live frame = frame_around(@bounds)
+  live shortest_first = List.filled_by(@trees.size, it => it).sorted_by(it => @trees[it].height)
 
   <svg
     class="plan"
+    class.live={is_live}
     role="img"
     aria-label="Plan of the plot"
-    viewBox="{F64(@bounds.west) - @margin} {F64(-@bounds.north) - @margin} {F64(@bounds.width()) + 2.0 * @margin} {F64(@bounds.depth()) + 2.5 * @margin}"
+    viewBox="{@frame.left} {@frame.top} {@frame.width} {@frame.height}"
   >
     <Ground bounds={@bounds}/>
     for index in @shortest_first {
       tree = @trees.get(index) else continue
-      <Crown index={index} tree={tree}/>
+      <Crown index={index} tree={tree} lens={lens}/>
     }
-    for index, tree in @trees key index { <Stem index={index} tree={tree} unit={@unit}/> }
-    <Spotlight unit={@unit}/>
-    <Scale bounds={@bounds} unit={@unit}/>
+    if is_live and session.gap is some(gap) {
+      <circle class="gap" cx={gap.center.x} cy={-gap.center.y} r={gap.radius}/>
+    }
+    for index, tree in @trees key index { <Stem index={index} tree={tree} unit={@frame.unit}/> }
+    if is_live { <Spotlight unit={@frame.unit}/> }
+    <Scale bounds={@bounds} unit={@frame.unit}/>
   </svg>
 }
 
@@ -59,15 +82,26 @@ view Ground(bounds: Rectangle) {
   </svg>
 }
 
-view Crown(index: Int, tree: Tree) {
+fn crown_color(index: Int, tree: Tree, lens: Lens) -> Int {
+  match lens {
+    :species => species_color(tree.species)
+    :quality => Int(tree.quality)
+    :light => Int(band_for(session.conditions[index].light))
+    :wind => Int(wind_risk(tree, session.conditions[index].sides_open))
+  }
+}
+
+view Crown(index: Int, tree: Tree, lens: Lens) {
+  live outline = crown_outline(tree.crown_radius, is_conifer(tree.species), index)
+
   <g transform="translate({tree.position.x} {-tree.position.y})">
     <path
-      class="crown species-{species_color(tree.species)}"
+      class="crown {lens.name}-{crown_color(index, tree, lens)}"
       class.felled={session.stand.is_cut(index)}
       role="presentation"
       data-index={index}
       on.click={session.pick(index)}
-      d={crown_outline(tree.crown_radius, is_conifer(tree.species), index)}
+      d={@outline}
     >
       <title>{words.tree_name(tree)}</title>
     </path>
@@ -89,6 +123,7 @@ view Stem(index: Int, tree: Tree, unit: F64) {
     <title>{words.tree_name(tree)}</title>
     <circle r="9" fill="transparent"/>
     <Paint mark={session.stand.marks.get(index)} is_habitat={tree.is_habitat}/>
+    if session.stand.is_cut(index) { <text class="tag" y="17">{tree.tag}</text> }
   </g>
 }
 

@@ -6,6 +6,7 @@ import ../rules/marking_list { marking_list, marking_list_csv }
 import ../session
 import ./mix { SizeChart, SpeciesTable }
 import ./plan { Plan }
+import ./plan_panel { PlanKey }
 import ./scoreboard { Scoreboard }
 
 pub view Report() {
@@ -38,7 +39,11 @@ pub view Report() {
     </section>
     <div class="pair">
       <section class="panel"><h3>"The sizes that remain"</h3><SizeChart/></section>
-      <section class="panel"><h3>"The woods after thinning"</h3><Plan/></section>
+      <section class="panel">
+        <h3>"The woods after thinning"</h3>
+        <Plan lens={:species}/>
+        <PlanKey lens={:species}/>
+      </section>
     </div>
     <section class="panel"><h3>"Marking list"</h3><MarkingList/></section>
     <p class="muted">

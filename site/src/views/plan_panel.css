@@ -1,0 +1,17 @@
+.plan-panel { display: grid; grid-template: auto minmax(0, 1fr) auto / minmax(0, 1fr); gap: 0.4rem; padding: 0.75rem }
+.controls { display: flex; flex-wrap: wrap; justify-content: space-between; gap: 0.5rem }
+.finder { flex: 0 1 12rem }
+.finder :global(input) { width: 100% }
+.frame { position: relative; min-height: 0 }
+
+.key { display: grid; gap: 0.2rem; color: var(--muted-foreground); font-size: 0.76rem }
+.key ul { display: flex; flex-wrap: wrap; justify-content: center; gap: 0.1rem 0.9rem; margin: 0; padding: 0 }
+.key li { display: flex; align-items: center; gap: 0.35em; margin: 0 }
+.key svg { width: 1.2em }
+.swatch.buffer { border-radius: 2px; background: var(--buffer) }
+.swatch.gap { border: 1.5px dashed var(--foreground) }
+
+@media (width < 60rem) {
+  .frame { height: min(75vw, 70vh) }
+  .finder { flex-grow: 1 }
+}
