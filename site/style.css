@@ -53,7 +53,7 @@ html, body { background: var(--paper) }
 .masthead h1 { font-size: 1.25rem; line-height: 1.2 }
 .masthead p { margin: 0; font-size: 0.8rem; overflow-wrap: anywhere }
 
-.panel { min-width: 0; padding: 1rem; border: 1px solid var(--border); border-radius: 0.8rem; background: var(--card) }
+.panel { --row-background: var(--card); min-width: 0; padding: 1rem; border: 1px solid var(--border); border-radius: 0.8rem; background: var(--card) }
 .eyebrow { color: var(--muted-foreground); font-size: 0.72rem; font-weight: 600; letter-spacing: 0.06em; text-transform: uppercase }
 
 .screen { margin: 0; padding: 0 }

@@ -38,3 +38,19 @@ test "saved work that's damaged is reported" {
   tab.reload()
   expect tab.has_text(css(".app > .alert"), "couldn't be read")
 }
+
+test "both screens fit a phone, and the marking list fits a laptop" {
+  tab = open_tab("/")
+  tab.resize(390, 800)
+  tab.click("Cut")
+  expect not tab.overflows_horizontally(css("html"))
+  tab.click("Owner's report")
+  expect not tab.overflows_horizontally(css("html"))
+  tab.resize(1024, 800)
+  expect not tab.overflows_horizontally(css(".marking-list"))
+}
+
+test "no run of clicks and keys makes the page panic" {
+  set_time_limit(120s)
+  open_glade().run_random_steps(60)
+}

@@ -72,7 +72,7 @@ fn grow(edit rng: random.Rng, position: Point) -> Tree {
     species: species.label,
     position,
     diameter,
-    height: usual_height(diameter) + rng.between(-6, 6) * foot,
+    height: usual_height(diameter) + rng.between(0, 14) * foot,
     crown_radius: usual_crown_radius(species.label, diameter) + rng.between(-5, 10),
     quality,
     is_habitat: quality == :poor and inches > 13.0 and rng.chance(0.6),

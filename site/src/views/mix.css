@@ -1,4 +1,4 @@
-.share { display: inline-grid; grid-template-columns: min(14rem, 20vw) 2.6rem; align-items: center }
+.share { display: grid; grid-template-columns: 1fr 2.6rem; align-items: center }
 .share span { height: 0.6rem; overflow: hidden; border-radius: 3px; background: var(--muted) }
 .share i { display: block; height: 100%; background: var(--foliage) }
 

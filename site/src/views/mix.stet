@@ -39,13 +39,13 @@ pub view SpeciesTable() {
   live rows =
     session.species.map(it => row_for(it, tally_species(session.stand, it), session.tally))
   live columns = [
-    column("species", "Species"),
-    column("share_left", "Share of basal area"),
-    column("share_before", "Before"),
-    column("trees_left", "Trees left"),
-    column("trees_cut", "Cut"),
-    column("board_feet", "Board feet"),
-    column("cords", "Cords"),
+    column("species", "Species", width: 130),
+    column("share_left", "Share of basal area", width: 190),
+    column("share_before", "Before", width: 72),
+    column("trees_left", "Trees left", width: 88),
+    column("trees_cut", "Cut", width: 56),
+    column("board_feet", "Bd ft", width: 68),
+    column("cords", "Cords", width: 68),
   ]
   live table = data_table.table(@rows, row => row.species, @columns, is_paged: false)
 

@@ -39,9 +39,9 @@ fn row_for(stand: Stand, effect: Effect) -> Row {
 pub view Forecast(index: Int) {
   live rows = session.effects.map(effect => row_for(session.stand, effect))
   live columns = [
-    column("name", "Neighbor"),
-    column("light_gain", "Light"),
-    column("open_after", "Open sides, of 8"),
+    column("name", "Neighbor", width: 165),
+    column("light_gain", "Light", width: 90),
+    column("open_after", "Open sides, of 8", width: 125),
   ]
   live table = data_table.table(@rows, row => row.name, @columns, is_paged: false)
 

@@ -7,6 +7,8 @@ h3 { font-size: 1.2rem }
 .pair { display: grid; grid-template-columns: repeat(auto-fit, minmax(min(20rem, 100%), 1fr)); gap: 0.75rem; break-inside: avoid }
 .pair > section { display: flex; flex-direction: column }
 
+.report :global(:is(th, td)) { height: 2.1rem; padding-block: 0.2rem }
+
 @media screen { .report :global(.marking-list) { max-height: 80vh } }
 
 @media print {

@@ -56,9 +56,15 @@ pub view Report() {
 view MarkingList() {
   live entries = marking_list(session.stand)
   live columns = [
-    column("tag", "Tag"), column("mark", "Mark"), column("species", "Species"),
-    column("quality", "Quality"), column("dbh", "Inches"), column("x", "Feet east"),
-    column("y", "Feet north"), column("board_feet", "Board feet"), column("cords", "Cords"),
+    column("tag", "Tag", width: 64),
+    column("mark", "Mark", width: 80),
+    column("species", "Species", width: 124),
+    column("quality", "Quality", width: 72),
+    column("dbh", "Inches", width: 68),
+    column("x", "x, ft", width: 68),
+    column("y", "y, ft", width: 68),
+    column("board_feet", "Bd ft", width: 64),
+    column("cords", "Cords", width: 64),
   ]
   live table = data_table.table(@entries, entry => entry.tag, @columns, is_paged: false)
 
