@@ -47,6 +47,8 @@ html, body { background: var(--paper) }
 
 .app { max-width: 100rem; margin-inline: auto; padding: 0 1.25rem 1rem }
 
+@media (width < 40rem) { .app { padding-inline: 0.6rem } }
+
 .masthead { display: flex; flex-wrap: wrap; align-items: center; gap: 0.5rem 0.75rem; padding-block: 0.7rem }
 .masthead > svg { width: 2rem; height: 2rem; color: var(--primary-text) }
 .masthead hgroup { flex: 1 1 15rem; min-width: 0 }

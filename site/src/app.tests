@@ -44,6 +44,7 @@ test "both screens fit a phone, and the marking list fits a laptop" {
   tab.resize(390, 800)
   tab.click("Cut")
   expect not tab.overflows_horizontally(css("html"))
+  expect not tab.overflows_horizontally(css(".neighbors"))
   tab.click("Owner's report")
   expect not tab.overflows_horizontally(css("html"))
   tab.resize(1024, 800)

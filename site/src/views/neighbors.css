@@ -1,6 +1,6 @@
 .forecast { display: flex; flex: 1 1 0; flex-direction: column; gap: 0.4rem; min-height: 10rem }
 p { margin: 0 }
 .forecast :global(.neighbors) { min-height: 0; max-height: 100%; font-size: 0.82rem }
-.forecast :global(:is(th, td)) { height: 1.8rem; padding-block: 0.1rem }
+.forecast :global(:is(th, td)) { height: 1.8rem; padding: 0.1rem 0.15rem }
 .badge { padding-block: 0; font-size: 0.68rem }
 @media (width < 60rem) { .forecast { flex-basis: 15rem } }

@@ -1,5 +1,6 @@
 // What would change if the current tree were cut.
 import fields
+import icons { Icon }
 import extra/data_table { column }
 import ../rules/exposure { wind_risk }
 import ../rules/forecast { Effect }
@@ -39,9 +40,9 @@ fn row_for(stand: Stand, effect: Effect) -> Row {
 pub view Forecast(index: Int) {
   live rows = session.effects.map(effect => row_for(session.stand, effect))
   live columns = [
-    column("name", "Neighbor", width: 165),
-    column("light_gain", "Light", width: 90),
-    column("open_after", "Open sides, of 8", width: 125),
+    column("name", "Neighbor", width: 158),
+    column("light_gain", "Light", width: 80),
+    column("open_after", "Open sides", width: 88),
   ]
   live table = data_table.table(@rows, row => row.name, @columns, is_paged: false)
 
@@ -73,7 +74,11 @@ view Cell(row: Row, field: Str) {
     }
     "light_gain" => <Change now={row.light_now} after={row.light_now + row.light_gain} unit="%"/>
     else => {
-      if row.is_at_risk { <span class="badge warning">"wind risk"</span> " " }
+      if row.is_at_risk {
+        <span class="badge warning" data-tip="High wind risk after this cut">
+          <Icon name={icons.wind}/><span class="sr-only">"wind risk"</span>
+        </span> " "
+      }
       <Change now={row.open_now} after={row.open_after}/>
     }
   }

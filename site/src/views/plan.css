@@ -35,12 +35,12 @@
   pointer-events: none;
 }
 
-.ring { color: var(--favored); pointer-events: none }
-.ring.current { color: var(--cut) }
+.ring, .ring-tag { color: var(--favored); pointer-events: none }
+.current { color: var(--cut) }
 .ring circle { fill: none; stroke: currentColor; stroke-width: 3.5 }
 .ring .halo { stroke: white; stroke-width: 7 }
 
-.ring text, .tag {
+.ring-tag, .tag {
   fill: currentColor;
   stroke: white;
   stroke-width: 5;

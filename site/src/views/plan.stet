@@ -117,7 +117,7 @@ view Stem(index: Int, tree: Tree, unit: F64) {
     class="stem"
     role="presentation"
     data-index={index}
-    transform="translate({tree.position.x} {-tree.position.y}) scale({@scale})"
+    transform={at_stem(tree, @scale)}
     on.click={session.pick(index)}
   >
     <title>{words.tree_name(tree)}</title>
@@ -142,23 +142,33 @@ pub view Paint(mark: Mark?, is_habitat: Bool = false) {
 
 // Rings the tree that's being judged, and the good neighbor that it crowds.
 view Spotlight(unit: F64) {
-  if session.crowded is some(index) { <Ring index={index} unit={unit} is_current={false}/> }
-  if session.current is some(index) { <Ring index={index} unit={unit} is_current={true}/> }
+  live ringed = [session.crowded, session.current].filter_map(index => index)
+
+  for index in @ringed {
+    tree = session.stand.plot.trees.get(index) else continue
+    radius = F64(tree.crown_radius) / unit + 2.0
+    <g class="ring" class.current={session.current == index} transform={at_stem(tree, unit)}>
+      <circle class="halo" r={radius}/>
+      <circle r={radius}/>
+    </g>
+  }
+
+  // The tags go over both rings, since those usually overlap.
+  for index in @ringed {
+    tree = session.stand.plot.trees.get(index) else continue
+    <text
+      class="ring-tag"
+      class.current={session.current == index}
+      y="-9"
+      transform={at_stem(tree, unit)}
+    >
+      {tree.tag}
+    </text>
+  }
 }
 
-view Ring(index: Int, unit: F64, is_current: Bool) {
-  tree = session.stand.plot.trees.get(index) else return
-  radius = F64(tree.crown_radius) / unit + 2.0
-
-  <g
-    class="ring"
-    class.current={is_current}
-    transform="translate({tree.position.x} {-tree.position.y}) scale({unit})"
-  >
-    <circle class="halo" r={radius}/>
-    <circle r={radius}/>
-    <text y="-9">{tree.tag}</text>
-  </g>
+fn at_stem(tree: Tree, scale: F64) -> Text {
+  "translate({tree.position.x} {-tree.position.y}) scale({scale})"
 }
 
 view Scale(bounds: Rectangle, unit: F64) {

@@ -10,7 +10,7 @@ test "the plan has north at the top, and rings the tree and the neighbor that it
   expect (tab.attribute(css(".ring.current"), "transform") else "").starts_with(
     "translate(500 -300)"
   )
-  expect tab.texts(css(".ring text")) == ["1", "3"]
+  expect tab.texts(css(".ring-tag")) == ["1", "3"]
   expect tab.attribute(css(".plan .buffer"), "d") == "M0,-900L1000,-900"
   expect tab.attribute(css(".plan .buffer"), "stroke-width") == "500"
 }
