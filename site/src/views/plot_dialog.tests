@@ -33,3 +33,19 @@ test "a bad file after a good one can't be loaded" {
   tab.click("Cancel")
   expect heading(tab) == "Red maple 2"
 }
+
+test "the largest plot can be loaded and marked" {
+  set_time_limit(120s)
+  rows = List.filled_by(1000, n => {
+    quality = if n % 7 == 0 { "good" } else { "fair" }
+    mark = if n % 7 == 3 { "cut" } else { "" }
+    "{n},Ash,{n % 40 * 16 + n % 3},{n / 40 * 16 + n % 5},{8 + n % 9},{quality},,{mark}\n"
+  })
+
+  tab = open_glade(min_density: 80, max_gap_feet: 30)
+  tab.click("Load a plot")
+  drop(tab, "big.csv", "tag,species,x,y,dbh,quality,habitat,mark\n" + rows.join(""))
+  tab.click("Load")
+  for _ in 0..5 { tab.press("c") }
+  expect tab.count(css(".crown.felled")) == 143 + 5
+}
