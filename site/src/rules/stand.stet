@@ -207,6 +207,8 @@ pub fn Stand.set_mark(edit self, index: Int, mark: Mark?) {
 // Gives the verdicts in order, and leaves out any that are refused or name no tree. So when the
 // limits are tightened, the earliest cuts are the ones that stay.
 pub fn Stand.marked(take plot: Plot, limits: Limits, marks: Map<Int, Mark>) -> Stand {
+  claim result.plot == plot and result.limits == limits
+
   var stand = Stand(plot, limits)
   for index, mark in marks {
     if 0 <= index < stand.plot.trees.size {
