@@ -76,6 +76,7 @@ fn covers(circle: Circle, area: Rectangle) -> Bool {
       point.distance_squared(circle.center) <= square(farthest_x) + square(farthest_y)
     }
   } by {
+    // No point of the area is farther off than its farthest edge, either way.
     squares_grow(point.x - circle.center.x, farthest_x)
     squares_grow(point.y - circle.center.y, farthest_y)
   }

@@ -42,8 +42,6 @@ pub fn light_percent(stand: Stand, index: Int, without: Int? = none) -> Int {
 
   var total = 0
   for rival in 0..stand.plot.trees.size {
-    invariant total == crowding_by_standing(stand, index, without, rival)
-
     if without != rival { total += competition(stand, rival, index) }
   }
 

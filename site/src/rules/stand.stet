@@ -118,11 +118,7 @@ fn Stand.standing_stems(self) -> Int {
   claim result == @stems_left()
 
   var stems = 0
-  for index in 0..@plot.trees.size {
-    invariant stems == uncut_stems(@plot.trees, @marks, index)
-
-    stems += @standing_stem(index)
-  }
+  for index in 0..@plot.trees.size { stems += @standing_stem(index) }
 
   stems
 }
@@ -140,12 +136,6 @@ pub fn Stand.others(self, index: Int) -> List<Tree> {
 
   var others = List<Tree>()
   for at, tree in @plot.trees {
-    invariant every done in 0..at {
-      done == index or @is_cut(done) or others.has(@plot.trees[done])
-    }
-
-    invariant every found in others { @stands_among(found, index, at) }
-
     if at != index and not @is_cut(at) { others.push(tree) }
   }
 
