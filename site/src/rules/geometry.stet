@@ -2,6 +2,8 @@
 // ever passed by a rounding error.
 import json { Json }
 
+part proofs/geometry
+
 pub const foot = 10
 
 // How far a position may be from the plot's origin, each way.
@@ -43,8 +45,25 @@ pub fn Rectangle.has(self, point: Point) -> Bool {
 
 pub fn Circle.has(self, point: Point) -> Bool { point.distance_squared(@center) <= square(@radius) }
 
+// A fraction of the way along a segment. It can be as fine as you like, so it reaches the places
+// that lie between whole tenths of a foot.
+pub spec data Fraction { part: Int, whole: Int }
+
+// Whether the place that's this far along the segment is within `reach` of `point`.
+pub spec fn Segment.passes_near(self, point: Point, reach: Int, way: Fraction) -> Bool {
+  // Each length is multiplied by `whole`, so nothing is rounded.
+  (part, whole) = (way.part, way.whole)
+  east = (whole - part) * @from.x + part * @to.x - whole * point.x
+  north = (whole - part) * @from.y + part * @to.y - whole * point.y
+  whole > 0 and 0 <= part <= whole and east * east + north * north <= whole * whole * reach * reach
+}
+
 // Whether any part of the segment is in the circle.
 pub fn Circle.touches(self, segment: Segment) -> Bool {
+  claim result == any way: Fraction { segment.passes_near(@center, @radius, way) }
+
+  prove @has(segment.from) == segment.passes_near(@center, @radius, Fraction { part: 0, whole: 1 })
+  prove @has(segment.to) == segment.passes_near(@center, @radius, Fraction { part: 1, whole: 1 })
   if @has(segment.from) or @has(segment.to) { return true }
 
   (run_x, run_y) = (segment.to.x - segment.from.x, segment.to.y - segment.from.y)
@@ -54,5 +73,15 @@ pub fn Circle.touches(self, segment: Segment) -> Bool {
   // These place the center along the segment and to one side of it, both times its length.
   along = offset_x * run_x + offset_y * run_y
   aside = offset_x * run_y - offset_y * run_x
-  0 < along < length_squared and square(aside) <= square(@radius) * length_squared
+  is_near = 0 < along < length_squared and square(aside) <= square(@radius) * length_squared
+  proof three_places_suffice(segment, @center, @radius, Fraction {
+    part: along,
+    whole: length_squared,
+  })
+
+  prove every way: Fraction { is_near or not segment.passes_near(@center, @radius, way) } by {
+    three_places_suffice(segment, @center, @radius, way)
+  }
+
+  is_near
 }

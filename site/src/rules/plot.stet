@@ -1,6 +1,6 @@
 // What the forester measured, and the limits that she chose.
 import json { Json }
-import ./geometry { Circle, Point, Rectangle, Segment, foot }
+import ./geometry { Circle, Fraction, Point, Rectangle, Segment, foot }
 
 pub table Quality | label: Str {
   good            | "Good"
@@ -57,6 +57,11 @@ pub fn Tree.crown_with(self, margin: Int) -> Circle {
 }
 
 pub fn Plot.is_in_buffer(self, tree: Tree, buffer_feet: BufferFeet) -> Bool {
+  // Some place along some stream is that close to the stem.
+  claim result == any stream in @streams {
+    any way: Fraction { stream.passes_near(tree.position, buffer_feet * foot, way) }
+  }
+
   around_stem = Circle { center: tree.position, radius: buffer_feet * foot }
   @streams.any(segment => around_stem.touches(segment))
 }
