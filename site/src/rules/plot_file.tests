@@ -29,6 +29,25 @@ test "a file has trees, corners and streams, however it's capitalized and separa
   expect survey.marks.get(0) == Mark.favored
 }
 
+fn is_read_as_habitat(word: Str) -> Bool {
+  read_survey("Lot", headings + "1,Ash,10,10,12,good,{word}").plot.trees[0].is_habitat
+}
+
+test "each way of writing yes makes a habitat tree, and each way of writing no doesn't" {
+  for word in ["yes", "y", "x", "true", "1", "YES", "Y", "X", "TRUE", " x "] {
+    expect is_read_as_habitat(word)
+  }
+
+  for word in ["no", "n", "", "false", "0", "No", "N", "FALSE", " "] {
+    expect not is_read_as_habitat(word)
+  }
+}
+
+test "a habitat cell that's unclear, or has slipped a column, is never taken for a no" {
+  word = each("den", "?", "2", "t", "yes?", "✓", "-", ",yes")
+  expect is_read_as_habitat(word) fails Unreadable { .. }
+}
+
 test "with no corners, the plot reaches five feet past its trees" {
   survey = read_survey("Lot", headings + "1,Ash,10,2000,12,good,")
   expect survey.plot.bounds == Rectangle { west: 50, south: 19_950, east: 150, north: 20_000 }
