@@ -24,6 +24,9 @@ type Draft {
 // The habitat column has to be there, or a misspelled heading would leave those trees unprotected.
 const required_columns: List<Text> = ["tag", "species", "x", "y", "dbh", "quality", "habitat"]
 
+const not_a_rectangle = "The corners must make a rectangle whose sides run along x and y. "
+  + "Give two opposite corners, or all four."
+
 fn unreadable(problem: Str) -> Unreadable { Unreadable { problems: [problem] } }
 
 // A file with any bad row is refused whole, since a missing tree would skew all that's around it.
@@ -33,9 +36,10 @@ pub fn read_survey(name: Str, text: Str) -> Survey {
 
   has_corners = not draft.corners.is_empty()
   stems = draft.trees.map(tree => tree.position)
-  bounds = if has_corners { bounds_of(draft.corners, 0) } else { bounds_of(stems, 5 * foot) }
-  if bounds.area() == 0 {
-    fail unreadable("Give two opposite corners of the plot, or none.")
+  bounds = if has_corners {
+    rectangle_from(draft.corners) else fail unreadable(not_a_rectangle)
+  } else {
+    bounds_of(stems, 5 * foot)
   }
 
   if draft.trees.first_where(tree => not bounds.has(tree.position)) is some(stray) {
@@ -150,6 +154,50 @@ fn capitalized(name: Str) -> Text {
   lower = name.lower_ascii()
   initial = lower.first_bytes(1)
   initial.upper_ascii() + lower[initial.size..]
+}
+
+// The box around any other shape would be too large, and so would understate the density.
+fn rectangle_from(stakes: [Point]) -> Rectangle? {
+  require not stakes.is_empty()
+  claim every bounds: Rectangle { (result == bounds) == stake_out(stakes, bounds) }
+
+  around = bounds_of(stakes, 0)
+  if around.west == around.east or around.south == around.north { return none }
+  (southwest, southeast) =
+    (Point { x: around.west, y: around.south }, Point { x: around.east, y: around.south })
+  (northwest, northeast) =
+    (Point { x: around.west, y: around.north }, Point { x: around.east, y: around.north })
+  is_diagonal = stakes.all(it => it == southwest or it == northeast)
+    or stakes.all(it => it == northwest or it == southeast)
+  is_outline = [southwest, southeast, northwest, northeast].all(it => stakes.has(it))
+    and not stakes.any(
+      it => around.west < it.x < around.east and around.south < it.y < around.north
+    )
+  if is_diagonal or is_outline { around } else { none }
+}
+
+// Whether the stakes are at just two opposite corners, or at all four with any others on the sides.
+spec fn stake_out(stakes: [Point], bounds: Rectangle) -> Bool {
+  Rectangle { west, south, east, north } = bounds
+  are_all_round = is_staked(stakes, west, south)
+    and is_staked(stakes, east, south)
+    and is_staked(stakes, west, north)
+    and is_staked(stakes, east, north)
+    and every it in stakes {
+      bounds.has(it) and (it.x == west or it.x == east or it.y == south or it.y == north)
+    }
+
+  are_opposite = are_just(stakes, Point { x: west, y: south }, Point { x: east, y: north })
+    or are_just(stakes, Point { x: west, y: north }, Point { x: east, y: south })
+  west < east and south < north and (are_all_round or are_opposite)
+}
+
+spec fn is_staked(stakes: [Point], x: Coordinate, y: Coordinate) -> Bool {
+  stakes.has(Point { x, y })
+}
+
+spec fn are_just(stakes: [Point], one: Point, other: Point) -> Bool {
+  stakes.has(one) and stakes.has(other) and every it in stakes { it == one or it == other }
 }
 
 fn bounds_of(points: [Point], margin: Int) -> Rectangle {

@@ -48,6 +48,35 @@ test "a habitat cell that's unclear, or has slipped a column, is never taken for
   expect is_read_as_habitat(word) fails Unreadable { .. }
 }
 
+fn staked_at(corners: Str) -> Text {
+  rows = corners.words().list().map(place => ",corner,{place},,,\n")
+  headings + rows.join("") + "1,Ash,100,50,12,good,"
+}
+
+test "two opposite corners or all four give the plot's area, in any order" {
+  corners = each(
+    "0,0 200,100",
+    "200,0 0,100",
+    "0,0 200,100 0,100 200,0",
+    "0,0 100,0 200,0 200,100 0,100 0,0",
+  )
+  bounds = read_survey("Lot", staked_at(corners)).plot.bounds
+  expect bounds == Rectangle { west: 0, south: 0, east: 2000, north: 1000 }
+  expect bounds.area() == 20_000 * foot * foot
+}
+
+test "corners that enclose less than the box around them are refused" {
+  corners = each(
+    "100,0 200,100 100,200 0,100",              // A square that's turned
+    "0,0 200,0 0,200",                          // A triangle
+    "0,0 200,0 150,100 50,100",                 // A trapezoid
+    "0,0 200,0 200,100 100,100 100,200 0,200",  // An L
+    "0,0 200,0 200,200 100,100 0,200",          // A square with a notch
+    "0,50 200,50",                              // A line
+  )
+  expect problems_in(staked_at(corners)) == [not_a_rectangle]
+}
+
 test "with no corners, the plot reaches five feet past its trees" {
   survey = read_survey("Lot", headings + "1,Ash,10,2000,12,good,")
   expect survey.plot.bounds == Rectangle { west: 50, south: 19_950, east: 150, north: 20_000 }
@@ -69,7 +98,7 @@ test "a file that makes no plot is refused" {
   expect problems_in(headings) == ["There are no trees in it."]
   expect problems_in("tag,species,x,y,quality")
     == ["The first row needs these headings: dbh, habitat."]
-  expect problems_in(ash + ",corner,0,0,,,") == ["Give two opposite corners of the plot, or none."]
+  expect problems_in(ash + ",corner,0,0,,,") == [not_a_rectangle]
   expect problems_in(ash + ",corner,0,0,,,\n,corner,5,5,,,")
     == ["Tree 1 is outside the plot's corners."]
   expect problems_in(ash + "a,stream,0,0,,,")

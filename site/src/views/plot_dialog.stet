@@ -128,7 +128,7 @@ view FileFormat() {
     <li>
       "Two "
       <b>"corner"</b>
-      " rows give the plot's rectangle, and "
+      " rows give the plot's rectangle, whose sides run along x and y, and "
       <b>"stream"</b>
       " rows trace a stream."
     </li>

@@ -34,6 +34,21 @@ test "a bad file after a good one can't be loaded" {
   expect heading(tab) == "Red maple 2"
 }
 
+test "the area is the one that the corners give, or else the page says why not" {
+  tab = open_glade()
+  tab.click("Load a plot")
+  drop(tab, "Lot.csv", back_lot)
+  expect tab.has_text(css(".preview"), "It has no corners")
+  drop(tab, "Staked.csv", back_lot + "\n,corner,0,0,,,,\n,corner,200,100,,,,")
+  expect tab.has_text(css(".preview"), "on 0.46 acres, at 10.2 sq ft/acre")
+  expect not tab.has_text(css(".preview"), "It has no corners")
+
+  turned = ["100,0", "200,100", "100,200", "0,100"].map(place => "\n,corner,{place},,,,")
+  drop(tab, "Turned.csv", back_lot + turned.join(""))
+  expect tab.has_text(css(".problems"), "The corners must make a rectangle")
+  expect tab.is_disabled("Load")
+}
+
 test "the largest plot can be loaded and marked" {
   set_time_limit(120s)
   rows = List.filled_by(1000, n => {
