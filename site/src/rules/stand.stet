@@ -5,6 +5,8 @@ import ./gaps { find_gap }
 import ./geometry { Point }
 import ./plot { Limits, Plot, Tree }
 
+part proofs/stand
+
 pub table Mark | label: Str {
   cut          | "Cut"
   leave        | "Leave"
@@ -198,13 +200,49 @@ pub fn Stand.set_mark(edit self, index: Int, mark: Mark?) {
 // limits are tightened, the earliest cuts are the ones that stay.
 pub fn Stand.marked(take plot: Plot, limits: Limits, marks: Map<Int, Mark>) -> Stand {
   claim result.plot == plot and result.limits == limits
+  claim result.keeps_what_it_can_of(marks)
 
   var stand = Stand(plot, limits)
   for index, mark in marks {
+    invariant stand.plot == old plot and stand.limits == limits
+    invariant every at in 0..stand.plot.trees.size {
+      if _rest.has(at) { not stand.marks.has(at) } else { stand.keeps_if_it_can(at, marks.get(at)) }
+    }
+
     if 0 <= index < stand.plot.trees.size {
+      spec before = stand
       stand.set_mark(index, mark) catch _ { continue }
+
+      // A cut that was refused earlier would still be refused.
+      prove every at in 0..stand.plot.trees.size {
+        if stand.may_cut(at) { before.may_cut(at) }
+      } by {
+        fewer_cuts_allow_more(before, stand, at)
+      }
     }
   }
 
   stand
+}
+
+// Whether each tree has just the mark that it has in `marks`, but for cuts that the limits forbid.
+pub spec fn Stand.keeps_what_it_can_of(self, marks: Map<Int, Mark>) -> Bool {
+  every index in 0..@plot.trees.size { @keeps_if_it_can(index, marks.get(index)) }
+}
+
+pub spec fn Stand.keeps_if_it_can(self, index: Int, mark: Mark?) -> Bool {
+  require 0 <= index < @plot.trees.size
+
+  @marks.get(index) == mark or (mark == Mark.cut and not @marks.has(index) and not @may_cut(index))
+}
+
+// When a stand's own marks are given afresh, in any order, not one is lost.
+pub proof fn marks_are_restored(saved: Stand, restored: Stand) {
+  require restored.plot == saved.plot and restored.limits == saved.limits
+  require restored.keeps_what_it_can_of(saved.marks)
+  claim every index in 0..saved.plot.trees.size {
+    restored.marks.get(index) == saved.marks.get(index)
+  } by {
+    fewer_cuts_allow_more(restored, saved, index)
+  }
 }

@@ -46,3 +46,10 @@ test "tighter limits take back the latest cuts, and keep the other verdicts" {
   tighter = Stand.marked(stand.plot, Limits { ..loose, min_density: 10 }, stand.marks)
   expect tighter.marks.keys() == [2, 3]
 }
+
+test "a mark that's refused or names no tree doesn't stop the ones after it" {
+  plot = square_plot([tree_at(20, 50, is_habitat: true)][..] + row_of_four())
+  given = [(-1, Mark.cut), (0, Mark.cut), (5, Mark.leave), (4, Mark.cut), (1, Mark.leave)]
+  stand = Stand.marked(plot, loose, Map.of(given, it => it))
+  expect stand.marks.keys() == [4, 1] and stand.marks.values() == [:cut, :leave]
+}

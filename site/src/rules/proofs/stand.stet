@@ -1,0 +1,40 @@
+// Why a cut that the limits allow is still allowed when fewer other trees are cut.
+part of stand
+
+// Whether `lighter` is the same plot under the same limits, and cuts no tree that `heavier`
+// doesn't.
+spec fn is_lighter(lighter: Stand, heavier: Stand) -> Bool {
+  lighter.plot == heavier.plot
+    and lighter.limits == heavier.limits
+    and every index in 0..lighter.plot.trees.size {
+      if lighter.is_cut(index) { heavier.is_cut(index) }
+    }
+}
+
+proof fn fewer_cuts_leave_more(
+  trees: [Tree],
+  few: Map<Int, Mark>,
+  many: Map<Int, Mark>,
+  index: Int,
+  count: Int,
+) {
+  require 0 <= index < trees.size and 0 <= count <= trees.size
+  require every at in 0..trees.size {
+    if few.get(at) == Mark.cut { many.get(at) == Mark.cut }
+  }
+
+  spec extra = uncut_stem(trees[index], few.get(index)) - uncut_stem(trees[index], many.get(index))
+  claim uncut_stems(trees, few, count)
+    >= uncut_stems(trees, many, count) + (if index < count { extra } else { 0 })
+
+  if count > 0 { fewer_cuts_leave_more(trees, few, many, index, count - 1) }
+}
+
+proof fn fewer_cuts_allow_more(lighter: Stand, heavier: Stand, index: Int) {
+  require is_lighter(lighter, heavier) and 0 <= index < lighter.plot.trees.size
+  claim if heavier.is_cut(index) or heavier.may_cut(index) { lighter.may_cut(index) }
+
+  fewer_cuts_leave_more(
+    lighter.plot.trees, lighter.marks, heavier.marks, index, lighter.plot.trees.size,
+  )
+}
