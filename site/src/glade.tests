@@ -8,7 +8,7 @@ import test_tabs { BrowserTab, css, open_blank_tab }
 import ./rules/fixtures { at, square_plot, tree_at }
 import ./rules/geometry { Segment }
 import ./rules/plot { Limits, Tree }
-import ./session { Work }
+import ./rules/work { Work }
 
 pub fn open_glade(min_density: Int = 10, max_gap_feet: Int = 200) -> BrowserTab {
   trees = [

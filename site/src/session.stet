@@ -1,5 +1,4 @@
 // The forester's work, which is saved in the browser, and the tree that she's looking at.
-import json { Json }
 import storage
 import extra/undo { History }
 import ./rules/forecast { Effect, conditions_in, effects_of_cutting, gap_from_cutting }
@@ -8,10 +7,8 @@ import ./rules/plot { Limits, Plot }
 import ./rules/queue { case_against, queue_for }
 import ./rules/stand { Mark, Stand }
 import ./rules/tally { species_of, tally_all }
+import ./rules/work { Work }
 import ./sample { sample_plot }
-
-pub data Work { plot: Frozen<Plot>, limits: Limits = Limits {}, marks: Map<Int, Mark> = Map() }
-pub Work is Json
 
 live saved = storage.slot(
   "thinning",
@@ -28,8 +25,7 @@ pub live is_unreadable = @saved.is_unreadable
 // A tree that she chose herself, in place of the queue's.
 pub var picked: Int? = none
 
-// The saved verdicts are given afresh, so even ones that were edited by hand keep to the limits.
-pub live stand = Stand.marked(@saved.value.plot.value, @saved.value.limits, @saved.value.marks)
+pub live stand = @saved.value.stand()
 pub live conditions = conditions_in(@stand)
 pub live tally = tally_all(@stand)
 
@@ -67,22 +63,14 @@ pub fn pick(index: Int?) { @picked = index }
 // Gives the current tree its verdict, unless that's a cut that the limits forbid.
 pub fn give(mark: Mark?) {
   index = @current else return
-  var next = copy @stand
-  next.set_mark(index, mark) catch _ { return }
-  commit(Work { ..@saved.value, marks: next.marks })
+  next = @saved.value.with_verdict(@stand, index, mark) catch _ { return }
+  commit(next)
 }
 
-pub fn set_limits(limits: Limits) {
-  commit(Work {
-    ..@saved.value,
-    limits,
-    marks: Stand.marked(@stand.plot, limits, @stand.marks).marks,
-  })
-}
+pub fn set_limits(limits: Limits) { commit(Work.within(limits, @plot, @stand.marks)) }
 
 pub fn load(plot: Plot, marks: Map<Int, Mark>) {
-  limits = @stand.limits
-  commit(Work { plot: Frozen.of(plot), limits, marks: Stand.marked(plot, limits, marks).marks })
+  commit(Work.within(@stand.limits, Frozen.of(plot), marks))
 }
 
 fn commit(work: Work) {

@@ -245,4 +245,11 @@ pub proof fn marks_are_restored(saved: Stand, restored: Stand) {
   } by {
     fewer_cuts_allow_more(restored, saved, index)
   }
+
+  claim every index in 0..saved.plot.trees.size {
+    restored.may_cut(index) == saved.may_cut(index)
+  } by {
+    fewer_cuts_allow_more(restored, saved, index)
+    fewer_cuts_allow_more(saved, restored, index)
+  }
 }

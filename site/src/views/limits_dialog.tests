@@ -1,5 +1,5 @@
 import test_tabs { css }
-import ../glade { open_glade }
+import ../glade { open_glade, pick }
 
 with test_tabs
 
@@ -20,6 +20,20 @@ test "each tighter limit says which cuts it takes back, and that can be undone" 
   expect tab.count(css(".crown.felled")) == left
   tab.click("Undo")
   expect tab.count(css(".crown.felled")) == 2
+}
+
+test "the latest cut is taken back even after a reload, and looser limits don't make it again" {
+  tab = open_glade()
+  pick(tab, 3)
+  tab.click("Cut")
+  tab.click("Cut")
+  tab.reload()
+  for density in ["18", "10"] {
+    tab.click("Limits")
+    tab.type(css("#least-density"), density)
+    tab.click("Apply")
+    expect tab.texts(css(".plan .tag")) == ["3"]
+  }
 }
 
 test "a limit that's blank or out of range isn't applied, and Cancel forgets it" {

@@ -1,0 +1,48 @@
+// The forester's work as it's saved, and each change that she can make to it. The page shows
+// `Work.stand`, so the claims here compare what she sees before a change with what she sees after.
+import json { Json }
+import ./plot { Limits, Plot }
+import ./stand { Mark, Stand, marks_are_restored }
+
+pub data Work { plot: Frozen<Plot>, limits: Limits = Limits {}, marks: Map<Int, Mark> = Map() }
+pub Work is Json
+
+// The saved verdicts are given afresh, so even ones that were edited by hand keep to the limits.
+pub fn Work.stand(self) -> Stand { Stand.marked(@plot.value, @limits, @marks) }
+
+// Gives a tree its verdict, or with none takes that away. The page passes the stand that it has
+// already worked out, since doing that again would slow each verdict.
+pub fn Work.with_verdict(self, shown: Stand, index: Int, mark: Mark?) -> Work {
+  require 0 <= index < shown.plot.trees.size
+  require shown.plot == @plot.value and shown.limits == @limits
+  claim fails == (mark == Mark.cut and not shown.may_cut(index))
+  claim if succeeds and result.stand() returns next {
+    next.plot == shown.plot
+      and next.limits == shown.limits
+      and next.marks.get(index) == mark
+      and every other in 0..shown.plot.trees.size {
+        other == index or next.marks.get(other) == shown.marks.get(other)
+      }
+  }
+
+  var changed = copy shown
+  changed.set_mark(index, mark)
+  spec saved = changed
+  work = Work { ..self, marks: changed.marks }
+  proof if work.stand() returns next { marks_are_restored(saved, next) }
+  work
+}
+
+// The work for a plot that's just been loaded, or given new limits. A cut that the limits forbid
+// isn't saved, so it can't come back unasked.
+pub fn Work.within(limits: Limits, take plot: Frozen<Plot>, marks: Map<Int, Mark>) -> Work {
+  claim if result.stand() returns next {
+    next.plot == plot.value and next.limits == limits and next.keeps_what_it_can_of(marks)
+  }
+
+  kept = Stand.marked(plot.value, limits, marks)
+  spec saved = kept
+  work = Work { plot, limits, marks: kept.marks }
+  proof if work.stand() returns next { marks_are_restored(saved, next) }
+  work
+}
