@@ -16,6 +16,12 @@ test "only the cut trees are harvested, and each is counted by its species and i
   expect SizeClass.all.map(size => tally_size(stand, size).trees_before) == [0, 0, 0, 1, 2, 0]
 }
 
+test "each size class begins and ends where its label says" {
+  diameters = [49, 50, 79, 80, 109, 110, 149, 150, 199, 200]
+  stand = stand_of(diameters.map(diameter => Tree { ..tree_at(50, 50), diameter }))
+  expect SizeClass.all.map(size => tally_size(stand, size).trees_before) == [1, 2, 2, 2, 2, 1]
+}
+
 test "the sizes add up to the whole stand" (grove: Grove) {
   var stand = Stand(grown_plot(grove), loose)
   for index in 0..grove.size by 2 {

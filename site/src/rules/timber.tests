@@ -1,4 +1,5 @@
 import ./fixtures { tree_at }
+import ./plot { Quality }
 
 test "sawtimber is close to the published table" {
   // The table gives 180 board feet for two logs at 16 inches, and 56 for one log at 12 inches.
@@ -16,6 +17,33 @@ test "a poor or small stem is cordwood, and a sapling is nothing" {
 test "a conifer makes sawlogs at a smaller size" {
   expect volume_of(tree_at(0, 0, inches: 9, species: "White Pine")).board_feet > 0
   expect is_conifer("Douglas-fir") and is_conifer("Pine, red") and not is_conifer("Fire cherry")
+}
+
+type Product = sawlogs | cordwood | nothing
+
+fn product_of(species: Str, quality: Quality, diameter: Diameter, height: Height) -> Product {
+  volume = volume_of(Tree { ..tree_at(0, 0, quality, species: species), diameter, height })
+  expect volume.board_feet == 0 or volume.cords == 0
+  if volume.board_feet > 0 { :sawlogs } else if volume.cords > 0 { :cordwood } else { :nothing }
+}
+
+// Each pair of rows is a tenth of an inch or of a foot apart, on either side of a threshold.
+test product_of {
+  "Red oak", :good, 109, 600 => :cordwood
+  "Red oak", :good, 110, 600 => :sawlogs
+  "Hemlock", :fair, 89, 600  => :cordwood
+  "Hemlock", :fair, 90, 600  => :sawlogs
+  "Red oak", :poor, 49, 600  => :nothing
+  "Red oak", :poor, 50, 600  => :cordwood
+  "Red oak", :good, 160, 319 => :cordwood
+  "Red oak", :good, 160, 320 => :sawlogs
+  "Red oak", :fair, 160, 399 => :cordwood
+  "Red oak", :fair, 160, 400 => :sawlogs
+}
+
+test "a stem is counted in half logs, up to four logs" {
+  expect [47, 48, 127, 128, 350].map(feet => logs(tree_at(0, 0, :good, height: feet)))
+    == [1.0, 1.5, 3.5, 4.0, 4.0]
 }
 
 test "no tree has a negative volume, or an impossible estimate" (tree: Tree) {
