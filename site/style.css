@@ -46,6 +46,7 @@ html, body { background: var(--paper) }
 .swatch { flex: none; width: 0.8em; height: 0.8em; border-radius: 50%; background: var(--foliage) }
 
 .app { max-width: 100rem; margin-inline: auto; padding: 0 1.25rem 1rem }
+.app > .alert { position: sticky; top: 0; z-index: 5; margin-block: 0 0.75rem }
 
 @media (width < 40rem) { .app { padding-inline: 0.6rem } }
 

@@ -8,6 +8,7 @@ import ./views/masthead { Masthead }
 import ./views/plan_panel { PlanPanel }
 import ./views/report { Report }
 import ./views/scoreboard { Scoreboard }
+import ./views/storage_warnings { StorageWarnings }
 
 table Screen | label: Str {
   marking    | "Marking"
@@ -49,11 +50,7 @@ view Page() {
         view label(tab) { {tab.label} }
       </Tabs>
     </Masthead>
-    if session.is_unreadable {
-      <p class="alert warning">
-        "The work that was saved here couldn't be read, so this is the sample."
-      </p>
-    }
+    <StorageWarnings/>
     <main>
       <Panel id="screens" class="screen">
         if @screen == :report {

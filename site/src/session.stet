@@ -13,6 +13,7 @@ import ./sample { sample_plot }
 live saved = storage.slot(
   "thinning",
   Work { plot: Frozen.of(sample_plot()) },
+  shows_notice: false,
   on.outside_change: forget_history(),
 )
 
@@ -21,6 +22,7 @@ var history = History<(Work, Int?)>.new()
 pub live can_undo = @history.can_undo()
 pub live can_redo = @history.can_redo()
 pub live is_unreadable = @saved.is_unreadable
+pub live is_unsaved = @saved.has_failed
 
 // A tree that she chose herself, in place of the queue's.
 pub var picked: Int? = none
