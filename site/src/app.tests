@@ -39,7 +39,7 @@ test "saved work that's damaged is reported" {
   expect tab.has_text(css(".app > .alert"), "couldn't be read")
 }
 
-test "both screens fit a phone, and the marking list fits a laptop" {
+test "both screens fit a phone, and the report's tables fit a laptop" {
   tab = open_tab("/")
   tab.resize(390, 800)
   tab.click("Cut")
@@ -49,6 +49,7 @@ test "both screens fit a phone, and the marking list fits a laptop" {
   expect not tab.overflows_horizontally(css("html"))
   tab.resize(1024, 800)
   expect not tab.overflows_horizontally(css(".marking-list"))
+  expect not tab.overflows_horizontally(css(".species-mix"))
 }
 
 test "no run of clicks and keys makes the page panic" {

@@ -25,8 +25,12 @@ pub fn open_glade(min_density: Int = 10, max_gap_feet: Int = 200) -> BrowserTab 
 pub fn open_trees(trees: [Tree], limits: Limits) -> BrowserTab {
   var plot = square_plot(trees, streams: [Segment { from: at(0, 90), to: at(100, 90) }])
   for index in 0..trees.size { plot.trees[index].tag = "{index + 1}" }
+  open_work(Work { plot: Frozen.of(plot), limits })
+}
+
+pub fn open_work(work: Work) -> BrowserTab {
   tab = open_blank_tab()
-  tab.store(:local, "thinning", json.encode(Work { plot: Frozen.of(plot), limits }))
+  tab.store(:local, "thinning", json.encode(work))
   tab.visit("/")
   tab
 }

@@ -39,13 +39,13 @@ pub view SpeciesTable() {
   live rows =
     session.species.map(it => row_for(it, tally_species(session.stand, it), session.tally))
   live columns = [
-    column("species", "Species", width: 130),
-    column("share_left", "Share of basal area", width: 190),
-    column("share_before", "Before", width: 72),
-    column("trees_left", "Trees left", width: 88),
-    column("trees_cut", "Cut", width: 56),
-    column("board_feet", "Bd ft", width: 68),
-    column("cords", "Cords", width: 68),
+    column("species", "Species", width: 220),
+    column("share_left", "Share of basal area", width: 230),
+    column("share_before", "Before", width: 100),
+    column("trees_left", "Trees left", width: 116),
+    column("trees_cut", "Cut", width: 80),
+    column("board_feet", "Bd ft", width: 96),
+    column("cords", "Cords", width: 96),
   ]
   live table = data_table.table(@rows, row => row.species, @columns, is_paged: false)
 

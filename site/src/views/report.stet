@@ -56,15 +56,15 @@ pub view Report() {
 view MarkingList() {
   live entries = marking_list(session.stand)
   live columns = [
-    column("tag", "Tag", width: 64),
-    column("mark", "Mark", width: 80),
-    column("species", "Species", width: 124),
-    column("quality", "Quality", width: 72),
-    column("dbh", "Inches", width: 68),
-    column("x", "x, ft", width: 68),
-    column("y", "y, ft", width: 68),
-    column("board_feet", "Bd ft", width: 64),
-    column("cords", "Cords", width: 64),
+    column("tag", "Tag", width: 110),
+    column("mark", "Mark", width: 92),
+    column("species", "Species", width: 186),
+    column("quality", "Quality", width: 100),
+    column("dbh", "Inches", width: 100),
+    column("x", "x, ft", width: 84),
+    column("y", "y, ft", width: 84),
+    column("board_feet", "Bd ft", width: 88),
+    column("cords", "Cords", width: 96),
   ]
   live table = data_table.table(@entries, entry => entry.tag, @columns, is_paged: false)
 

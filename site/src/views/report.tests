@@ -1,5 +1,9 @@
 import test_tabs { BrowserTab, css }
-import ../glade { open_glade, pick }
+import ../glade { open_glade, open_work, pick }
+import ../rules/fixtures { loose, square_plot, tree_at }
+import ../rules/geometry { Rectangle }
+import ../rules/stand { Mark }
+import ../rules/work { Work }
 
 with test_tabs
 
@@ -50,4 +54,39 @@ test "the keys give no verdict while the report is showing" {
   tab.click("Owner's report")
   tab.press("c")
   expect tab.is_visible("No tree is marked to cut or favor yet.")
+}
+
+// The trees have long names and large figures. Every other one is cut, and the rest are favored.
+fn open_long_report(tree_count: Size) -> BrowserTab {
+  trees = List.filled_by(tree_count, n => {
+    (x, y) = (-1100 + n % 20 * 5, -1100 + n / 20 * 5)
+    var tree =
+      tree_at(x, y, :good, inches: 40, height: 130, radius: 40, species: "Northern white-cedar")
+    tree.tag = "NW-{1000 + n}"
+    tree
+  })
+
+  var plot = square_plot(trees)
+  plot.bounds = Rectangle { west: -11_000, south: -11_000, east: -10_000, north: -10_200 }
+  var work = Work { plot: Frozen.of(plot), limits: loose }
+  for n in 0..tree_count {
+    work.marks[n] = if n % 2 == 0 { Mark.cut } else { Mark.favored }
+  }
+
+  tab = open_work(work)
+  tab.click("Owner's report")
+  tab
+}
+
+// A heading's words are clipped by an element inside its cell, and not by the cell.
+fn is_any_cell_cut_off(tab: BrowserTab) -> Bool {
+  tab.overflows_horizontally(css(".report :is(th *, td, td *):not(.sr-only)"))
+}
+
+test "no heading or cell of the report is cut off, on a laptop or a phone" {
+  tab = open_long_report(12)
+  for width in [1366, 1024, 390] {
+    tab.resize(width, 800)
+    expect not is_any_cell_cut_off(tab)
+  }
 }
