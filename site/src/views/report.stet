@@ -74,5 +74,12 @@ view MarkingList() {
     empty="No tree is marked to cut or favor yet."
     cards={false}
     class="marking-list"
-  />
+  >
+    // The table's own body draws only the rows in view, and once scrolled leaves those off paper.
+    view body() {
+      for index, row in @table.page key row.id {
+        <data_table.TableRow table={@table} index={index} row={row}/>
+      }
+    }
+  </data_table.Table>
 }

@@ -1,4 +1,4 @@
-import test_tabs { BrowserTab, css }
+import test_tabs { BoundingBox, BrowserTab, css }
 import ../glade { open_glade, open_work, pick }
 import ../rules/fixtures { loose, square_plot, tree_at }
 import ../rules/geometry { Rectangle }
@@ -33,6 +33,12 @@ test "the marking list has the cut and the favored trees, on the page and in its
   )
   tab.click("Download the list")
   expect tab.downloads()[0].body.contains(rows.join("\r\n"))
+}
+
+test "the marking list can be sorted by a column" {
+  tab = thinned_glade()
+  tab.click("y, ft")
+  expect tab.texts(css(".marking-list td:first-child")) == ["3", "2", "1"]
 }
 
 test "the mix has what remains of each species and size" {
@@ -78,9 +84,9 @@ fn open_long_report(tree_count: Size) -> BrowserTab {
   tab
 }
 
-// A heading's words are clipped by an element inside its cell, and not by the cell.
+// A heading's words are clipped by a span inside its cell, and not by the cell.
 fn is_any_cell_cut_off(tab: BrowserTab) -> Bool {
-  tab.overflows_horizontally(css(".report :is(th *, td, td *):not(.sr-only)"))
+  tab.overflows_horizontally(css(".report :is(th span, td, td *):not(.sr-only)"))
 }
 
 test "no heading or cell of the report is cut off, on a laptop or a phone" {
@@ -89,4 +95,31 @@ test "no heading or cell of the report is cut off, on a laptop or a phone" {
     tab.resize(width, 800)
     expect not is_any_cell_cut_off(tab)
   }
+}
+
+fn bottom_of(box: BoundingBox) -> F64 { box.y + box.height }
+
+test "a long marking list is printed whole, even after it's been scrolled" {
+  set_time_limit(120s)
+  tab = open_long_report(300)
+  tags = css(".marking-list td:first-child")
+
+  // This is the width of a sheet of A4, inside its margins.
+  tab.resize(700, 1000)
+  tab.scroll_by(css(".marking-list"), 0.0, 3000.0)
+  first_row = tab.bounding_box(css(".marking-list td", text: "NW-1000"))
+  expect bottom_of(first_row) < tab.bounding_box(css(".marking-list")).y
+  tab.set_printing(true)
+  cut = List.filled_by(150, n => "NW-{1000 + 2 * n}")
+  favored = List.filled_by(150, n => "NW-{1001 + 2 * n}")
+  expect tab.texts(tags) == cut + favored
+
+  // Paper can't scroll, so every row and column has to be inside the list's box.
+  last_row = tab.bounding_box(css(".marking-list td", text: "NW-1299"))
+  expect bottom_of(last_row) <= bottom_of(tab.bounding_box(css(".marking-list")))
+  expect not tab.overflows_horizontally(css("html, .marking-list, .species-mix"))
+  expect not is_any_cell_cut_off(tab)
+  expect not tab.is_visible("Print")
+  tab.set_printing(false)
+  expect tab.is_visible("Print")
 }
