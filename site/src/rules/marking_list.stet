@@ -3,6 +3,7 @@ import csv
 import fields
 import ./stand { Mark, Stand }
 import ./timber { Cords, Volume, volume_of }
+import ./plot
 
 pub type Tenths = Decimal(1)
 
@@ -21,9 +22,45 @@ pub data Entry {
 pub Entry is fields.Fields
 Entry is csv.Csv
 
-pub fn marking_list(stand: Stand) -> List<Entry> { entries(stand, :cut) + entries(stand, :favored) }
+pub fn marking_list(stand: Stand) -> List<Entry> {
+  // The crew is sent to no tree but those that she marked, and misses none of them.
+  claim every entry in result {
+    any index, tree in stand.plot.trees {
+      stand.marks.get(index) is some(mark) and mark != :leave and entry.is_for(tree, mark)
+    }
+  }
+
+  claim every index, tree in stand.plot.trees {
+    if stand.marks.get(index) is some(mark) and mark != :leave {
+      any entry in result { entry.is_for(tree, mark) }
+    }
+  }
+
+  entries(stand, :cut) + entries(stand, :favored)
+}
+
+spec fn Entry.is_for(self, tree: plot.Tree, mark: Mark) -> Bool {
+  @tag == tree.tag
+    and @mark == mark.label
+    and @species == tree.species
+    and @dbh.units == tree.diameter
+    and @x.units == tree.position.x
+    and @y.units == tree.position.y
+}
 
 fn entries(stand: Stand, mark: Mark) -> List<Entry> {
+  claim every entry in result {
+    any index, tree in stand.plot.trees {
+      stand.marks.get(index) == mark and entry.is_for(tree, mark)
+    }
+  }
+
+  claim every index, tree in stand.plot.trees {
+    if stand.marks.get(index) == mark {
+      any entry in result { entry.is_for(tree, mark) }
+    }
+  }
+
   var found = List<Entry>()
   for index, tree in stand.plot.trees {
     if stand.marks.get(index) != mark { continue }
