@@ -6,3 +6,9 @@ test "density is the stems' area for each acre" {
   expect density_of(plot.trees.sum(stem_size), plot.bounds) == 17_105
   expect density_of(0, plot.bounds) == 0
 }
+
+test "the area is the width times the depth, wherever the origin is" {
+  // An acre is 660 feet by 66, and a 24-inch stem covers π square feet.
+  acre = Rectangle { west: -600, south: 100, east: 6000, north: 760 }
+  expect density_of(stem_size(tree_at(0, 20, inches: 24)), acre) == 3141
+}

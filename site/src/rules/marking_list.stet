@@ -3,7 +3,7 @@ import csv
 import fields
 import ./stand { Mark, Stand }
 import ./timber { Cords, Volume, volume_of }
-import ./plot
+import ./plot { Tree }
 
 pub type Tenths = Decimal(1)
 
@@ -39,7 +39,7 @@ pub fn marking_list(stand: Stand) -> List<Entry> {
   entries(stand, :cut) + entries(stand, :favored)
 }
 
-spec fn Entry.is_for(self, tree: plot.Tree, mark: Mark) -> Bool {
+spec fn Entry.is_for(self, tree: Tree, mark: Mark) -> Bool {
   @tag == tree.tag
     and @mark == mark.label
     and @species == tree.species

@@ -1,5 +1,5 @@
 // Which tree to ask the forester about next.
-import ./light { competition }
+import ./light { competition, crowding }
 import ./stand { Mark, Obstacle, Stand }
 
 // A tree that could be cut, and the good neighbor that it crowds most.
@@ -20,6 +20,25 @@ fn urgency(stand: Stand, index: Int, neighbor: Int) -> Int {
   require 0 <= index < stand.plot.trees.size and 0 <= neighbor < stand.plot.trees.size
   claim if result > 0 { is_good(stand, neighbor) }
   claim if stand.is_cut(index) or stand.is_cut(neighbor) { result == 0 }
+
+  // Between two standing trees, this is the whole score, so it can't be zero for them all.
+  spec rival = stand.plot.trees[index]
+  spec crowded = stand.plot.trees[neighbor]
+  spec is_worth_room =
+    crowded.quality == :good and (rival.quality != :good or rival.diameter <= crowded.diameter)
+  spec weight = if stand.marks.get(neighbor) == Mark.favored {
+    2
+  } else if is_worth_room {
+    1
+  } else {
+    0
+  }
+
+  claim if index != neighbor and not stand.is_cut(index) and not stand.is_cut(neighbor) {
+    result == weight * crowding(rival, crowded)
+  }
+
+  claim if index == neighbor { result == 0 }
 
   amount = competition(stand, index, neighbor)
   if amount == 0 or not is_good(stand, neighbor) { return 0 }

@@ -86,6 +86,18 @@ pub spec fn Stand.closes_gap(self, index: Int, center: Point) -> Bool {
   @plot.trees[index].crown_with(@limits.gap_radius()).has(center)
 }
 
+// The code shares `crown_with`, `gap_radius` and `has` with its claims. So this says the same in
+// plain arithmetic, and a slip in one of them can't go unnoticed.
+pub proof fn gaps_are_measured_across(stand: Stand, index: Int, center: Point) {
+  require 0 <= index < stand.plot.trees.size
+
+  spec tree = stand.plot.trees[index]
+  spec east = center.x - tree.position.x
+  spec north = center.y - tree.position.y
+  spec reach = tree.crown_radius + 5 * stand.limits.max_gap_feet  // Half the limit, in tenths
+  claim stand.closes_gap(index, center) == (east * east + north * north <= reach * reach)
+}
+
 // Whether each such circle that this tree touches is touched by another standing tree too.
 pub spec fn Stand.leaves_no_gap(self, index: Int) -> Bool {
   require 0 <= index < @plot.trees.size
@@ -125,7 +137,14 @@ fn Stand.standing_stems(self) -> Int {
   stems
 }
 
-pub fn Stand.density(self) -> Int { density_of(@standing_stems(), @plot.bounds) }
+pub fn Stand.density(self) -> Int {
+  // Once anything is cut, the figure on the page is never under the limit beside it.
+  claim if any index in 0..@plot.trees.size { @is_cut(index) } {
+    result >= @limits.min_density * 1000
+  }
+
+  density_of(@standing_stems(), @plot.bounds)
+}
 
 pub fn Stand.density_without(self, index: Int) -> Int {
   density_of(@standing_stems() - @standing_stem(index), @plot.bounds)
@@ -154,6 +173,16 @@ pub spec fn Stand.stands_among(self, tree: Tree, except: Int, count: Int) -> Boo
 pub fn Stand.obstacle(self, index: Int) -> Obstacle? {
   require 0 <= index < @plot.trees.size
   claim (result is none) == @may_cut(index)
+
+  // The reason that she's given is a true one.
+  claim if result is some(reason) {
+    match reason {
+      :habitat => @plot.trees[index].is_habitat
+      :buffer => @plot.is_in_buffer(@plot.trees[index], @limits.buffer_feet)
+      :density => not @is_dense_with(@stems_left() - @standing_stem(index))
+      :gap => not @leaves_no_gap(index)
+    }
+  }
 
   tree = @plot.trees[index]
   if tree.is_habitat { return :habitat }
