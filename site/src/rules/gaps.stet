@@ -37,9 +37,26 @@ pub fn find_gap(area: Rectangle, radius: Size, tree: Tree, others: [Tree]) -> Po
 
 // Returns the widest gap that cutting `tree` would open, in whole feet across, up to `max_feet`.
 pub fn widest_gap(area: Rectangle, tree: Tree, others: [Tree], max_feet: Size) -> Circle? {
+  // The gap is really there, and there's none that's a foot wider.
+  claim if result is some(gap) {
+    area.has(gap.center) and is_gap_at(gap.center, gap.radius, tree, others)
+  }
+
+  claim every center: Point {
+    wider = (result?.radius else 0) + foot / 2
+    if wider <= max_feet * foot / 2 and area.has(center) {
+      not is_gap_at(center, wider, tree, others)
+    }
+  }
+
   var widest: Circle? = none
   var fits = 0, too_wide = max_feet + 1
   while too_wide - fits > 1 {
+    invariant 0 <= fits < too_wide and (widest?.radius else 0) == fits * foot / 2
+    invariant too_wide > max_feet or every center: Point {
+      not (area.has(center) and is_gap_at(center, too_wide * foot / 2, tree, others))
+    }
+
     feet = (fits + too_wide) / 2
     radius = feet * foot / 2
     if find_gap(area, radius, tree, others) is some(center) {
