@@ -25,6 +25,17 @@ test "the keys give verdicts and undo them, but can't cut a habitat tree" {
   expect heading(tab) == "Beech 4" and tab.count(css(".stem .favored")) == 0
 }
 
+test "a key that's held down judges one tree, and a key redoes it" {
+  tab = open_glade()
+  tab.key_down("c")
+  tab.key_repeat("c")
+  tab.key_up("c")
+  expect heading(tab) == "Beech 3"
+  tab.click("Undo")
+  tab.press("ctrl+shift+z")
+  expect heading(tab) == "Beech 3"
+}
+
 test "an undo can't erase another tab's work" {
   first = open_glade()
   first.click("Cut")

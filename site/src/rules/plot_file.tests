@@ -93,6 +93,28 @@ test "every bad row is reported, with its line" {
   ]
 }
 
+test "a misspelled mark, height or crown isn't taken for a blank, and nor is a tag optional" {
+  rows = """
+    tag,species,x,y,dbh,quality,habitat,height,crown_radius,mark
+    1,Ash,1,1,12,good,,,,favor
+    2,Ash,1,1,12,good,,60 ft,,
+    3,Ash,1,1,12,good,,,0,
+    ,Ash,1,1,12,good,,,,
+    """
+  expect problems_in(rows) == [
+    "Line 2: mark must be cut, leave, favored or blank.",
+    "Line 3: height must be a number from 5 to 350.",
+    "Line 4: crown_radius must be a number from 1 to 75.",
+    "Line 5: a tree needs a tag and a species.",
+  ]
+}
+
+test "a stream keeps every bend" {
+  rows = "1,Ash,1,1,12,good,\na,stream,0,0,,,\na,stream,0,9,,,\na,stream,7,9,,,\na,stream,7,20,,,"
+  expect read_survey("Lot", headings + rows).plot.streams.map(it => (it.from, it.to))
+    == [(at(0, 0), at(0, 9)), (at(0, 9), at(7, 9)), (at(7, 9), at(7, 20))]
+}
+
 test "a file that makes no plot is refused" {
   ash = headings + "1,Ash,10,10,12,good,\n"
   expect problems_in(headings) == ["There are no trees in it."]

@@ -49,6 +49,24 @@ test "the area is the one that the corners give, or else the page says why not" 
   expect tab.is_disabled("Load")
 }
 
+test "a plot that's saved to a file loads again, with its marks and all that protects its trees" {
+  tab = open_glade()
+  tab.click("Cut")
+  tab.click("Leave")
+  tab.click("Load a plot")
+  tab.click("Save the open plot")
+  tab.click("Use a fresh sample")
+  tab.click("Load")
+  expect tab.count(css(".crown")) == 150 and tab.count(css(".crown.felled")) == 0
+
+  tab.click("Load a plot")
+  tab.add_file("Glade.csv", "text/csv", tab.downloads()[0].body)
+  tab.drop_files(css(".chooser"), ["Glade.csv"])
+  tab.click("Load")
+  expect tab.is_visible("Glade · 0.23 acres · 5 trees") and tab.texts(css(".plan .tag")) == ["2"]
+  expect tab.texts(css(".finished li")) == ["1 kept for habitat", "1 in a stream buffer"]
+}
+
 test "the largest plot can be loaded and marked" {
   set_time_limit(120s)
   rows = List.filled_by(1000, n => {
