@@ -93,8 +93,10 @@ fn covers(circle: Circle, area: Rectangle) -> Bool {
       point.distance_squared(circle.center) <= square(farthest_x) + square(farthest_y)
     }
   } by {
-    // No point of the area is farther off than its farthest edge, either way.
+    // No point of the area is farther off than its farthest edge, to the east or west.
     squares_grow(point.x - circle.center.x, farthest_x)
+
+    // The same goes for north and south.
     squares_grow(point.y - circle.center.y, farthest_y)
   }
 

@@ -233,7 +233,6 @@ pub fn Stand.marked(take plot: Plot, limits: Limits, marks: Map<Int, Mark>) -> S
 
   var stand = Stand(plot, limits)
   for index, mark in marks {
-    invariant stand.plot == old plot and stand.limits == limits
     invariant every at in 0..stand.plot.trees.size {
       if _rest.has(at) { not stand.marks.has(at) } else { stand.keeps_if_it_can(at, marks.get(at)) }
     }

@@ -25,11 +25,6 @@ proof fn three_places_suffice(segment: Segment, point: Point, reach: Int, way: F
     segment.passes_near(point, reach, way)
   }
 
-  prove aside * aside == to_start * length - along * along
-  prove segment.passes_near(point, reach, way)
-    == (way.whole > 0
-      and 0 <= way.part <= way.whole
-      and excess(to_start - limit, along, length, way) <= 0)
   where_excess_is_least(to_start - limit, along, length, way)
 }
 
@@ -57,13 +52,14 @@ proof fn where_excess_is_least(start: Int, along: Int, length: Int, way: Fractio
 
   if whole > 0 and 0 <= part <= whole {
     if along <= 0 {
+      // The segment leads away from the point, so its start is nearest.
       prove here >= whole * whole * start
     } else if along >= length {
+      // It stops short of the point, so its end is nearest.
       prove here == whole * whole * end + 2 * whole * rest * (along - length) + rest * rest * length
       mul_nonnegative(whole * rest, along - length)
-      mul_nonnegative(rest * rest, length)
-      prove here >= whole * whole * end
     } else {
+      // It passes the point, and no place is nearer than the one that's level with it.
       spec miss = whole * along - part * length
       prove here * length == miss * miss + whole * whole * middle
       prove here * length >= whole * whole * middle
