@@ -114,9 +114,10 @@ test "a long marking list is printed whole, even after it's been scrolled" {
   favored = List.filled_by(150, n => "NW-{1001 + 2 * n}")
   expect tab.texts(tags) == cut + favored
 
-  // Paper can't scroll, so every row and column has to be inside the list's box.
+  // Paper can't scroll, so it all has to be inside the list's box, and above the closing note.
   last_row = tab.bounding_box(css(".marking-list td", text: "NW-1299"))
   expect bottom_of(last_row) <= bottom_of(tab.bounding_box(css(".marking-list")))
+  expect bottom_of(last_row) <= tab.bounding_box(css(".report > p")).y
   expect not tab.overflows_horizontally(css("html, .marking-list, .species-mix"))
   expect not is_any_cell_cut_off(tab)
   expect not tab.is_visible("Print")
