@@ -1,6 +1,7 @@
 // Reads a plot from a spreadsheet's CSV. Most rows are trees. A row whose species is "stream" is a
 // point along the stream that its tag names, and one whose species is "corner" marks the boundary.
 import csv
+import unicode
 import ./geometry { Coordinate, Point, Rectangle, Segment, foot, max_coordinate }
 import ./plot { Plot, Quality, Tree }
 import ./stand { Mark }
@@ -151,9 +152,12 @@ fn tenths(row: csv.Reader, column: Str, least: Int, most: Int) -> Int {
 
 // "RED OAK" and "red oak" are one species.
 fn capitalized(name: Str) -> Text {
-  lower = name.lower_ascii()
-  initial = lower.first_bytes(1)
-  initial.upper_ascii() + lower[initial.size..]
+  var text = ""
+  for letter in unicode.lower(name).chars {
+    text.push_char(if text.is_empty() { unicode.title_char(letter) } else { letter })
+  }
+
+  text
 }
 
 // The box around any other shape would be too large, and so would understate the density.

@@ -29,6 +29,12 @@ test "a file has trees, corners and streams, however it's capitalized and separa
   expect survey.marks.get(0) == Mark.favored
 }
 
+test "a species is one species however its accented letters are capitalized" {
+  rows = "1,ÉRABLE ARGENTÉ,1,1,12,good,\n2,érable argenté,2,2,12,good,"
+  species = read_survey("Lot", headings + rows).plot.trees.map(tree => tree.species)
+  expect species == ["Érable argenté", "Érable argenté"]
+}
+
 fn is_read_as_habitat(word: Str) -> Bool {
   read_survey("Lot", headings + "1,Ash,10,10,12,good,{word}").plot.trees[0].is_habitat
 }
