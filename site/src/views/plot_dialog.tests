@@ -1,4 +1,4 @@
-import test_tabs { BrowserTab, css }
+import test_tabs { BrowserTab, css, open_tab }
 import ../glade { heading, open_glade }
 
 with test_tabs
@@ -65,6 +65,21 @@ test "a plot that's saved to a file loads again, with its marks and all that pro
   tab.click("Load")
   expect tab.is_visible("Glade · 0.23 acres · 5 trees") and tab.texts(css(".plan .tag")) == ["2"]
   expect tab.texts(css(".finished li")) == ["1 kept for habitat", "1 in a stream buffer"]
+}
+
+test "a saved file brings its cuts and its limits to a browser that has other limits" {
+  field = open_glade(min_density: 10, max_gap_feet: 200)
+  field.click("Cut")
+  field.click("Cut")
+  field.click("Load a plot")
+  field.click("Save the open plot")
+
+  office = open_tab("/", browser: "office")
+  office.click("Load a plot")
+  drop(office, "Glade.csv", field.downloads()[0].text())
+  office.click("Load")
+  expect office.texts(css(".plan .tag")) == ["2", "3"]
+  expect office.is_visible("From 23.9. The limit is 10.")
 }
 
 test "the largest plot can be loaded and marked" {
