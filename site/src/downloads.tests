@@ -1,6 +1,10 @@
-import ./rules/fixtures { at, loose }
+import json
+import ./rules/fixtures { Grove, at, grown_plot, loose }
 import ./rules/geometry { Segment }
+import ./rules/plot { Limits }
 import ./rules/plot_file { read_survey }
+import ./rules/stand { Mark }
+import ./rules/work { Work }
 import ./sample { sample_plot }
 
 test "a plot reads back as it was written" {
@@ -11,4 +15,21 @@ test "a plot reads back as it was written" {
   stand.set_mark(3, :favored)
   survey = read_survey(plot.name, plot_csv(stand))
   expect survey.plot == plot and survey.marks == stand.marks
+}
+
+// The JSON is all that the browser keeps, so this covers whatever is added to Work later.
+test "a file keeps all that the browser does, whatever limits it's loaded under" (
+  grove: Grove,
+  verdicts: List<(u8, Mark)>,
+  chosen: Limits,
+  current: Limits,
+) {
+  if grove.is_empty() { return }
+  var plot = grown_plot(grove)
+  for index in 0..grove.size { plot.trees[index].tag = "{index + 1}" }
+
+  marks = Map.of(verdicts, ((tree, mark)) => (Int(tree) % grove.size, mark))
+  work = Work.within(each(chosen, loose), Frozen.of(plot), marks)
+  loaded = read_survey(plot.name, plot_csv(work.stand())).work(current)
+  expect json.encode(loaded) == json.encode(work)
 }

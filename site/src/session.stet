@@ -3,7 +3,8 @@ import storage
 import extra/undo { History }
 import ./rules/forecast { Effect, conditions_in, effects_of_cutting, gap_from_cutting }
 import ./rules/geometry { Circle }
-import ./rules/plot { Limits, Plot }
+import ./rules/plot { Limits }
+import ./rules/plot_file { Survey }
 import ./rules/queue { case_against, queue_for }
 import ./rules/stand { Mark, Stand }
 import ./rules/tally { species_of, tally_all }
@@ -71,9 +72,7 @@ pub fn give(mark: Mark?) {
 
 pub fn set_limits(limits: Limits) { commit(Work.within(limits, @plot, @stand.marks)) }
 
-pub fn load(plot: Plot, marks: Map<Int, Mark>) {
-  commit(Work.within(@stand.limits, Frozen.of(plot), marks))
-}
+pub fn load(survey: Survey) { commit(survey.work(@stand.limits)) }
 
 fn commit(work: Work) {
   if work != @saved.value { @history.record((@saved.value, @picked)) }

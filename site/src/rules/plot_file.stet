@@ -3,9 +3,10 @@
 import csv
 import unicode
 import ./geometry { Coordinate, Point, Rectangle, Segment, foot, max_coordinate }
-import ./plot { Plot, Quality, Tree }
+import ./plot { Limits, Plot, Quality, Tree }
 import ./stand { Mark }
 import ./timber { usual_crown_radius, usual_height }
+import ./work { Work }
 
 // Each verdict compares every pair of trees, so a larger plot would be slow to mark.
 pub const max_trees = 1000
@@ -29,6 +30,11 @@ const not_a_rectangle = "The corners must make a rectangle whose sides run along
   + "Give two opposite corners, or all four."
 
 fn unreadable(problem: Str) -> Unreadable { Unreadable { problems: [problem] } }
+
+// The work that loading this survey gives, on a page whose limits are now `current`.
+pub fn Survey.work(self, current: Limits) -> Work {
+  Work.within(current, Frozen.of(@plot), @marks)
+}
 
 // A file with any bad row is refused whole, since a missing tree would skew all that's around it.
 pub fn read_survey(name: Str, text: Str) -> Survey {

@@ -43,7 +43,7 @@ pub view PlotDialog(on.close) {
 
   fn load() {
     :ready(survey) = @chosen else return
-    session.load(survey.plot, survey.marks)
+    session.load(survey)
     on.close()
   }
 
@@ -89,8 +89,9 @@ view Problems(problems: List<Text>) {
 
 view Preview(survey: Survey) {
   plot = survey.plot
-  limits = session.stand.limits
-  dropped = survey.marks.size - Stand.marked(plot, limits, survey.marks).marks.size
+  work = survey.work(session.stand.limits)
+  limits = work.limits
+  dropped = survey.marks.size - work.marks.size
 
   <div class="preview stack" role="status">
     <p>
