@@ -2,7 +2,7 @@
 
 A web page, with no server, for thinning a woodlot one tree at a time. It presents the tree that most crowds a good neighbor, and shows what a cut would do to the light and shelter around it. You answer **Cut**, **Leave** or **Favor** (or press C, L or F), and the crowns open on the plan. The owner's report has the marking list, the timber volume, and the species and sizes that remain.
 
-It opens on a sample acre. **Load a plot** takes your own CSV of up to 1,000 trees, shows its format, and saves the open plot with its marks. **Limits** sets the density, the gap and the buffer. Pick any tree on the plan to change its mark. Your work is kept in the browser, and each change can be undone until you reload. If the browser won't store it, the page says so, offers the plot and its marks as a file, and asks before you leave. A verdict takes about half a second on the largest plot.
+It opens on a sample acre. **Load a plot** takes your own CSV of up to 1,000 trees, shows its format, and saves the open plot with its marks and limits. **Limits** sets the density, the gap and the buffer. Pick any tree on the plan to change its mark. Your work is kept in the browser, and each change can be undone until you reload. If the browser won't store it, the page says so, offers that file, and asks before you leave. A verdict takes about half a second on the largest plot.
 
     stet run --watch                    # serves the page
     stet prove --thorough
@@ -44,7 +44,8 @@ The rest is only tested.
 - **A gap** is a circle of open sky that's centered in the plot and touches no standing crown, to a tenth of a foot. So a long, narrow opening counts by its width. A clearing that's already over the limit can't be widened. Land beyond the boundary counts as open, for gaps and for wind.
 - **A buffer** is measured from the stream's line to the stem.
 - **A good neighbor** is a tree of good quality, or a favored one, which counts double. A good tree isn't suggested for the sake of a smaller one unless that's favored, or the queue would begin with the best trees.
-- **Tighter limits** take back the latest cuts that no longer fit, and the form names them first. A file has neither the limits nor the order of its cuts, so its last rows count as the latest.
+- **Tighter limits** take back the latest cuts that no longer fit, and the form names them first.
+- **A file that the page saves** has the limits and the order of the marks, and loading it brings both back. A file with no limits is held to yours, and marks with no `mark_order` count as the latest, in the order of their rows.
 - **Light** falls as other crowns reach into a tree's growing space, and taller ones count for more. **Exposure** is how many of eight sides have no standing neighbor to shelter them, and a slender stem is at risk sooner. Both are indexes for comparing choices, and haven't been checked in the field.
 - **Volume** is an estimate for eastern North America: International ¼-inch board feet for sound sawtimber, and cords for other stems of 5 inches or more. A missing height or crown is estimated from the diameter.
 

@@ -2,17 +2,21 @@
 import browser
 import csv
 import ./rules/geometry { Point }
+import ./rules/plot { Limits }
 import ./rules/stand { Stand }
 import ./views/words { tenths }
 
-// Writes the plot and its marks as rules/plot_file reads them.
+// Writes the plot, its marks and its limits as rules/plot_file reads them.
 pub fn plot_csv(stand: Stand) -> Text {
   var out = csv.Writer.for_people(',')
   out.write_row([
     "tag", "species", "x", "y", "dbh", "quality", "habitat", "height", "crown_radius", "mark",
+    "mark_order", "min_density", "max_gap_feet", "buffer_feet",
   ])
   bounds = stand.plot.bounds
-  out.write_row(point_row("", "corner", Point { x: bounds.west, y: bounds.south }))
+  out.write_row(
+    point_row("", "corner", Point { x: bounds.west, y: bounds.south }, limits: stand.limits)
+  )
   out.write_row(point_row("", "corner", Point { x: bounds.east, y: bounds.north }))
 
   var stream = 0
@@ -25,6 +29,7 @@ pub fn plot_csv(stand: Stand) -> Text {
     out.write_row(point_row("S{stream}", "stream", segment.to))
   }
 
+  oldest_first = stand.marks.keys()
   for index, tree in stand.plot.trees {
     out.write_row([
       tree.tag,
@@ -37,14 +42,20 @@ pub fn plot_csv(stand: Stand) -> Text {
       tenths(tree.height),
       tenths(tree.crown_radius),
       stand.marks.get(index)?.name else "",
+      oldest_first.find(index).map(at => "{at + 1}") else "",
+      "",
+      "",
+      "",
     ])
   }
 
   out.take_text()
 }
 
-fn point_row(tag: Str, kind: Str, point: Point) -> List<Text> {
-  [tag, kind, tenths(point.x), tenths(point.y), "", "", "", "", "", ""]
+fn point_row(tag: Str, kind: Str, point: Point, limits: Limits? = none) -> List<Text> {
+  place: List<Text> = [tag, kind, tenths(point.x), tenths(point.y), "", "", "", "", "", "", ""]
+  given = limits else return place + ["", "", ""]
+  place + ["{given.min_density}", "{given.max_gap_feet}", "{given.buffer_feet}"]
 }
 
 // Excel needs the byte-order mark to read the file as UTF-8.

@@ -1,9 +1,10 @@
 // Reads a plot from a spreadsheet's CSV. Most rows are trees. A row whose species is "stream" is a
 // point along the stream that its tag names, and one whose species is "corner" marks the boundary.
+// A file that the page saved also has the limits, and the order in which the marks were given.
 import csv
 import unicode
 import ./geometry { Coordinate, Point, Rectangle, Segment, foot, max_coordinate }
-import ./plot { Limits, Plot, Quality, Tree }
+import ./plot { BufferFeet, GapFeet, Limits, MinDensity, Plot, Quality, Tree }
 import ./stand { Mark }
 import ./timber { usual_crown_radius, usual_height }
 import ./work { Work }
@@ -11,20 +12,25 @@ import ./work { Work }
 // Each verdict compares every pair of trees, so a larger plot would be slow to mark.
 pub const max_trees = 1000
 
-pub data Survey { plot: Plot, marks: Map<Int, Mark>, has_corners: Bool }
+pub data Survey { plot: Plot, marks: Map<Int, Mark>, has_corners: Bool, limits: Limits? = none }
 pub data Unreadable { problems: List<Text> }
 
 type BadRow { why: Text }
 
+type Verdict { index: Int, mark: Mark, order: Int }
+
 type Draft {
   trees: List<Tree> = [],
-  marks: Map<Int, Mark> = Map(),
+  verdicts: List<Verdict> = [],
+  limits: Limits? = none,
   corners: List<Point> = [],
   streams: Map<Text, List<Point>> = Map(),
 }
 
 // The habitat column has to be there, or a misspelled heading would leave those trees unprotected.
 const required_columns: List<Text> = ["tag", "species", "x", "y", "dbh", "quality", "habitat"]
+
+const limit_columns: List<Text> = ["min_density", "max_gap_feet", "buffer_feet"]
 
 const not_a_rectangle = "The corners must make a rectangle whose sides run along x and y. "
   + "Give two opposite corners, or all four."
@@ -33,7 +39,7 @@ fn unreadable(problem: Str) -> Unreadable { Unreadable { problems: [problem] } }
 
 // The work that loading this survey gives, on a page whose limits are now `current`.
 pub fn Survey.work(self, current: Limits) -> Work {
-  Work.within(current, Frozen.of(@plot), @marks)
+  Work.within(@limits else current, Frozen.of(@plot), @marks)
 }
 
 // A file with any bad row is refused whole, since a missing tree would skew all that's around it.
@@ -56,8 +62,9 @@ pub fn read_survey(name: Str, text: Str) -> Survey {
   streams = draft.streams.values().flat_map(points => segments_through(points))
   Survey {
     plot: Plot { name, bounds, trees: draft.trees, streams },
-    marks: draft.marks,
+    marks: Map.of(draft.verdicts.sorted_by(it => it.order), it => (it.index, it.mark)),
     has_corners,
+    limits: draft.limits,
   }
 }
 
@@ -91,6 +98,14 @@ fn Draft.add(edit self, row: csv.Reader) {
     y: tenths(row, "y", -farthest, farthest),
   }
 
+  if read_limits(row) is some(limits) {
+    if @limits is some(earlier) and earlier != limits {
+      fail BadRow { why: "its limits aren't the same as an earlier row's" }
+    }
+
+    @limits = limits
+  }
+
   match cell(row, "species").lower_ascii() {
     "corner" => @corners.push(position)
     "stream" => @streams.get_or_insert(cell(row, "tag").lower_ascii(), []).push(position)
@@ -100,7 +115,10 @@ fn Draft.add(edit self, row: csv.Reader) {
         fail BadRow { why: "tag {tree.tag} is used twice" }
       }
 
-      if read_mark(row) is some(mark) { @marks[@trees.size] = mark }
+      if read_mark(row) is some(mark) {
+        @verdicts.push(Verdict { index: @trees.size, mark, order: read_order(row) })
+      }
+
       @trees.push(tree)
     }
   }
@@ -144,6 +162,31 @@ fn read_mark(row: csv.Reader) -> Mark? {
   }
 
   mark
+}
+
+// A mark with no number, such as one that she added in a spreadsheet, counts as the latest.
+fn read_order(row: csv.Reader) -> Int {
+  number = cell(row, "mark_order")
+  if number.is_empty() { return Int.max_value() }
+  number.to_int() else fail BadRow { why: "mark_order must be a whole number or blank" }
+}
+
+fn read_limits(row: csv.Reader) -> Limits? {
+  cells = limit_columns.map(column => cell(row, column))
+  if cells.all(it => it.is_empty()) { return none }
+  limits = limits_in(cells[0], cells[1], cells[2]) else fail BadRow {
+    why: "{limit_columns.join(", ")} must all be whole numbers that the Limits form accepts",
+  }
+
+  limits
+}
+
+fn limits_in(density: Str, gap: Str, buffer: Str) -> Limits? {
+  Limits {
+    min_density: try MinDensity.of(try density.to_int()),
+    max_gap_feet: try GapFeet.of(try gap.to_int()),
+    buffer_feet: try BufferFeet.of(try buffer.to_int()),
+  }
 }
 
 fn cell(row: csv.Reader, column: Str) -> Text {

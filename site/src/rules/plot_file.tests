@@ -115,6 +115,39 @@ test "a misspelled mark, height or crown isn't taken for a blank, and nor is a t
   ]
 }
 
+const saved_headings =
+  "tag,species,x,y,dbh,quality,habitat,mark,mark_order,min_density,max_gap_feet,buffer_feet\n"
+
+test "marks are given in their own order, and those with no number come last" {
+  rows = """
+    1,Ash,1,1,12,good,,cut,,,,
+    2,Ash,2,1,12,good,,leave,10,70,40,50
+    3,Ash,3,1,12,good,,cut,9,70,40,50
+    4,Ash,4,1,12,good,,cut,,,,
+    """
+  survey = read_survey("Lot", saved_headings + rows)
+  expect survey.marks.keys() == [2, 1, 0, 3]
+  expect survey.limits == Limits { min_density: 70, max_gap_feet: 40, buffer_feet: 50 }
+}
+
+test "limits that are incomplete, out of range or at odds are refused" {
+  rows = """
+    1,Ash,1,1,12,good,,,,70,40,50
+    2,Ash,2,1,12,good,,,,70,40,
+    3,Ash,3,1,12,good,,,,70,4,50
+    4,Ash,4,1,12,good,,,,70,40,25
+    5,Ash,5,1,12,good,,cut,first,,,
+    """
+  unfit =
+    "min_density, max_gap_feet, buffer_feet must all be whole numbers that the Limits form accepts"
+  expect problems_in(saved_headings + rows) == [
+    "Line 3: {unfit}.",
+    "Line 4: {unfit}.",
+    "Line 5: its limits aren't the same as an earlier row's.",
+    "Line 6: mark_order must be a whole number or blank.",
+  ]
+}
+
 test "a stream keeps every bend" {
   rows = "1,Ash,1,1,12,good,\na,stream,0,0,,,\na,stream,0,9,,,\na,stream,7,9,,,\na,stream,7,20,,,"
   expect read_survey("Lot", headings + rows).plot.streams.map(it => (it.from, it.to))

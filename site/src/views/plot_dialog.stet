@@ -106,8 +106,15 @@ view Preview(survey: Survey) {
         "It has no corners, so its area and density are estimated from where its trees stand."
       </p>
     }
+    if limits != session.stand.limits {
+      <p class="alert warning">
+        "Its limits take the place of yours: a density of {limits.min_density} sq ft/acre, "
+        "a gap of {limits.max_gap_feet} ft and a buffer of {limits.buffer_feet} ft."
+      </p>
+    }
     if dropped > 0 {
-      <p class="alert warning">"Your limits take back {dropped} of its cuts."</p>
+      whose = if survey.limits is none { "Your" } else { "Its" }
+      <p class="alert warning">"{whose} limits take back {dropped} of its cuts."</p>
     }
     <p class="muted">"It takes the place of the open plot and its marks."</p>
   </div>
