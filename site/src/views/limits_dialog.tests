@@ -36,6 +36,17 @@ test "the latest cut is taken back even after a reload, and looser limits don't 
   }
 }
 
+test "pressing C on a tree that's already cut doesn't make it the latest cut" {
+  tab = open_glade()
+  tab.click("Cut")
+  tab.click("Cut")
+  pick(tab, 2)
+  tab.press("c")
+  tab.click("Limits")
+  tab.type(css("#least-density"), "18")
+  expect tab.texts(css("dialog .alert")) == ["These limits take back 1 cut: 3."]
+}
+
 test "a limit that's blank or out of range isn't applied, and Cancel forgets it" {
   tab = open_glade()
   tab.click("Limits")

@@ -85,6 +85,18 @@ test "a saved file brings its cuts and its limits to a browser that has other li
   expect office.is_visible("From 23.9. The limit is 10.")
 }
 
+test "a file that changes only the order of the cuts can be undone" {
+  tab = open_glade()
+  tab.click("Cut")
+  tab.click("Cut")
+  tab.reload()
+  tab.click("Load a plot")
+  tab.click("Save the open plot")
+  drop(tab, "Test plot.csv", tab.downloads()[0].text().replace("cut,1", "cut,3"))
+  tab.click("Load")
+  expect tab.is_enabled("Undo")
+}
+
 test "the largest plot can be loaded and marked" {
   set_time_limit(120s)
   rows = List.filled_by(1000, n => {
