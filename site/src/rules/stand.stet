@@ -217,6 +217,9 @@ pub fn Stand.set_mark(edit self, index: Int, mark: Mark?) {
 
   claim @plot == old @plot and @limits == old @limits
 
+  // A verdict that the tree already has changes nothing, not even the order.
+  claim if (old @marks).get(index) == mark { identical(self, old self) }
+
   if mark == Mark.cut and @obstacle(index) is some(obstacle) { fail obstacle }
 
   // A changed verdict moves to the end, since it's now the latest.
