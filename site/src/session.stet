@@ -75,7 +75,7 @@ pub fn set_limits(limits: Limits) { commit(Work.within(limits, @plot, @stand.mar
 pub fn load(survey: Survey) { commit(survey.work(@stand.limits)) }
 
 fn commit(work: Work) {
-  if work != @saved.value { @history.record((@saved.value, @picked)) }
+  if not work.is_same_as(@saved.value) { @history.record((@saved.value, @picked)) }
   @saved.set(work)
   @picked = none
 }

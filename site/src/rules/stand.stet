@@ -221,6 +221,7 @@ pub fn Stand.set_mark(edit self, index: Int, mark: Mark?) {
   claim if (old @marks).get(index) == mark { identical(self, old self) }
 
   if mark == Mark.cut and @obstacle(index) is some(obstacle) { fail obstacle }
+  if @marks.get(index) == mark { return }
 
   // A changed verdict moves to the end, since it's now the latest.
   @marks.retain((other, _) => other != index)

@@ -10,6 +10,11 @@ pub Work is Json
 // The saved verdicts are given afresh, so even ones that were edited by hand keep to the limits.
 pub fn Work.stand(self) -> Stand { Stand.marked(@plot.value, @limits, @marks) }
 
+// `==` ignores the order of the marks, which decides the cuts that tighter limits take back.
+pub fn Work.is_same_as(self, other: Work) -> Bool {
+  self == other and @marks.keys() == other.marks.keys()
+}
+
 // Gives a tree its verdict, or with none takes that away. The page passes the stand that it has
 // already worked out, since doing that again would slow each verdict.
 pub fn Work.with_verdict(self, shown: Stand, index: Int, mark: Mark?) -> Work {

@@ -33,6 +33,7 @@ test "the marks that are shown agree with a plain list, oldest first" (grove: Gr
 
 fn give(edit work: Work, edit model: List<(Int, Mark)>, index: Int, mark: Mark?) {
   work = work.with_verdict(work.stand(), index, mark) catch _ { return }
+  if model.any(it => it.0 == index and mark == it.1) { return }
   model.retain(it => it.0 != index)
   if mark is some(given) { model.push((index, given)) }
 }
