@@ -1,5 +1,7 @@
-import test_tabs { css, open_tab }
+import json
+import test_tabs { BrowserTab, css, open_tab }
 import ./glade { heading, open_glade, pick }
+import ./rules/work { Work }
 
 with test_tabs
 
@@ -41,6 +43,22 @@ test "an undo can't erase another tab's work" {
   first.click("Cut")
   open_tab("/").click("Cut")
   expect first.count(css(".crown.felled")) == 2 and first.is_disabled("Undo")
+}
+
+// A tab that's asleep can miss another's save.
+fn favor_the_oak_unheard(tab: BrowserTab) {
+  var work = json.decode<Work>(tab.stored(:local, "thinning") else panic("the glade is stored"))
+  work.marks[0] = :favored
+  tab.store(:local, "thinning", json.encode(work), is_heard: false)
+}
+
+test "a verdict in a tab that missed another's save shows that work, and judges no tree" {
+  tab = open_glade()
+  favor_the_oak_unheard(tab)
+  tab.click("Cut")
+  expect tab.count(css(".stem .favored")) == 1 and tab.count(css(".crown.felled")) == 0
+  tab.click("Cut")
+  expect tab.count(css(".stem .favored")) == 1 and tab.count(css(".crown.felled")) == 1
 }
 
 test "saved work that's damaged is reported" {
