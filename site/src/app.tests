@@ -61,6 +61,25 @@ test "a verdict in a tab that missed another's save shows that work, and judges 
   expect tab.count(css(".stem .favored")) == 1 and tab.count(css(".crown.felled")) == 1
 }
 
+test "no control that saves erases work that its tab hasn't heard of" {
+  set_time_limit(120s)
+  tab = open_glade()
+  for control in ["Leave", "Leave", "Undo"] { tab.click(control) }
+  favor_the_oak_unheard(tab)
+  controls = each(
+    "Cut",
+    "Leave",
+    "Favor",
+    "Undo",
+    "Redo",
+    "Limits, Apply",
+    "Load a plot, Use a fresh sample, Load, Undo",
+  )
+  for control in controls.split_text(", ") { tab.click(control) }
+  tab.reload()
+  expect tab.count(css(`.stem[data-index="0"] .favored`)) == 1
+}
+
 test "saved work that's damaged is reported" {
   tab = open_glade()
   tab.store(:local, "thinning", "nonsense")
