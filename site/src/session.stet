@@ -65,14 +65,30 @@ pub fn pick(index: Int?) { @picked = index }
 
 // Gives the current tree its verdict, unless that's a cut that the limits forbid.
 pub fn give(mark: Mark?) {
+  // If the work has changed, the current tree may not be the one that she was looking at.
+  if catch_up() { return }
   index = @current else return
   next = @saved.value.with_verdict(@stand, index, mark) catch _ { return }
   commit(next)
 }
 
-pub fn set_limits(limits: Limits) { commit(Work.within(limits, @plot, @stand.marks)) }
+pub fn set_limits(limits: Limits) {
+  _ = catch_up()
+  commit(Work.within(limits, @plot, @stand.marks))
+}
 
-pub fn load(survey: Survey) { commit(survey.work(@stand.limits)) }
+pub fn load(survey: Survey) {
+  _ = catch_up()
+  commit(survey.work(@stand.limits))
+}
+
+// A tab that was asleep may have missed another's save, so each change begins with this. Returns
+// whether the work has changed.
+fn catch_up() -> Bool {
+  shown = copy @saved.value
+  @saved.read_again()
+  not shown.is_same_as(@saved.value)
+}
 
 fn commit(work: Work) {
   if not work.is_same_as(@saved.value) { @history.record((@saved.value, @picked)) }
@@ -86,11 +102,13 @@ fn show(step: (Work, Int?)) {
 }
 
 pub fn undo() {
+  if catch_up() { return }
   var step = (copy @saved.value, copy @picked)
   if @history.undo(edit step) { show(step) }
 }
 
 pub fn redo() {
+  if catch_up() { return }
   var step = (copy @saved.value, copy @picked)
   if @history.redo(edit step) { show(step) }
 }

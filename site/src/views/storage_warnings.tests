@@ -38,3 +38,13 @@ test "unsaved work and its warning outlast a look at another tab" {
   tab.show()
   expect tab.count(css(".crown.felled")) == 1 and tab.is_visible(rescue)
 }
+
+test "unsaved work outlasts another tab's save, and the next verdict adds to it" {
+  tab = open_glade()
+  tab.set_storage_full(true)
+  tab.click("Cut")
+  tab.set_storage_full(false)
+  open_tab("/").click("Leave")
+  tab.click("Cut")
+  expect tab.count(css(".crown.felled")) == 2
+}
