@@ -80,6 +80,13 @@ test "no control that saves erases work that its tab hasn't heard of" {
   expect tab.count(css(`.stem[data-index="0"] .favored`)) == 1
 }
 
+// A test can't kill its browser. :unsent is the one area that Stet puts back after that.
+test "a verdict is stored where it outlasts a crash" {
+  tab = open_glade()
+  tab.click("Cut")
+  expect json.decode<Work>(tab.stored(:unsent, "thinning") else "").marks.keys() == [1]
+}
+
 test "saved work that's damaged is reported" {
   tab = open_glade()
   tab.store(:local, "thinning", "nonsense")
