@@ -47,9 +47,9 @@ test "an undo can't erase another tab's work" {
 
 // A tab that's asleep can miss another's save.
 fn favor_the_oak_unheard(tab: BrowserTab) {
-  var work = json.decode<Work>(tab.stored(:local, "thinning") else panic("the glade is stored"))
+  var work = json.decode<Work>(tab.stored(:unsent, "thinning") else panic("the glade is stored"))
   work.marks[0] = :favored
-  tab.store(:local, "thinning", json.encode(work), is_heard: false)
+  tab.store(:unsent, "thinning", json.encode(work), is_heard: false)
 }
 
 test "a verdict in a tab that missed another's save shows that work, and judges no tree" {
@@ -88,10 +88,24 @@ test "a verdict is stored where it outlasts a crash" {
 }
 
 test "saved work that's damaged is reported" {
-  tab = open_glade()
-  tab.store(:local, "thinning", "nonsense")
+  tab = open_tab("/")
+  tab.store(each(:unsent, :local), "thinning", "nonsense")
   tab.reload()
   expect tab.has_text(css(".app > .alert"), "couldn't be read")
+  tab.click("Cut")
+  expect tab.count(css(".app > .alert")) == 0
+}
+
+test "work that an earlier version saved is carried on" {
+  tab = open_glade()
+  tab.click("Cut")
+  tab.store(:local, "thinning", tab.stored(:unsent, "thinning") else "")
+  tab.store(:unsent, "thinning", none)
+  tab.reload()
+  expect heading(tab) == "Beech 3"
+  tab.click("Cut")
+  tab.reload()
+  expect tab.texts(css(".plan .tag")) == ["2", "3"]
 }
 
 test "both screens fit a phone, and the report's tables fit a laptop" {

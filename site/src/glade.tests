@@ -4,7 +4,7 @@
 // crowd it by 500, 166, 333 and 100. Their diameters squared add up to 1,008 square inches, and on
 // 10,000 square feet each of those is 0.02376 square feet to the acre.
 import json
-import test_tabs { BrowserTab, css, open_blank_tab }
+import test_tabs { BrowserTab, css, open_tab }
 import ./rules/fixtures { at, square_plot, tree_at }
 import ./rules/geometry { Segment }
 import ./rules/plot { Limits, Tree }
@@ -29,9 +29,9 @@ pub fn open_trees(trees: [Tree], limits: Limits) -> BrowserTab {
 }
 
 pub fn open_work(work: Work) -> BrowserTab {
-  tab = open_blank_tab()
-  tab.store(:local, "thinning", json.encode(work))
-  tab.visit("/")
+  tab = open_tab("/")
+  tab.store(:unsent, "thinning", json.encode(work))
+  tab.reload()
   tab
 }
 

@@ -11,9 +11,14 @@ import ./rules/tally { species_of, tally_all }
 import ./rules/work { Work }
 import ./sample { sample_plot }
 
+// Earlier versions of the page saved here. It's only read, and stands in until the next change.
+live saved_earlier = storage.slot("thinning", Work { plot: Frozen.of(sample_plot()) })
+
+// In any other area, a browser that's killed can lose a minute of verdicts.
 live saved = storage.slot(
   "thinning",
-  Work { plot: Frozen.of(sample_plot()) },
+  @saved_earlier.value,
+  area: :unsent,
   shows_notice: false,
   on.outside_change: forget_history(),
 )
@@ -22,7 +27,10 @@ live saved = storage.slot(
 var history = History<(Work, Int?)>.new()
 pub live can_undo = @history.can_undo()
 pub live can_redo = @history.can_redo()
-pub live is_unreadable = @saved.is_unreadable
+
+pub live is_unreadable =
+  @saved.is_unreadable or (@saved.found is none and @saved_earlier.is_unreadable)
+
 pub live is_unsaved = @saved.has_failed
 
 // A tree that she chose herself, in place of the queue's.

@@ -21,7 +21,7 @@ pub view StorageWarnings() {
     </p>
   } else if session.is_unreadable {
     <p class="alert warning">
-      "The work that was saved here couldn't be read, so this is the sample."
+      "The work that was saved here couldn't be read, so this is the sample or an older copy."
     </p>
   }
 }
