@@ -35,6 +35,16 @@ test "a species is one species however its accented letters are capitalized" {
   expect species == ["Érable argenté", "Érable argenté"]
 }
 
+test "names that look the same are the same stream, species or tag" {
+  banks = "Étang,stream,0,0,,,\nÉtang,stream,0,10,,,\nétang,stream,0,90,,,\nétang,stream,0,100,,,\n"
+  rows = "1,White pine,5,50,10,good,\n2,White\u{a0}pine,9,50,10,good,\n"
+  plot = read_survey("Lot", headings + banks + rows).plot
+  expect plot.is_in_buffer(plot.trees[0], 25)
+  expect plot.trees[1].species == "White pine"
+  expect problems_in(headings + rows + "1\u{a0},Ash,1,1,12,good,")
+    == ["Line 4: tag 1 is used twice."]
+}
+
 fn is_read_as_habitat(word: Str) -> Bool {
   read_survey("Lot", headings + "1,Ash,10,10,12,good,{word}").plot.trees[0].is_habitat
 }
