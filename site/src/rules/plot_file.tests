@@ -45,6 +45,43 @@ test "names that look the same are the same stream, species or tag" {
     == ["Line 4: tag 1 is used twice."]
 }
 
+type Typing = plain | capitals | separate_accents | padded | no_break_spaces | doubled_spaces
+
+fn typed(text: Str, typing: Typing) -> Text {
+  match typing {
+    :plain => text
+    :capitals => unicode.upper(text)
+    :separate_accents => unicode.nfd(text)
+    :padded => "\u{a0}{text}\u{3000} "
+    :no_break_spaces => text.replace(" ", "\u{a0}")
+    :doubled_spaces => text.replace(" ", "  ")
+  }
+}
+
+test "a file is the same plot however each of its cells is typed" (typings: List<Typing>) {
+  if typings.is_empty() { return }
+  rows = """
+    tag,species,x,y,dbh,quality,habitat,mark
+    Ruisseau doré,stream,0,0,,,,
+    Ruisseau doré,stream,0,9,,,,
+    Ruisseau doré,stream,7,9,,,,
+    É 1,Érable argenté,1,1,12,good,yes,favored
+    É 2,White pine,2,2,10,fair,,cut
+    """
+  var retyped = "", count = 0
+  for line in rows.lines() {
+    var cells = List<Text>()
+    for text in line.split(',') {
+      cells.push(typed(text, typings[count % typings.size]))
+      count += 1
+    }
+
+    retyped.add(cells.join(",") + "\n")
+  }
+
+  expect read_survey("Lot", retyped) == read_survey("Lot", rows)
+}
+
 fn is_read_as_habitat(word: Str) -> Bool {
   read_survey("Lot", headings + "1,Ash,10,10,12,good,{word}").plot.trees[0].is_habitat
 }
