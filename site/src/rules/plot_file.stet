@@ -72,7 +72,7 @@ fn read_rows(text: Str) -> Draft {
   separator = csv.guess_separator(text)
   repaired = csv.repair(text, separator)
   var row = csv.named_reader(repaired, separator)
-  row.rename_columns(name => name.trim().lower_ascii())
+  row.rename_columns(name => tidied(name).lower_ascii())
   missing = required_columns.filter(name => not row.names.has(name))
   if not missing.is_empty() {
     fail unreadable("The first row needs these headings: {missing.join(", ")}.")
@@ -80,7 +80,7 @@ fn read_rows(text: Str) -> Draft {
 
   var draft = Draft {}, problems = List<Text>()
   while row.next() {
-    if row.row.all(it => it.is_blank()) { continue }
+    if row.row.all(it => unicode.trim(it).is_empty()) { continue }
     draft.add(row) catch bad { problems.push("Line {row.line}: {bad.why}.") }
     if draft.trees.size > max_trees {
       fail unreadable("It has over {max_trees.with_commas()} trees. Split it into smaller plots.")
@@ -108,7 +108,7 @@ fn Draft.add(edit self, row: csv.Reader) {
 
   match cell(row, "species").lower_ascii() {
     "corner" => @corners.push(position)
-    "stream" => @streams.get_or_insert(cell(row, "tag").lower_ascii(), []).push(position)
+    "stream" => @streams.get_or_insert(unicode.name_key(cell(row, "tag")), []).push(position)
     else => {
       tree = read_tree(row, position)
       if @trees.any(other => other.tag == tree.tag) {
@@ -190,8 +190,12 @@ fn limits_in(density: Str, gap: Str, buffer: Str) -> Limits? {
 }
 
 fn cell(row: csv.Reader, column: Str) -> Text {
-  csv.unescape_formula((row.get(column) else "").trim())
+  tidied(csv.unescape_formula(unicode.trim(row.get(column) else "")))
 }
+
+// Cells that look the same on the page have to be equal, whatever spaces and accents they were
+// typed with.
+fn tidied(text: Str) -> Text { unicode.nfc(unicode.words(unicode.trim(text)).join(" ")) }
 
 fn tenths(row: csv.Reader, column: Str, least: Int, most: Int) -> Int {
   number = cell(row, column).to_float() else F64.nan()
