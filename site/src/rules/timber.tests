@@ -19,6 +19,12 @@ test "a conifer makes sawlogs at a smaller size" {
   expect is_conifer("Douglas-fir") and is_conifer("Pine, red") and not is_conifer("Fire cherry")
 }
 
+test "a conifer is known through any punctuation, and by its one-word names" {
+  species =
+    each("Pine(white)", "Spruce/fir", "E.hemlock", "White_pine", "Baldcypress", "Arborvitae")
+  expect volume_of(tree_at(0, 0, inches: 10, species: species)).board_feet > 0
+}
+
 type Product = sawlogs | cordwood | nothing
 
 fn product_of(species: Str, quality: Quality, diameter: Diameter, height: Height) -> Product {
