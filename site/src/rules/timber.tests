@@ -1,3 +1,4 @@
+import unicode
 import ./fixtures { tree_at }
 import ./plot { Quality }
 
@@ -23,6 +24,11 @@ test "a conifer is known through any punctuation, and by its one-word names" {
   species =
     each("Pine(white)", "Spruce/fir", "E.hemlock", "White_pine", "Baldcypress", "Arborvitae")
   expect volume_of(tree_at(0, 0, inches: 10, species: species)).board_feet > 0
+}
+
+test "whatever isn't a letter divides the words of a name" (between: Char) {
+  expect is_conifer("Red{between}pine") == not unicode.is_letter(between)
+  expect is_conifer("Fir{between}noble") == not unicode.is_letter(between)
 }
 
 type Product = sawlogs | cordwood | nothing
