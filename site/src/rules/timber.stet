@@ -1,4 +1,5 @@
 // Estimates of a tree's size and of the wood in it, for an eastern North American woodlot.
+import unicode
 import ./geometry { foot }
 import ./plot { CrownRadius, Diameter, Height, Tree, inch }
 
@@ -8,13 +9,13 @@ pub type Cords = Decimal(2)
 pub data Volume { board_feet: Int = 0, cords: Cords = 0 }
 
 const conifers: List<Text> = [
-  "cedar", "cypress", "fir", "hemlock", "juniper", "larch", "pine", "redcedar", "redwood", "spruce",
-  "tamarack",
+  "arborvitae", "baldcypress", "cedar", "cypress", "fir", "hemlock", "juniper", "larch", "pine",
+  "redcedar", "redwood", "spruce", "tamarack",
 ]
 
 pub fn is_conifer(species: Str) -> Bool {
-  name = species.lower_ascii().replace("-", " ").replace(",", " ")
-  name.words().list().any(word => conifers.has(word))
+  name = species.lower_ascii()
+  unicode.split_where(name, letter => not unicode.is_letter(letter)).any(word => conifers.has(word))
 }
 
 pub fn usual_height(diameter: Diameter) -> Height {
