@@ -49,6 +49,18 @@ test "the area is the one that the corners give, or else the page says why not" 
   expect tab.is_disabled("Load")
 }
 
+test "the preview names the columns that it won't use" {
+  tab = open_glade()
+  tab.click("Load a plot")
+  headings = "tag,species,x,y,dbh,quality,habitat,height,crown_radius"
+  row = "\n1,Ash,5,5,12,good,,90,4"
+  drop(tab, "Lot.csv", headings.replace("height,crown_radius", "Height (ft),Crown radius") + row)
+  expect tab.is_visible("These columns aren't used: height (ft), crown radius.")
+  drop(tab, "Mended.csv", headings + row)
+  expect tab.has_text(css(".preview"), "Mended has 1 tree")
+  expect not tab.has_text(css(".preview"), "aren't used")
+}
+
 test "a plot that's saved to a file loads again, with its marks and all that protects its trees" {
   tab = open_glade()
   tab.click("Cut")
