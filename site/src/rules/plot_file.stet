@@ -12,7 +12,14 @@ import ./work { Work }
 // Each verdict compares every pair of trees, so a larger plot would be slow to mark.
 pub const max_trees = 1000
 
-pub data Survey { plot: Plot, marks: Map<Int, Mark>, has_corners: Bool, limits: Limits? = none }
+pub data Survey {
+  plot: Plot,
+  marks: Map<Int, Mark>,
+  has_corners: Bool,
+  limits: Limits? = none,
+  unused_columns: List<Text> = [],
+}
+
 pub data Unreadable { problems: List<Text> }
 
 type BadRow { why: Text }

@@ -195,6 +195,26 @@ test "limits that are incomplete, out of range or at odds are refused" {
   ]
 }
 
+// The heading is each column's in turn, with a letter of it replaced or one added at its end.
+test "each column is either read or reported as unused" (letter: u8, place: u8) {
+  var heading: Text = each(
+    "height",
+    "crown_radius",
+    "mark",
+    "mark_order",
+    "min_density",
+    "max_gap_feet",
+    "buffer_feet",
+  )
+  at = Int(place) % (heading.size + 1)
+  slip = " _stxyz"[Int(letter) % 7]
+  heading = "{heading[..at]}{Char(slip)}{heading[min(at + 1, heading.size)..]}".trim()
+
+  // No column accepts this cell, so one that's read gets the file refused.
+  text = "{heading},mark,{headings}?,cut,1,Ash,1,1,12,good,"
+  if problems_in(text).is_empty() { expect read_survey("Lot", text).unused_columns == [heading] }
+}
+
 test "a stream keeps every bend" {
   rows = "1,Ash,1,1,12,good,\na,stream,0,0,,,\na,stream,0,9,,,\na,stream,7,9,,,\na,stream,7,20,,,"
   expect read_survey("Lot", headings + rows).plot.streams.map(it => (it.from, it.to))
