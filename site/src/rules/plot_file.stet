@@ -27,6 +27,7 @@ type BadRow { why: Text }
 type Verdict { index: Int, mark: Mark, order: Int }
 
 type Draft {
+  unused_columns: List<Text>,
   trees: List<Tree> = [],
   verdicts: List<Verdict> = [],
   limits: Limits? = none,
@@ -38,6 +39,9 @@ type Draft {
 const required_columns: List<Text> = ["tag", "species", "x", "y", "dbh", "quality", "habitat"]
 
 const limit_columns: List<Text> = ["min_density", "max_gap_feet", "buffer_feet"]
+
+const known_columns =
+  required_columns + ["height", "crown_radius", "mark", "mark_order"] + limit_columns
 
 const not_a_rectangle = "The corners must make a rectangle whose sides run along x and y. "
   + "Give two opposite corners, or all four."
@@ -72,6 +76,7 @@ pub fn read_survey(name: Str, text: Str) -> Survey {
     marks: Map.of(draft.verdicts.sorted_by(it => it.order), it => (it.index, it.mark)),
     has_corners,
     limits: draft.limits,
+    unused_columns: draft.unused_columns,
   }
 }
 
@@ -85,7 +90,8 @@ fn read_rows(text: Str) -> Draft {
     fail unreadable("The first row needs these headings: {missing.join(", ")}.")
   }
 
-  var draft = Draft {}, problems = List<Text>()
+  unused_columns = row.names.filter(name => name != "" and not known_columns.has(name))
+  var draft = Draft { unused_columns }, problems = List<Text>()
   while row.next() {
     if row.row.all(it => unicode.trim(it).is_empty()) { continue }
     draft.add(row) catch bad { problems.push("Line {row.line}: {bad.why}.") }

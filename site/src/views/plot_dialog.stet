@@ -106,6 +106,9 @@ view Preview(survey: Survey) {
         "It has no corners, so its area and density are estimated from where its trees stand."
       </p>
     }
+    if not survey.unused_columns.is_empty() {
+      <p class="alert warning">"These columns aren't used: {survey.unused_columns.join(", ")}."</p>
+    }
     if limits != session.stand.limits {
       <p class="alert warning">
         "Its limits take the place of yours: a density of {limits.min_density} sq ft/acre, "
