@@ -27,3 +27,11 @@ test "a cut tree is gone from the next forecast" {
   expect cells.has("Red maple 2") == (verdict == "Leave")
   expect cells[1] == (if verdict == "Cut" { "62 → 69%" } else { "47 → 51%" })
 }
+
+test "a neighbor's tag isn't cut off by a long species" {
+  cedar = tree_at(50, 50, :good, species: "Northern white-cedar")
+  tab = open_trees([cedar, tree_at(60, 50)], loose)
+  tab.resize(1366, 800)
+  expect tab.texts(css(".neighbors td"))[0] == "Northern white-cedar 1 good"
+  expect not tab.overflows_horizontally(css(".neighbors td"))
+}
