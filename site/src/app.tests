@@ -1,6 +1,8 @@
 import json
 import test_tabs { BrowserTab, css, open_tab }
-import ./glade { heading, open_glade, pick }
+import ./glade { heading, open_glade, open_work, pick }
+import ./rules/fixtures { loose, square_plot, tree_at }
+import ./rules/stand { Mark }
 import ./rules/work { Work }
 
 with test_tabs
@@ -119,6 +121,27 @@ test "both screens fit a phone, and the report's tables fit a laptop" {
   tab.resize(1024, 800)
   expect not tab.overflows_horizontally(css(".marking-list"))
   expect not tab.overflows_horizontally(css(".species-mix"))
+}
+
+test "every table shows each tag and species whole, however long they are and however many" {
+  set_time_limit(120s)
+  trees = List.filled_by(40, n => {
+    species = "Kind {n} {"of pine ".repeat(n % 5)}{"W".repeat(n)}".trim()
+    var tree = tree_at(40 + n % 8, 40 + n / 8, :good, species: species)
+    tree.tag = "{"0".repeat(n)}{n}"
+    tree
+  })
+
+  marks = Map.of(List.filled_by(39, n => Int(n) + 1), index => (index, Mark.favored))
+  tab = open_work(Work { plot: Frozen.of(square_plot(trees)), limits: loose, marks })
+  tab.resize(each(1366, 390), 800)
+  cells = css(":is(td, td *):not(.sr-only)")
+  expect not tab.overflows_horizontally(cells)
+  expect tab.count(css(".neighbors td:first-child")) == 39
+  tab.click("Owner's report")
+  expect not tab.overflows_horizontally(cells)
+  expect tab.count(css(".species-mix td:first-child")) == 40
+  expect tab.count(css(".marking-list td:first-child")) == 39
 }
 
 test "no run of clicks and keys makes the page panic" {
