@@ -59,6 +59,9 @@ html, body { background: var(--paper) }
 .panel { --row-background: var(--card); min-width: 0; padding: 1rem; border: 1px solid var(--border); border-radius: 0.8rem; background: var(--card) }
 .eyebrow { color: var(--muted-foreground); font-size: 0.72rem; font-weight: 600; letter-spacing: 0.06em; text-transform: uppercase }
 
+/* A tag that's cut short can be read as another tree's. */
+.app :is(.neighbors, .species-mix, .marking-list) td { white-space: normal; overflow-wrap: anywhere }
+
 .screen { margin: 0; padding: 0 }
 @media print { .screen-only { display: none } }
 
