@@ -1,5 +1,5 @@
 import test_tabs { css }
-import ../glade { open_glade, open_trees }
+import ../glade { open_glade, open_trees, pick }
 import ../rules/fixtures { loose, tree_at }
 
 with test_tabs
@@ -34,4 +34,14 @@ test "a neighbor's tag isn't cut off by a long species" {
   tab.resize(1366, 800)
   expect tab.texts(css(".neighbors td"))[0] == "Northern white-cedar 1 good"
   expect not tab.overflows_horizontally(css(".neighbors td"))
+}
+
+test "the wind sign is explained without a mouse, when there's one to explain" {
+  note = "High wind risk after this cut"
+  tab = open_trees([tree_at(50, 50, :good), tree_at(70, 50), tree_at(5, 5)], loose)
+  expect tab.is_visible(note)
+
+  // No tree stands near this one.
+  pick(tab, 3)
+  expect not tab.is_visible(note)
 }
