@@ -144,6 +144,15 @@ test "every table shows each tag and species whole, however long they are and ho
   expect tab.count(css(".marking-list td:first-child")) == 39
 }
 
+test "every tooltip is on something that the keyboard can reach" {
+  tab = open_glade()
+  for control in ["Cut", "Owner's report", "Limits", "Cancel", "Load a plot", "Cancel"] {
+    expect tab.count(css("[data-tip]")) > 0
+    expect tab.count(css(`[data-tip]:not(button, input, [tabindex="0"])`)) == 0
+    tab.click(control)
+  }
+}
+
 test "no run of clicks and keys makes the page panic" {
   set_time_limit(120s)
   open_glade().run_random_steps(60)
