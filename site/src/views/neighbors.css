@@ -2,5 +2,6 @@
 p { margin: 0 }
 .forecast :global(.neighbors) { min-height: 0; max-height: 100%; font-size: 0.82rem }
 .forecast :global(:is(th, td)) { height: 1.8rem; padding: 0.1rem 0.15rem }
+.sign-key { font-size: 0.76rem; text-align: end }
 .badge { padding-block: 0; font-size: 0.68rem }
 @media (width < 60rem) { .forecast { flex-basis: 15rem } }

@@ -60,6 +60,9 @@ pub view Forecast(index: Int) {
     >
       view cell(row, field) { <Cell row={row} field={field}/> }
     </data_table.Table>
+    if @rows.any(row => row.is_at_risk) {
+      <p class="sign-key muted"><WindSign/> " " <span>"High wind risk after this cut"</span></p>
+    }
   </div>
 }
 
@@ -74,14 +77,16 @@ view Cell(row: Row, field: Str) {
     }
     "light_gain" => <Change now={row.light_now} after={row.light_now + row.light_gain} unit="%"/>
     else => {
-      if row.is_at_risk {
-        <span class="badge warning" data-tip="High wind risk after this cut">
-          <Icon name={icons.wind}/><span class="sr-only">"wind risk"</span>
-        </span> " "
-      }
+      if row.is_at_risk { <WindSign/> " " }
       <Change now={row.open_now} after={row.open_after}/>
     }
   }
+}
+
+view WindSign() {
+  <span class="badge warning">
+    <Icon name={icons.wind}/><span class="sr-only">"wind risk"</span>
+  </span>
 }
 
 view Change(now: Int, after: Int, unit: Str = "") {
