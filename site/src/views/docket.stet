@@ -77,15 +77,17 @@ view Verdicts(index: Int) {
 }
 
 view Verdict(mark: Mark, given: Mark?, disabled: Bool = false, children: view()) {
-  // The second half of a double click would judge the next tree before she has seen it.
   <button
     class="verdict-{mark.name}"
     disabled={disabled or given == mark}
-    on.click={if event.click_count != 2 { session.give(mark) }}
+    on.click={if not is_repeat(event) { session.give(mark) }}
   >
     children()
   </button>
 }
+
+// The second half of a double click would judge the next tree before she has seen it.
+fn is_repeat(click: PointerEvent) -> Bool { click.click_count == 2 }
 
 fn refusal(obstacle: Obstacle) -> Text {
   limits = session.stand.limits

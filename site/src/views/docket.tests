@@ -63,3 +63,10 @@ test "a double click judges one tree" {
   tab.double_click("Cut")
   expect heading(tab) == "Beech 3"
 }
+
+// A page test can't click more than twice in a row. A key's click has a count of 0.
+test "of any run of quick clicks, only the first judges a tree" {
+  clicks = List.filled_by(each(1..=6), n => PointerEvent { click_count: n + 1 })
+  expect clicks.count(click => not is_repeat(click)) == 1
+  expect not is_repeat(PointerEvent { click_count: 0 })
+}
