@@ -86,8 +86,8 @@ view Verdict(mark: Mark, given: Mark?, disabled: Bool = false, children: view())
   </button>
 }
 
-// The second half of a double click would judge the next tree before she has seen it.
-fn is_repeat(click: PointerEvent) -> Bool { click.click_count == 2 }
+// The rest of a double or triple click would judge the next trees before she has seen them.
+fn is_repeat(click: PointerEvent) -> Bool { click.click_count > 1 }
 
 fn refusal(obstacle: Obstacle) -> Text {
   limits = session.stand.limits
