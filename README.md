@@ -2,13 +2,22 @@
 
 A web page, with no server, for thinning a woodlot one tree at a time. It presents the tree that most crowds a good neighbor, and shows what a cut would do to the light and shelter around it. You answer **Cut**, **Leave** or **Favor** (or press C, L or F), and the crowns open on the plan. The owner's report has the marking list, the timber volume, and the species and sizes that remain.
 
-It opens on a sample acre. **Load a plot** takes your own CSV of up to 1,000 trees, shows its format, and saves the open plot with its marks and limits. **Limits** sets the density, the gap and the buffer. Pick any tree on the plan to change its mark. Your work is kept in the browser, and each change can be undone until you reload. If the browser won't store it, the page says so, offers that file, and asks before you leave. A verdict takes about half a second on the largest plot.
+It opens on a sample acre. **Load a plot** takes your own CSV of up to 1,000 trees, shows its format, and saves the open plot with its marks and limits. **Limits** sets the density, the gap and the buffer. Pick any tree on the plan to change its mark. Your work is kept in the browser, even through a crash, and each change can be undone until you reload or work in another tab. If the browser won't store it, the page says so, offers that file, and asks before you leave. A verdict takes about half a second on the largest plot.
 
     stet run --watch                    # serves the page
     stet prove --thorough
     stet test --thorough --scripts      # the page's tests need Chromium
 
 It's written in Stet, whose pages are experimental. In site/src, rules/ has the forestry, session.stet has the state, and views/ draws it.
+
+## Questions for the owner
+
+The rules below allow each of these, and the brief doesn't settle them.
+
+- **Should a sapling close a gap?** Any standing crown does, however low. So with a 10-foot sapling every 25 feet, the gap limit lets the whole canopy be cut. It could count only trees above some height.
+- **Should the buffers count toward the density?** They do, so the ground that's thinned can end up under the limit. Cutting all that's suggested on the sample leaves 80 overall, and 75 outside the buffer.
+- **Should a long, narrow opening be limited?** Only its width is, and not its length or area.
+- **Should a plot need corners?** With none, its area is estimated from its trees, which overstates the density if its edges are bare. The preview warns of that, but the report doesn't, and a saved file gives the estimate as corners.
 
 ## The rules that it keeps
 
@@ -18,6 +27,7 @@ These are proved, for any plot and any order of verdicts. The claims are in rule
 - No habitat tree is suggested or cut, and nor is any tree in a buffer. A tree is in one just when some place along some stream is that close to its stem.
 - A cut is refused for those four reasons alone, and the reason that's given is true.
 - In the stand that the page shows, a verdict gives its tree that mark, and changes no other tree's.
+- Giving a tree the mark that it already has changes nothing in a stand, not even the order of its marks.
 - New limits, or a loaded plot, keep every mark but the cuts that the limits forbid, and add none.
 - A tree that's marked for cutting takes no one's light, is never suggested, and has nothing suggested for its sake.
 - Of the unmarked trees that may be cut, none scores higher for crowding a good neighbor than the queue's first. The queue is empty only if none scores at all.
@@ -29,23 +39,23 @@ The proofs begin once a plot has been read, and stop at the values that the view
 
 The rest is only tested.
 
-- Reading and writing files, which includes finding the habitat trees, the streams and the corners in one.
+- Reading and writing files, which includes finding the habitat trees, the streams, the corners and the limits in one.
 - The formulas for basal area, crowding, exposure and volume, and so that a cut tree gives no shelter.
-- The totals, the mix, that the marking list has no row twice, and how a gap's width is rounded.
+- The totals, the mix, the counts of the trees that have to stay, that the marking list has no row twice, and how a gap's width is rounded.
 - That it's the latest cuts which tighter limits take back.
-- Saving in the browser, undo, that each control calls the right rule, and all that the page draws.
+- Saving in the browser, undo, that each control calls the right rule, and all that the page draws. Recovery from a crash has only been tried by hand.
 - Layout and printing, in Chromium alone. A list of 300 trees is whole in the print styles, but no test splits it into sheets.
 
 ## Where the brief was silent
 
 - **Units** are feet, inches and acres.
-- **A plot** is a rectangle whose sides run along x and y, within 2,000 feet of its origin. Give two opposite corners, or all four with any other stakes on the sides. Any other shape is refused, even a rectangle that's turned. With no corners, the area is estimated, and the page says so.
+- **A plot** is a rectangle whose sides run along x and y, within 2,000 feet of its origin. Give two opposite corners, or all four with any other stakes on the sides. Any other shape is refused, even a rectangle that's turned. With no corners, the area is estimated.
 - **Density** is basal area, in square feet to the acre, over the whole plot with its buffers.
 - **A gap** is a circle of open sky that's centered in the plot and touches no standing crown, to a tenth of a foot. So a long, narrow opening counts by its width. A clearing that's already over the limit can't be widened. Land beyond the boundary counts as open, for gaps and for wind.
 - **A buffer** is measured from the stream's line to the stem.
 - **A good neighbor** is a tree of good quality, or a favored one, which counts double. A good tree isn't suggested for the sake of a smaller one unless that's favored, or the queue would begin with the best trees.
 - **Tighter limits** take back the latest cuts that no longer fit, and the form names them first.
-- **A file that the page saves** has the limits and the order of the marks, and loading it brings both back. A file with no limits is held to yours, and marks with no `mark_order` count as the latest, in the order of their rows.
+- **A file that the page saves** has the limits and the order of the marks, and loading it brings both back. A file with no limits is held to yours, and marks with no `mark_order` count as the latest, in the order of their rows. The preview names any column that isn't used.
 - **Light** falls as other crowns reach into a tree's growing space, and taller ones count for more. **Exposure** is how many of eight sides have no standing neighbor to shelter them, and a slender stem is at risk sooner. Both are indexes for comparing choices, and haven't been checked in the field.
 - **Volume** is an estimate for eastern North America: International ¼-inch board feet for sound sawtimber, and cords for other stems of 5 inches or more. A missing height or crown is estimated from the diameter. A conifer is known by a word of its English name, such as pine or fir, so a code or a Latin name counts as a hardwood.
 
