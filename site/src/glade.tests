@@ -37,4 +37,10 @@ pub fn open_work(work: Work) -> BrowserTab {
 
 pub fn heading(tab: BrowserTab) -> Text { tab.texts(css(".docket h2")).join("") }
 
+// The dialog that loads a plot has to be open.
+pub fn drop(tab: BrowserTab, name: Str, text: Str) {
+  tab.add_file(name, "text/csv", text.bytes)
+  tab.drop_files(css(".chooser"), [name])
+}
+
 pub fn pick(tab: BrowserTab, tag: Int) { tab.click(css(".stem[data-index=\"{tag - 1}\"]")) }

@@ -1,14 +1,9 @@
-import test_tabs { BrowserTab, css, open_tab }
-import ../glade { heading, open_glade }
+import test_tabs { css, open_tab }
+import ../glade { drop, heading, open_glade }
 
 with test_tabs
 
 const back_lot = "tag,species,x,y,dbh,quality,habitat,mark\nA,Ash,5,5,12,good,,\nB,Elm,15,5,12,poor,,\nC,Elm,95,95,24,poor,yes,cut"
-
-fn drop(tab: BrowserTab, name: Str, text: Str) {
-  tab.add_file(name, "text/csv", text.bytes)
-  tab.drop_files(css(".chooser"), [name])
-}
 
 test "a file is previewed, loaded without its forbidden cut, and undone" {
   tab = open_glade()
@@ -17,7 +12,7 @@ test "a file is previewed, loaded without its forbidden cut, and undone" {
   drop(tab, "Back lot.csv", back_lot)
   expect tab.texts(css(".preview p"))[0]
     == "Back lot has 3 trees on 0.23 acres, at 20.5 sq ft/acre, with 1 habitat tree and no stream."
-  expect tab.is_visible("Your limits take back 1 of its cuts.")
+  expect tab.is_visible("Your limits take back 1 of its cuts: C.")
   tab.click("Load")
   expect heading(tab) == "Elm B" and tab.count(css(".crown.felled")) == 0
   tab.click("Undo")
