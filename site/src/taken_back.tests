@@ -1,6 +1,6 @@
 import json
 import test_tabs { BrowserTab, css, open_tab }
-import ./glade { open_glade, pick }
+import ./glade { drop, open_glade, pick }
 import ./rules/stand { Mark }
 import ./rules/work { Work }
 
@@ -53,4 +53,74 @@ test "new limits wait until they've named the cuts of a save that the tab had mi
   expect tab.texts(css(".plan .tag")) == ["2", "3"]
   tab.click("Apply")
   expect tab.texts(css(".plan .tag")) == ["2"]
+}
+
+type Tag = Int where 1 <= it <= 5
+type Route = reload | other_tab | file | limits_after_missed_save | file_after_missed_limits
+
+// The tags that the page's warnings list, after their colons.
+fn named(tab: BrowserTab) -> List<Text> {
+  lists = tab.texts(css(".alert")).map(text => Text(text.cut(':').1?.cut('.').0 else ""))
+  lists.flat_map(list => list.split(',').list().map(tag => Text(tag.trim())))
+}
+
+// Presses a dialog's button until it closes, and returns what it named the last time.
+fn confirm(tab: BrowserTab, button: Str) -> List<Text> {
+  told = named(tab)
+  tab.click(button)
+  if tab.count(css("dialog")) == 0 { told } else { confirm(tab, button) }
+}
+
+// The file has the glade's trees and no limits, so it's held to the page's.
+fn preview(tab: BrowserTab, cut: [Int]) {
+  var text = "tag,species,x,y,dbh,quality,habitat,mark,mark_order\n,corner,0,0\n,corner,100,100\n"
+  for tree in work_cutting(tab, []).plot.trees {
+    place = "{tree.position.x / 10},{tree.position.y / 10}"
+    mark = cut.find_where(tag => "{tag}" == tree.tag).map(order => "cut,{order}") else ","
+    text.add("{tree.tag},Ash,{place},{tree.diameter / 10},fair,{tree.is_habitat},{mark}\n")
+  }
+
+  tab.click("Load a plot")
+  drop(tab, "Glade.csv", text)
+}
+
+test "however cuts reach the page, each is either kept or named" (drawn: List<Tag>) {
+  set_time_limit(120s)
+  tags: List<Int> = drawn.map(tag => Int(tag)) + [2, 3]
+  tab = open_glade()
+  loose = work_cutting(tab, tags)
+  var tight = copy loose
+  tight.limits.min_density = 18
+
+  told = match each(Route.all) {
+    :reload => {
+      store(tab, tight, is_heard: false)
+      tab.reload()
+      named(tab)
+    }
+    :other_tab => {
+      store(tab, tight)
+      named(tab)
+    }
+    :limits_after_missed_save => {
+      tab.click("Limits")
+      tab.type(css("#least-density"), "18")
+      store(tab, loose, is_heard: false)
+      confirm(tab, "Apply")
+    }
+    :file => {
+      preview(tab, tags)
+      store(tab, Work { ..tight, marks: Map() })
+      confirm(tab, "Load")
+    }
+    :file_after_missed_limits => {
+      preview(tab, tags)
+      store(tab, Work { ..tight, marks: Map() }, is_heard: false)
+      confirm(tab, "Load")
+    }
+  }
+
+  kept = tab.texts(css(".plan .tag"))
+  expect not (kept.has("2") and kept.has("3"))
+  for tag in tags { expect kept.has("{tag}") != told.has("{tag}") }
 }
