@@ -29,6 +29,7 @@ These are proved, for any plot and any order of verdicts. The claims are in rule
 - In the stand that the page shows, a verdict gives its tree that mark, and changes no other tree's.
 - Giving a tree the mark that it already has changes nothing in a stand, not even the order of its marks.
 - New limits, or a loaded plot, keep every mark but the cuts that the limits forbid, and add none.
+- The list of cuts that were taken back has each such tree, and no other.
 - A tree that's marked for cutting takes no one's light, is never suggested, and has nothing suggested for its sake.
 - Of the unmarked trees that may be cut, none scores higher for crowding a good neighbor than the queue's first. The queue is empty only if none scores at all.
 - The search for a cut's widest gap finds a real one, and there's none a foot wider, up to 200 feet.
@@ -42,7 +43,7 @@ The rest is only tested.
 - Reading and writing files, which includes finding the habitat trees, the streams, the corners and the limits in one.
 - The formulas for basal area, crowding, exposure and volume, and so that a cut tree gives no shelter.
 - The totals, the mix, the counts of the trees that have to stay, that the marking list has no row twice, and how a gap's width is rounded.
-- That it's the latest cuts which tighter limits take back.
+- That it's the latest cuts which are taken back, and that the page shows their list in time.
 - Saving in the browser, undo, that each control calls the right rule, and all that the page draws. Recovery from a crash has only been tried by hand.
 - Layout and printing, in Chromium alone. A list of 300 trees is whole in the print styles, but no test splits it into sheets.
 
@@ -54,7 +55,7 @@ The rest is only tested.
 - **A gap** is a circle of open sky that's centered in the plot and touches no standing crown, to a tenth of a foot. So a long, narrow opening counts by its width. A clearing that's already over the limit can't be widened. Land beyond the boundary counts as open, for gaps and for wind.
 - **A buffer** is measured from the stream's line to the stem.
 - **A good neighbor** is a tree of good quality, or a favored one, which counts double. A good tree isn't suggested for the sake of a smaller one unless that's favored, or the queue would begin with the best trees.
-- **Tighter limits** take back the latest cuts that no longer fit, and the form names them first.
+- **Tighter limits** take back the latest cuts that no longer fit, and the form names them first. Stored work and files lose their forbidden cuts in the same way. A file's preview names those trees, and for stored work the page does, until your next change. If the tab had missed another's save, Apply and Load show the new list and wait for a second press.
 - **A file that the page saves** has the limits and the order of the marks, and loading it brings both back. A file with no limits is held to yours, and marks with no `mark_order` count as the latest, in the order of their rows. The preview names any column that isn't used.
 - **Light** falls as other crowns reach into a tree's growing space, and taller ones count for more. **Exposure** is how many of eight sides have no standing neighbor to shelter them, and a slender stem is at risk sooner. Both are indexes for comparing choices, and haven't been checked in the field.
 - **Volume** is an estimate for eastern North America: International ¼-inch board feet for sound sawtimber, and cords for other stems of 5 inches or more. A missing height or crown is estimated from the diameter. A conifer is known by a word of its English name, such as pine or fir, so a code or a Latin name counts as a hardwood.

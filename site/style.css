@@ -48,6 +48,9 @@ html, body { background: var(--paper) }
 .app { max-width: 100rem; margin-inline: auto; padding: 0 1.25rem 1rem }
 .app > .alert { position: sticky; top: 0; z-index: 5; margin-block: 0 0.75rem }
 
+/* This list can be long enough to cover a phone's screen. */
+.app > .taken-back { position: static; overflow-wrap: anywhere }
+
 @media (width < 40rem) { .app { padding-inline: 0.6rem } }
 
 .masthead { display: flex; flex-wrap: wrap; align-items: center; gap: 0.5rem 0.75rem; padding-block: 0.7rem }

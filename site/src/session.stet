@@ -8,7 +8,7 @@ import ./rules/plot_file { Survey }
 import ./rules/queue { case_against, queue_for }
 import ./rules/stand { Mark, Stand }
 import ./rules/tally { species_of, tally_all }
-import ./rules/work { Work }
+import ./rules/work { Work, cuts_taken_back }
 import ./sample { sample_plot }
 
 // Earlier versions of the page saved here. It's only read, and stands in until the next change.
@@ -37,6 +37,10 @@ pub live is_unsaved = @saved.has_failed
 pub var picked: Int? = none
 
 pub live stand = @saved.value.stand()
+
+// Stored cuts that the limits forbid. They stay stored until her next change, and are named till then.
+pub live taken_back = cuts_taken_back(@stand.plot.trees, @saved.value.marks, @stand.marks)
+
 pub live conditions = conditions_in(@stand)
 pub live tally = tally_all(@stand)
 
@@ -80,14 +84,22 @@ pub fn give(mark: Mark?) {
   commit(next)
 }
 
-pub fn set_limits(limits: Limits) {
-  _ = catch_up()
-  commit(Work.within(limits, @plot, @stand.marks))
+// Returns false, and changes nothing, if that would take back a cut that the form may not have named.
+pub fn set_limits(limits: Limits) -> Bool {
+  was_behind = catch_up()
+  work = Work.within(limits, @plot, @stand.marks)
+  if was_behind and work.marks != @saved.value.marks { return false }
+  commit(work)
+  true
 }
 
-pub fn load(survey: Survey) {
-  _ = catch_up()
-  commit(survey.work(@stand.limits))
+// Returns false, and changes nothing, if that would take back a cut that the preview may not have named.
+pub fn load(survey: Survey) -> Bool {
+  was_behind = catch_up()
+  work = survey.work(@stand.limits)
+  if was_behind and work.marks != survey.marks { return false }
+  commit(work)
+  true
 }
 
 // A tab that was asleep may have missed another's save, so each change begins with this. Returns
@@ -99,8 +111,9 @@ fn catch_up() -> Bool {
 }
 
 fn commit(work: Work) {
-  if not work.is_same_as(@saved.value) { @history.record((@saved.value, @picked)) }
-  @saved.set(work)
+  is_change = not work.is_same_as(Work { ..@saved.value, marks: @stand.marks })
+  if is_change { @history.record((@saved.value, @picked)) }
+  @saved.set(if is_change { work } else { @saved.value })
   @picked = none
 }
 

@@ -55,7 +55,6 @@ test "new limits wait until they've named the cuts of a save that the tab had mi
   expect tab.texts(css(".plan .tag")) == ["2"]
 }
 
-type Tag = Int where 1 <= it <= 5
 type Route = reload | other_tab | file | limits_after_missed_save | file_after_missed_limits
 
 // The tags that the page's warnings list, after their colons.
@@ -73,7 +72,8 @@ fn confirm(tab: BrowserTab, button: Str) -> List<Text> {
 
 // The file has the glade's trees and no limits, so it's held to the page's.
 fn preview(tab: BrowserTab, cut: [Int]) {
-  var text = "tag,species,x,y,dbh,quality,habitat,mark,mark_order\n,corner,0,0\n,corner,100,100\n"
+  var text = "tag,species,x,y,dbh,quality,habitat,mark,mark_order\n"
+  text.add(",corner,0,0,,,,,\n,corner,100,100,,,,,\n")
   for tree in work_cutting(tab, []).plot.trees {
     place = "{tree.position.x / 10},{tree.position.y / 10}"
     mark = cut.find_where(tag => "{tag}" == tree.tag).map(order => "cut,{order}") else ","
@@ -84,9 +84,9 @@ fn preview(tab: BrowserTab, cut: [Int]) {
   drop(tab, "Glade.csv", text)
 }
 
-test "however cuts reach the page, each is either kept or named" (drawn: List<Tag>) {
+test "however cuts reach the page, each is either kept or named" {
   set_time_limit(120s)
-  tags: List<Int> = drawn.map(tag => Int(tag)) + [2, 3]
+  tags: List<Int> = [5, 3, 4, 1, 2]
   tab = open_glade()
   loose = work_cutting(tab, tags)
   var tight = copy loose

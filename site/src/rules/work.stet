@@ -1,7 +1,7 @@
 // The forester's work as it's saved, and each change that she can make to it. The page shows
 // `Work.stand`, so the claims here compare what she sees before a change with what she sees after.
 import json { Json }
-import ./plot { Limits, Plot }
+import ./plot { Limits, Plot, Tree }
 import ./stand { Mark, Stand, marks_are_restored }
 
 pub data Work { plot: Frozen<Plot>, limits: Limits = Limits {}, marks: Map<Int, Mark> = Map() }
@@ -50,4 +50,26 @@ pub fn Work.within(limits: Limits, take plot: Frozen<Plot>, marks: Map<Int, Mark
   work = Work { plot, limits, marks: kept.marks }
   proof if work.stand() returns next { marks_are_restored(saved, next) }
   work
+}
+
+// The trees that are cut in `given` and not in `kept`, oldest cut first.
+pub fn cuts_taken_back(trees: [Tree], given: Map<Int, Mark>, kept: Map<Int, Mark>) -> List<Tree> {
+  claim every index, tree in trees {
+    if given.get(index) == Mark.cut and kept.get(index) != Mark.cut { result.has(tree) }
+  }
+
+  claim every named in result {
+    any index, tree in trees {
+      named == tree and given.get(index) == Mark.cut and kept.get(index) != Mark.cut
+    }
+  }
+
+  var found = List<Tree>()
+  for index, mark in given {
+    if mark == :cut and kept.get(index) != Mark.cut and 0 <= index < trees.size {
+      found.push(trees[index])
+    }
+  }
+
+  found
 }

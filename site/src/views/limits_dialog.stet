@@ -2,6 +2,7 @@
 import widgets/dialog { Dialog }
 import ../rules/plot { BufferFeet, GapFeet, Limits, MinDensity }
 import ../rules/stand { Stand }
+import ../rules/work { cuts_taken_back }
 import ../session
 import ./words
 
@@ -12,8 +13,7 @@ pub view LimitsDialog(on.close) {
   live chosen = limits_from(@density, @gap, @buffer)
 
   fn apply() {
-    session.set_limits(@chosen else return)
-    on.close()
+    if session.set_limits(@chosen else return) { on.close() }
   }
 
   <Dialog aria-label="Choose the limits" on.close={on.close()}>
@@ -51,13 +51,11 @@ fn limits_from(density: MinDensity?, gap: GapFeet?, buffer: BufferFeet?) -> Limi
 
 view CutsTakenBack(limits: Limits) {
   live after = Stand.marked(session.stand.plot, limits, session.stand.marks)
-  live tags = session.stand.marks.keys()
-    .filter(it => not @after.marks.has(it))
-    .map(it => @after.plot.trees[it].tag)
+  live trees = cuts_taken_back(@after.plot.trees, session.stand.marks, @after.marks)
 
-  if not @tags.is_empty() {
+  if not @trees.is_empty() {
     <p class="alert warning" role="status">
-      "These limits take back {@tags.size.with_noun("cut")}: {@tags.join(", ")}."
+      "These limits take back {@trees.size.with_noun("cut")}: {words.tags(@trees)}."
     </p>
   }
 }

@@ -5,6 +5,7 @@ import widgets/dialog { Dialog }
 import ../downloads { download, plot_csv }
 import ../rules/plot_file { Survey, read_survey }
 import ../rules/stand { Stand }
+import ../rules/work { cuts_taken_back }
 import ../sample { sample_plot }
 import ../session
 import ./words
@@ -43,8 +44,7 @@ pub view PlotDialog(on.close) {
 
   fn load() {
     :ready(survey) = @chosen else return
-    session.load(survey)
-    on.close()
+    if session.load(survey) { on.close() }
   }
 
   <Dialog aria-label="Load a plot" on.close={on.close()}>
@@ -91,7 +91,7 @@ view Preview(survey: Survey) {
   plot = survey.plot
   work = survey.work(session.stand.limits)
   limits = work.limits
-  dropped = survey.marks.size - work.marks.size
+  dropped = cuts_taken_back(plot.trees, survey.marks, work.marks)
 
   <div class="preview stack" role="status">
     <p>
@@ -115,9 +115,11 @@ view Preview(survey: Survey) {
         "a gap of {limits.max_gap_feet} ft and a buffer of {limits.buffer_feet} ft."
       </p>
     }
-    if dropped > 0 {
+    if not dropped.is_empty() {
       whose = if survey.limits is none { "Your" } else { "Its" }
-      <p class="alert warning">"{whose} limits take back {dropped} of its cuts."</p>
+      <p class="alert warning">
+        "{whose} limits take back {dropped.size} of its cuts: {words.tags(dropped)}."
+      </p>
     }
     <p class="muted">"It takes the place of the open plot and its marks."</p>
   </div>

@@ -1,7 +1,9 @@
-// Says so when the browser has lost the forester's work, or won't keep it.
+// Says so when the browser has lost the forester's work or won't keep it, or when cuts that it kept
+// have been taken back.
 import router
 import ../downloads { download, plot_csv }
 import ../session
+import ./words
 
 pub view StorageWarnings() {
   task guard_unsaved_work {
@@ -22,6 +24,12 @@ pub view StorageWarnings() {
   } else if session.is_unreadable {
     <p class="alert warning">
       "The work that was saved here couldn't be read, so this is the sample or an older copy."
+    </p>
+  }
+  if not session.taken_back.is_empty() {
+    <p class="alert warning taken-back" role="status">
+      "Your limits no longer allow {session.taken_back.size.with_noun("cut")} that you made, "
+      "now taken back: {words.tags(session.taken_back)}. Check for paint on each."
     </p>
   }
 }

@@ -32,4 +32,6 @@ pub fn volume(amount: Volume) -> Text {
 
 pub fn tree_name(tree: Tree) -> Text { "{tree.species} {tree.tag}" }
 
+pub fn tags(trees: [Tree]) -> Text { trees.map(tree => tree.tag).join(", ") }
+
 expect [120, 125, -5].map(tenths) == ["12", "12.5", "-0.5"]
