@@ -37,6 +37,22 @@ pub type Stand {
       }
     }
   }
+  // If it touched a canopy tree's crown, it still touches one, whatever grows beneath.
+  claim every center: Point {
+    every index in 0..@plot.trees.size {
+      if @plot.bounds.has(center) and @is_canopy(index) and @closes_gap(index, center) {
+        any other in 0..@plot.trees.size {
+          not @is_cut(other) and @is_canopy(other) and @closes_gap(other, center)
+        }
+      }
+    }
+  }
+
+pub spec fn Stand.is_canopy(self, index: Int) -> Bool {
+  require 0 <= index < @plot.trees.size
+
+  @plot.trees[index].diameter >= 5 * 10  // In tenths of an inch
+}
 
 pub spec fn Stand.is_protected(self, index: Int) -> Bool {
   require 0 <= index < @plot.trees.size
