@@ -14,16 +14,14 @@ It's written in Stet, whose pages are experimental. In site/src, rules/ has the 
 
 The rules below allow each of these, and the brief doesn't settle them.
 
-- **Should a sapling close a gap?** Any standing crown does, however low. So with a 10-foot sapling every 25 feet, the gap limit lets the whole canopy be cut. It could count only trees above some height.
 - **Should the buffers count toward the density?** They do, so the ground that's thinned can end up under the limit. Cutting all that's suggested on the sample leaves 80 overall, and 75 outside the buffer.
-- **Should a long, narrow opening be limited?** Only its width is, and not its length or area.
 - **Should a plot need corners?** With none, its area is estimated from its trees, which overstates the density if its edges are bare. The preview warns of that, but the report doesn't, and a saved file gives the estimate as corners.
 
 ## The rules that it keeps
 
 These are proved, for any plot and any order of verdicts. The claims are in rules/.
 
-- No cut, suggested or picked by hand, takes the stand below the chosen density or opens a gap beyond the limit. Nor do all the cuts together.
+- No cut, suggested or picked by hand, takes the stand below the chosen density or opens a gap beyond the limit. Nor do all the cuts together. That goes for a gap in the canopy too, whatever grows beneath it.
 - No habitat tree is suggested or cut, and nor is any tree in a buffer. A tree is in one just when some place along some stream is that close to its stem.
 - A cut is refused for those four reasons alone, and the reason that's given is true.
 - In the stand that the page shows, a verdict gives its tree that mark, and changes no other tree's.
@@ -52,7 +50,8 @@ The rest is only tested.
 - **Units** are feet, inches and acres.
 - **A plot** is a rectangle whose sides run along x and y, within 2,000 feet of its origin. Give two opposite corners, or all four with any other stakes on the sides. Any other shape is refused, even a rectangle that's turned. With no corners, the area is estimated.
 - **Density** is basal area, in square feet to the acre, over the whole plot with its buffers.
-- **A gap** is a circle of open sky that's centered in the plot and touches no standing crown, to a tenth of a foot. So a long, narrow opening counts by its width. A clearing that's already over the limit can't be widened. Land beyond the boundary counts as open, for gaps and for wind.
+- **A canopy tree** is one of 5 inches or more.
+- **A gap** is a circle that's centered in the plot and touches no crown that counts, to a tenth of a foot. When a canopy tree is cut, only standing canopy trees count. When a smaller one is, every standing crown does. The forecast's gap follows the same rule. A long, narrow opening counts by its width alone. A clearing that's already over the limit can't be widened. Land beyond the boundary counts as open, for gaps and for wind.
 - **A buffer** is measured from the stream's line to the stem.
 - **A good neighbor** is a tree of good quality, or a favored one, which counts double. A good tree isn't suggested for the sake of a smaller one unless that's favored, or the queue would begin with the best trees.
 - **Tighter limits** take back the latest cuts that no longer fit, and the form names them first. Stored work and files lose their forbidden cuts in the same way. A file's preview names those trees, and for stored work the page does, until your next change. If the tab had missed another's save, Apply and Load show the new list and wait for a second press.

@@ -1,4 +1,4 @@
-// A gap is a circle of open sky: its center is in the plot, and it touches no standing crown.
+// A gap is an open circle: its center is in the plot, and it touches none of the crowns that count.
 // Cutting a tree opens such a circle if that tree's crown was the only one to touch it.
 import ./geometry { Circle, Point, Rectangle, foot, square }
 import ./plot { Tree }

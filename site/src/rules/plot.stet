@@ -66,4 +66,6 @@ pub fn Plot.is_in_buffer(self, tree: Tree, buffer_feet: BufferFeet) -> Bool {
   @streams.any(segment => around_stem.touches(segment))
 }
 
+pub fn Limits.is_canopy(self, tree: Tree) -> Bool { tree.diameter >= 5 * inch }
+
 pub fn Limits.gap_radius(self) -> Size { @max_gap_feet * foot / 2 }

@@ -59,9 +59,16 @@ test "cutting all that's suggested does none of the harm that the limits forbid"
   var stand = Stand(grown_plot(grove), Limits { min_density: 40, max_gap_feet: 24, buffer_feet: 5 })
   while queue_for(stand).ready.first() is some(next) { stand.set_mark(next.index, :cut) }
 
-  (before, after) = (stand.plot.trees, stand.others(-1))
+  before = stand.plot.trees
+  after =
+    List.filled_by(before.size, it => it).filter(it => not stand.is_cut(it)).map(it => before[it])
   expect after.count(tree => tree.is_habitat) == before.count(tree => tree.is_habitat)
   expect basal_area(after) >= min(40.0, basal_area(before))
+  expect_no_new_gap(before, after)
+  expect_no_new_gap(before.filter(it => it.diameter >= 50), after.filter(it => it.diameter >= 50))
+}
+
+fn expect_no_new_gap(before: [Tree], after: [Tree]) {
   for x in 0..=60 by 3 {
     for y in 0..=60 by 3 {
       expect feet_to_nearest_crown(after, x, y) <= 12.0

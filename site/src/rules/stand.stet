@@ -114,14 +114,22 @@ pub proof fn gaps_are_measured_across(stand: Stand, index: Int, center: Point) {
   claim stand.closes_gap(index, center) == (east * east + north * north <= reach * reach)
 }
 
-// Whether each such circle that this tree touches is touched by another standing tree too.
+// Whether the tree at `other` can close a gap that this one leaves. Only a canopy tree does that
+// for a canopy tree.
+pub spec fn Stand.stands_in_for(self, other: Int, index: Int) -> Bool {
+  require 0 <= other < @plot.trees.size and 0 <= index < @plot.trees.size
+
+  other != index and not @is_cut(other) and (@is_canopy(other) or not @is_canopy(index))
+}
+
+// Whether each such circle that this tree touches is touched by one that stands in for it too.
 pub spec fn Stand.leaves_no_gap(self, index: Int) -> Bool {
   require 0 <= index < @plot.trees.size
 
   every center: Point {
     if @plot.bounds.has(center) and @closes_gap(index, center) {
       any other in 0..@plot.trees.size {
-        other != index and not @is_cut(other) and @closes_gap(other, center)
+        @stands_in_for(other, index) and @closes_gap(other, center)
       }
     }
   }
@@ -166,24 +174,22 @@ pub fn Stand.density_without(self, index: Int) -> Int {
   density_of(@standing_stems() - @standing_stem(index), @plot.bounds)
 }
 
-// Every standing tree but this one.
-pub fn Stand.others(self, index: Int) -> List<Tree> {
-  claim every other, tree in @plot.trees { other == index or @is_cut(other) or result.has(tree) }
-  claim every tree in result { @stands_among(tree, index, @plot.trees.size) }
-
-  var others = List<Tree>()
-  for at, tree in @plot.trees {
-    if at != index and not @is_cut(at) { others.push(tree) }
+// The trees whose crowns count against the gap that cutting this one would open.
+pub fn Stand.stand_ins(self, index: Int) -> List<Tree> {
+  require 0 <= index < @plot.trees.size
+  claim every other, tree in @plot.trees { result.has(tree) or not @stands_in_for(other, index) }
+  claim every tree in result {
+    any other in 0..@plot.trees.size { @stands_in_for(other, index) and @plot.trees[other] == tree }
   }
 
-  others
-}
-
-// Whether `tree` is standing, is one of the plot's first `count`, and isn't the one at `except`.
-pub spec fn Stand.stands_among(self, tree: Tree, except: Int, count: Int) -> Bool {
-  any at in 0..count {
-    at != except and not @is_cut(at) and @plot.trees.get(at) == tree
+  needs_canopy = @limits.is_canopy(@plot.trees[index])
+  var found = List<Tree>()
+  for other, tree in @plot.trees {
+    if needs_canopy and not @limits.is_canopy(tree) { continue }
+    if other != index and not @is_cut(other) { found.push(tree) }
   }
+
+  found
 }
 
 pub fn Stand.obstacle(self, index: Int) -> Obstacle? {
@@ -219,7 +225,7 @@ fn Stand.opens_gap(self, index: Int) -> Bool {
   require 0 <= index < @plot.trees.size
   claim result == not @leaves_no_gap(index)
 
-  find_gap(@plot.bounds, @limits.gap_radius(), @plot.trees[index], @others(index)) is not none
+  find_gap(@plot.bounds, @limits.gap_radius(), @plot.trees[index], @stand_ins(index)) is not none
 }
 
 // Gives a tree its verdict, or with none takes that away. Only a cut is ever refused.
