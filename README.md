@@ -2,7 +2,7 @@
 
 A web page, with no server, for thinning a woodlot one tree at a time. It presents the tree that most crowds a good neighbor, and shows what a cut would do to the light and shelter around it. You answer **Cut**, **Leave** or **Favor** (or press C, L or F), and the crowns open on the plan. The owner's report has the marking list, the timber volume, and the species and sizes that remain.
 
-It opens on a sample acre. **Load a plot** takes your own CSV of up to 1,000 trees, shows its format, and saves the open plot with its marks and limits. **Limits** sets the density, the gap and the buffer. Pick any tree on the plan to change its mark. Your work is kept in the browser, even through a crash, and each change can be undone until you reload or work in another tab. If the browser won't store it, the page says so, offers that file, and asks before you leave. A verdict takes about half a second on the largest plot.
+It opens on a sample acre. **Load a plot** takes your own CSV of up to 1,000 trees, shows its format, and saves the open plot with its marks and limits. **Limits** sets the density, the gap, the canopy diameter and the buffer. Pick any tree on the plan to change its mark. Your work is kept in the browser, even through a crash, and each change can be undone until you reload or work in another tab. If the browser won't store it, the page says so, offers that file, and asks before you leave. A verdict takes about half a second on the largest plot.
 
     stet run --watch                    # serves the page
     stet prove --thorough
@@ -50,7 +50,7 @@ The rest is only tested.
 - **Units** are feet, inches and acres.
 - **A plot** is a rectangle whose sides run along x and y, within 2,000 feet of its origin. Give two opposite corners, or all four with any other stakes on the sides. Any other shape is refused, even a rectangle that's turned. With no corners, the area is estimated.
 - **Density** is basal area, in square feet to the acre, over the whole plot with its buffers.
-- **A canopy tree** is one of 5 inches or more.
+- **A canopy tree** is one of the least canopy diameter or more. That limit is in whole inches from 1 to 12, and is 5 by default, and in stored work or a file that has only the other three. It doesn't affect light, wind, volume or the size classes.
 - **A gap** is a circle that's centered in the plot and touches no crown that counts, to a tenth of a foot. When a canopy tree is cut, only standing canopy trees count. When a smaller one is, every standing crown does. The forecast's gap follows the same rule. A long, narrow opening counts by its width alone. A clearing that's already over the limit can't be widened. Land beyond the boundary counts as open, for gaps and for wind.
 - **A buffer** is measured from the stream's line to the stem.
 - **A good neighbor** is a tree of good quality, or a favored one, which counts double. A good tree isn't suggested for the sake of a smaller one unless that's favored, or the queue would begin with the best trees.

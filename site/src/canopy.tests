@@ -1,6 +1,6 @@
 // An oak and an ash stand over a hundred small beeches.
-import test_tabs { BrowserTab, css }
-import ./glade { heading, open_work, pick }
+import test_tabs { BrowserTab, css, open_tab }
+import ./glade { drop, heading, open_work, pick }
 import ./rules/fixtures { square_plot, tree_at }
 import ./rules/plot { Diameter, Limits }
 import ./rules/work { Work }
@@ -52,4 +52,61 @@ test "saplings do close the gap that another sapling would leave" {
 test "a tree of just the canopy diameter closes a gap" {
   tab = open_wood(50)
   expect heading(tab) == "Ash 2" and forecast_gap(tab) == "a gap of 7 ft"
+}
+
+fn type_canopy_diameter(tab: BrowserTab, inches: Str) {
+  tab.click("Limits")
+  tab.type(css("#canopy-diameter"), inches)
+}
+
+test "the canopy diameter is set, saved, previewed, reported and undone" {
+  set_time_limit(120s)
+  field = open_wood(20)
+  type_canopy_diameter(field, "2")
+  field.click("Apply")
+  expect heading(field) == "Ash 2"
+  for control in ["Cut", "Load a plot", "Save the open plot"] { field.click(control) }
+
+  office = open_tab("/", browser: "office")
+  office.click("Load a plot")
+  drop(office, "Wood.csv", field.downloads()[0].text())
+  expect office.has_text(css(".preview"), "a canopy diameter of 2 in.")
+  office.click("Load")
+  expect office.texts(css(".plan .tag")) == ["2"]
+
+  type_canopy_diameter(office, "3")
+  expect office.is_visible("These limits take back 1 cut: 2.")
+  office.click("Apply")
+  expect office.count(css(".crown.felled")) == 0
+  office.click("Undo")
+  office.click("Owner's report")
+  expect office.texts(css(".plan .tag")) == ["2"]
+  expect office.has_text(css("#summary"), "Trees of 2 in or more are the canopy")
+}
+
+test "the form refuses a canopy diameter that isn't a whole number from 1 to 12" {
+  tab = open_wood(20)
+  tab.click("Limits")
+  expect tab.value(css("#canopy-diameter")) == "5"
+  for typed in ["0", "13", "2.5", ""] {
+    tab.type(css("#canopy-diameter"), typed)
+    tab.click("Apply")
+    expect tab.count(css("dialog")) == 1
+  }
+
+  tab.click("Cancel")
+  expect tab.is_disabled("Undo")
+}
+
+test "work that was stored with only three limits takes 5 inches, and names the cut that loses" {
+  tab = open_wood(20)
+  stored = tab.stored(:unsent, "thinning") else panic("the wood is stored")
+  older = stored.cut_text(`"limits"`).0
+    + `"limits":{"min_density":0,"max_gap_feet":30,"buffer_feet":25},"marks":[[1,"cut"],[24,"cut"]]}`
+  tab.store(:unsent, "thinning", older)
+  tab.reload()
+  expect tab.has_text(css(".taken-back"), "taken back: 2.")
+  expect tab.texts(css(".plan .tag")) == ["25"]
+  tab.click("Limits")
+  expect tab.value(css("#canopy-diameter")) == "5"
 }

@@ -11,7 +11,7 @@ pub fn plot_csv(stand: Stand) -> Text {
   var out = csv.Writer.for_people(',')
   out.write_row([
     "tag", "species", "x", "y", "dbh", "quality", "habitat", "height", "crown_radius", "mark",
-    "mark_order", "min_density", "max_gap_feet", "buffer_feet",
+    "mark_order", "min_density", "max_gap_feet", "buffer_feet", "min_canopy_inches",
   ])
   bounds = stand.plot.bounds
   out.write_row(
@@ -31,7 +31,7 @@ pub fn plot_csv(stand: Stand) -> Text {
 
   oldest_first = stand.marks.keys()
   for index, tree in stand.plot.trees {
-    out.write_row([
+    cells: List<Text> = [
       tree.tag,
       tree.species,
       tenths(tree.position.x),
@@ -43,10 +43,8 @@ pub fn plot_csv(stand: Stand) -> Text {
       tenths(tree.crown_radius),
       stand.marks.get(index)?.name else "",
       oldest_first.find(index).map(at => "{at + 1}") else "",
-      "",
-      "",
-      "",
-    ])
+    ]
+    out.write_row(cells + limit_cells(none))
   }
 
   out.take_text()
@@ -54,8 +52,17 @@ pub fn plot_csv(stand: Stand) -> Text {
 
 fn point_row(tag: Str, kind: Str, point: Point, limits: Limits? = none) -> List<Text> {
   place: List<Text> = [tag, kind, tenths(point.x), tenths(point.y), "", "", "", "", "", "", ""]
-  given = limits else return place + ["", "", ""]
-  place + ["{given.min_density}", "{given.max_gap_feet}", "{given.buffer_feet}"]
+  place + limit_cells(limits)
+}
+
+fn limit_cells(limits: Limits?) -> List<Text> {
+  given = limits else return ["", "", "", ""]
+  [
+    "{given.min_density}",
+    "{given.max_gap_feet}",
+    "{given.buffer_feet}",
+    "{given.min_canopy_inches}",
+  ]
 }
 
 // Excel needs the byte-order mark to read the file as UTF-8.

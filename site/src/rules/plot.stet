@@ -42,11 +42,13 @@ pub const widest_gap_limit = 200
 pub type MinDensity = Int where 0 <= it <= 300, "Enter a whole number from 0 to 300."
 pub type GapFeet = Int where 5 <= it <= widest_gap_limit, "Enter a whole number from 5 to 200."
 pub type BufferFeet = Int where 0 <= it <= 300, "Enter a whole number from 0 to 300."
+pub type CanopyInches = Int where 1 <= it <= 12, "Enter a whole number from 1 to 12."
 
 pub data Limits {
   min_density: MinDensity = 80,
   max_gap_feet: GapFeet = 30,
   buffer_feet: BufferFeet = 25,
+  min_canopy_inches: CanopyInches = 5,
 }
 
 pub Limits is Json
@@ -66,6 +68,6 @@ pub fn Plot.is_in_buffer(self, tree: Tree, buffer_feet: BufferFeet) -> Bool {
   @streams.any(segment => around_stem.touches(segment))
 }
 
-pub fn Limits.is_canopy(self, tree: Tree) -> Bool { tree.diameter >= 5 * inch }
+pub fn Limits.is_canopy(self, tree: Tree) -> Bool { tree.diameter >= @min_canopy_inches * inch }
 
 pub fn Limits.gap_radius(self) -> Size { @max_gap_feet * foot / 2 }

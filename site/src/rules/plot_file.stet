@@ -4,7 +4,7 @@
 import csv
 import unicode
 import ./geometry { Coordinate, Point, Rectangle, Segment, foot, max_coordinate }
-import ./plot { BufferFeet, GapFeet, Limits, MinDensity, Plot, Quality, Tree }
+import ./plot { BufferFeet, CanopyInches, GapFeet, Limits, MinDensity, Plot, Quality, Tree }
 import ./stand { Mark }
 import ./timber { usual_crown_radius, usual_height }
 import ./work { Work }
@@ -38,7 +38,9 @@ type Draft {
 // The habitat column has to be there, or a misspelled heading would leave those trees unprotected.
 const required_columns: List<Text> = ["tag", "species", "x", "y", "dbh", "quality", "habitat"]
 
-const limit_columns: List<Text> = ["min_density", "max_gap_feet", "buffer_feet"]
+const limit_columns: List<Text> = [
+  "min_density", "max_gap_feet", "buffer_feet", "min_canopy_inches",
+]
 
 const known_columns =
   required_columns + ["height", "crown_radius", "mark", "mark_order"] + limit_columns
@@ -187,19 +189,23 @@ fn read_order(row: csv.Reader) -> Int {
 fn read_limits(row: csv.Reader) -> Limits? {
   cells = limit_columns.map(column => cell(row, column))
   if cells.all(it => it.is_empty()) { return none }
-  limits = limits_in(cells[0], cells[1], cells[2]) else fail BadRow {
+  limits = limits_in(cells[0], cells[1], cells[2], cells[3]) else fail BadRow {
     why: "{limit_columns.join(", ")} must all be whole numbers that the Limits form accepts",
   }
 
   limits
 }
 
-fn limits_in(density: Str, gap: Str, buffer: Str) -> Limits? {
-  Limits {
+fn limits_in(density: Str, gap: Str, buffer: Str, canopy: Str) -> Limits? {
+  limits = Limits {
     min_density: try MinDensity.of(try density.to_int()),
     max_gap_feet: try GapFeet.of(try gap.to_int()),
     buffer_feet: try BufferFeet.of(try buffer.to_int()),
   }
+
+  // A file that an earlier version saved has only those three.
+  if canopy.is_empty() { return limits }
+  Limits { ..limits, min_canopy_inches: try CanopyInches.of(try canopy.to_int()) }
 }
 
 fn cell(row: csv.Reader, column: Str) -> Text {

@@ -185,14 +185,27 @@ test "limits that are incomplete, out of range or at odds are refused" {
     4,Ash,4,1,12,good,,,,70,40,25
     5,Ash,5,1,12,good,,cut,first,,,
     """
-  unfit =
-    "min_density, max_gap_feet, buffer_feet must all be whole numbers that the Limits form accepts"
+  unfit = "min_density, max_gap_feet, buffer_feet, min_canopy_inches must all be whole numbers "
+    + "that the Limits form accepts"
   expect problems_in(saved_headings + rows) == [
     "Line 3: {unfit}.",
     "Line 4: {unfit}.",
     "Line 5: its limits aren't the same as an earlier row's.",
     "Line 6: mark_order must be a whole number or blank.",
   ]
+}
+
+test "a file with just the three older limits has a canopy diameter of 5, whatever hers is" {
+  hers = Limits { min_canopy_inches: 9 }
+  survey = read_survey("Lot", saved_headings + "1,Ash,1,1,12,good,,,,70,40,50")
+  expect survey.work(hers).limits.min_canopy_inches == 5
+  expect read_survey("Lot", headings + "1,Ash,1,1,12,good,").work(hers).limits == hers
+}
+
+test "a canopy diameter that's out of range, or comes without the other limits, is refused" {
+  ash = saved_headings.replace("\n", ",min_canopy_inches\n") + "1,Ash,1,1,12,good,,,,"
+  expect read_survey("Lot", ash + "70,40,50,12").limits?.min_canopy_inches == 12
+  expect problems_in(ash + each("70,40,50,0", "70,40,50,13", "70,40,50,2.5", ",,,5")).size == 1
 }
 
 // The heading is each column's in turn, with a letter of it replaced or one added at its end.
@@ -205,6 +218,7 @@ test "each column is either read or reported as unused" (letter: u8, place: u8) 
     "min_density",
     "max_gap_feet",
     "buffer_feet",
+    "min_canopy_inches",
   )
   at = Int(place) % (heading.size + 1)
   slip = " _stxyz"[Int(letter) % 7]

@@ -1,5 +1,5 @@
 import ./fixtures { Grove, grown_plot, loose, stand_of, tree_at }
-import ./plot { Limits, Tree }
+import ./plot { CanopyInches, Limits, Tree }
 
 fn order(stand: Stand) -> List<Int> { queue_for(stand).ready.map(it => it.index) }
 
@@ -55,8 +55,12 @@ fn feet_to_nearest_crown(trees: [Tree], x: Int, y: Int) -> F64 {
   nearest
 }
 
-test "cutting all that's suggested does none of the harm that the limits forbid" (grove: Grove) {
-  var stand = Stand(grown_plot(grove), Limits { min_density: 40, max_gap_feet: 24, buffer_feet: 5 })
+test "cutting all that's suggested does none of the harm that the limits forbid" (
+  grove: Grove,
+  canopy: CanopyInches,
+) {
+  limits = Limits { min_density: 40, max_gap_feet: 24, buffer_feet: 5, min_canopy_inches: canopy }
+  var stand = Stand(grown_plot(grove), limits)
   while queue_for(stand).ready.first() is some(next) { stand.set_mark(next.index, :cut) }
 
   before = stand.plot.trees
@@ -65,7 +69,10 @@ test "cutting all that's suggested does none of the harm that the limits forbid"
   expect after.count(tree => tree.is_habitat) == before.count(tree => tree.is_habitat)
   expect basal_area(after) >= min(40.0, basal_area(before))
   expect_no_new_gap(before, after)
-  expect_no_new_gap(before.filter(it => it.diameter >= 50), after.filter(it => it.diameter >= 50))
+  expect_no_new_gap(
+    before.filter(it => it.diameter >= 10 * canopy),
+    after.filter(it => it.diameter >= 10 * canopy),
+  )
 }
 
 fn expect_no_new_gap(before: [Tree], after: [Tree]) {

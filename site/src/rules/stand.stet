@@ -51,7 +51,7 @@ pub type Stand {
 pub spec fn Stand.is_canopy(self, index: Int) -> Bool {
   require 0 <= index < @plot.trees.size
 
-  @plot.trees[index].diameter >= 5 * 10  // In tenths of an inch
+  @plot.trees[index].diameter >= @limits.min_canopy_inches * 10  // In tenths of an inch
 }
 
 pub spec fn Stand.is_protected(self, index: Int) -> Bool {

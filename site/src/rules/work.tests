@@ -8,7 +8,7 @@ type Steps = List<Step> where it.size <= 25
 const presets = [
   loose,
   Limits { min_density: 40, max_gap_feet: 60, buffer_feet: 5 },
-  Limits { min_density: 10, max_gap_feet: 30, buffer_feet: 20 },
+  Limits { min_density: 10, max_gap_feet: 30, buffer_feet: 20, min_canopy_inches: 10 },
 ]
 
 test "the marks that are shown agree with a plain list, oldest first" (grove: Grove, steps: Steps) {

@@ -1,6 +1,6 @@
 // The form in which the forester chooses her limits.
 import widgets/dialog { Dialog }
-import ../rules/plot { BufferFeet, GapFeet, Limits, MinDensity }
+import ../rules/plot { BufferFeet, CanopyInches, GapFeet, Limits, MinDensity }
 import ../rules/stand { Stand }
 import ../rules/work { cuts_taken_back }
 import ../session
@@ -10,7 +10,8 @@ pub view LimitsDialog(on.close) {
   var density: MinDensity? = session.stand.limits.min_density
   var gap: GapFeet? = session.stand.limits.max_gap_feet
   var buffer: BufferFeet? = session.stand.limits.buffer_feet
-  live chosen = limits_from(@density, @gap, @buffer)
+  var canopy: CanopyInches? = session.stand.limits.min_canopy_inches
+  live chosen = limits_from(@density, @gap, @buffer, @canopy)
 
   fn apply() {
     if session.set_limits(@chosen else return) { on.close() }
@@ -32,6 +33,11 @@ pub view LimitsDialog(on.close) {
         <small>"The widest circle of open sky that a cut may leave between crowns."</small>
       </label>
       <label>
+        "Least canopy diameter, in inches"
+        <input id="canopy-diameter" inputmode="numeric" required value={edit @canopy}/>
+        <small>"When a tree this large is cut, no smaller one closes its gap."</small>
+      </label>
+      <label>
         "Stream buffer, in feet"
         <input id="stream-buffer" inputmode="numeric" required value={edit @buffer}/>
         <small>"No stem this close to a stream is cut."</small>
@@ -45,8 +51,8 @@ pub view LimitsDialog(on.close) {
   </Dialog>
 }
 
-fn limits_from(density: MinDensity?, gap: GapFeet?, buffer: BufferFeet?) -> Limits? {
-  Limits { min_density: try density, max_gap_feet: try gap, buffer_feet: try buffer }
+fn limits_from(density: MinDensity?, gap: GapFeet?, buffer: BufferFeet?, canopy: CanopyInches?) -> Limits? {
+  Limits { min_density: try density, max_gap_feet: try gap, buffer_feet: try buffer, min_canopy_inches: try canopy }
 }
 
 view CutsTakenBack(limits: Limits) {

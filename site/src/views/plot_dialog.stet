@@ -112,7 +112,8 @@ view Preview(survey: Survey) {
     if limits != session.stand.limits {
       <p class="alert warning">
         "Its limits take the place of yours: a density of {limits.min_density} sq ft/acre, "
-        "a gap of {limits.max_gap_feet} ft and a buffer of {limits.buffer_feet} ft."
+        "a gap of {limits.max_gap_feet} ft, a buffer of {limits.buffer_feet} ft "
+        "and a canopy diameter of {limits.min_canopy_inches} in."
       </p>
     }
     if not dropped.is_empty() {

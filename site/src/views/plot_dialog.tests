@@ -85,7 +85,7 @@ test "a saved file brings its cuts and its limits to a browser that has other li
   office.click("Load a plot")
   drop(office, "Glade.csv", field.downloads()[0].text())
   expect office.texts(css(".preview .alert")) == [
-    "Its limits take the place of yours: a density of 10 sq ft/acre, a gap of 200 ft and a buffer of 25 ft.",
+    "Its limits take the place of yours: a density of 10 sq ft/acre, a gap of 200 ft, a buffer of 25 ft and a canopy diameter of 5 in.",
   ]
   office.click("Load")
   expect office.texts(css(".plan .tag")) == ["2", "3"]
