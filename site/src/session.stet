@@ -38,7 +38,8 @@ pub var picked: Int? = none
 
 pub live stand = @saved.value.stand()
 
-// Stored cuts that the limits forbid. They stay stored until her next change, and are named till then.
+// Stored cuts that the limits forbid. They stay stored until her next change, and are named till
+// then.
 pub live taken_back = cuts_taken_back(@stand.plot.trees, @saved.value.marks, @stand.marks)
 
 pub live conditions = conditions_in(@stand)
@@ -84,7 +85,8 @@ pub fn give(mark: Mark?) {
   commit(next)
 }
 
-// Returns false, and changes nothing, if that would take back a cut that the form may not have named.
+// Returns false, and changes nothing, if that would take back a cut that the form may not have
+// named.
 pub fn set_limits(limits: Limits) -> Bool {
   was_behind = catch_up()
   work = Work.within(limits, @plot, @stand.marks)
@@ -93,7 +95,8 @@ pub fn set_limits(limits: Limits) -> Bool {
   true
 }
 
-// Returns false, and changes nothing, if that would take back a cut that the preview may not have named.
+// Returns false, and changes nothing, if that would take back a cut that the preview may not have
+// named.
 pub fn load(survey: Survey) -> Bool {
   was_behind = catch_up()
   work = survey.work(@stand.limits)

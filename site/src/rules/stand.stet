@@ -2,7 +2,8 @@
 import json { Json }
 import ./density { basal_area_factor, density_of, stem_size }
 import ./gaps { find_gap }
-import ./geometry { Point }
+import ./geometry { Point, foot }
+import ./ground { Ground, Share, measure_ground, whole_share }
 import ./plot { Limits, Plot, Tree }
 
 part proofs/stand
@@ -15,6 +16,9 @@ pub table Mark | label: Str {
 
 pub Mark is Json
 
+// The ground that a density is taken over.
+pub type Zone = whole_plot | outside_buffers
+
 // Why a tree can't be cut.
 pub type Obstacle = habitat | buffer | density | gap
 
@@ -23,12 +27,21 @@ pub type Stand {
   pub readonly plot: Plot,
   pub readonly limits: Limits,
   pub readonly marks: Map<Int, Mark>,
+  ground: Ground,
+  buffered: List<Bool>,
 }
+  // These two take a pass over the streams, so they're worked out once.
+  claim @ground == measure_ground(@plot.bounds, @plot.streams, @limits.buffer_feet * foot)
+  claim @buffered.size == @plot.trees.size and every index, tree in @plot.trees {
+    @buffered[index] == @plot.is_in_buffer(tree, @limits.buffer_feet)
+  }
   claim every index, _ in @marks { 0 <= index < @plot.trees.size }
   // No habitat tree is cut, and nor is any tree in a stream's buffer.
   claim every index in 0..@plot.trees.size { not (@is_cut(index) and @is_protected(index)) }
-  // If anything is cut, what's left is as dense as the forester asked.
-  claim if any index in 0..@plot.trees.size { @is_cut(index) } { @is_dense_with(@stems_left()) }
+  // If anything is cut, what's left is as dense as the forester asked, in both zones.
+  claim if any index in 0..@plot.trees.size { @is_cut(index) } {
+    every zone: Zone { @is_dense_with(zone, @stems_left(zone)) }
+  }
   // A circle as wide as the gap limit that touched a crown before the thinning still touches one.
   claim every center: Point {
     every index in 0..@plot.trees.size {
@@ -60,39 +73,70 @@ pub spec fn Stand.is_protected(self, index: Int) -> Bool {
   @plot.trees[index].is_habitat or @plot.is_in_buffer(@plot.trees[index], @limits.buffer_feet)
 }
 
-pub spec fn Stand.stems_left(self) -> Int { uncut_stems(@plot.trees, @marks, @plot.trees.size) }
-
-// The sizes of the stems that aren't cut, among the first `count` trees.
-spec fn uncut_stems(trees: [Tree], marks: Map<Int, Mark>, count: Int) -> Int {
-  if not (0 < count <= trees.size) { return 0 }
-  uncut_stems(trees, marks, count - 1) + uncut_stem(trees[count - 1], marks.get(count - 1))
+pub spec fn Stand.stems_left(self, zone: Zone) -> Int {
+  uncut_stems(@plot, @limits, zone, @marks, @plot.trees.size)
 }
 
-fn uncut_stem(tree: Tree, mark: Mark?) -> Int {
-  if mark == Mark.cut { 0 } else { stem_size(tree) }
+// The sizes of the zone's stems that aren't cut, among the first `count` trees.
+spec fn uncut_stems(
+  plot: Plot,
+  limits: Limits,
+  zone: Zone,
+  marks: Map<Int, Mark>,
+  count: Int,
+) -> Int {
+  if not (0 < count <= plot.trees.size) { return 0 }
+  uncut_stems(plot, limits, zone, marks, count - 1)
+    + uncut_stem(plot, limits, zone, marks, count - 1)
+}
+
+spec fn uncut_stem(
+  plot: Plot,
+  limits: Limits,
+  zone: Zone,
+  marks: Map<Int, Mark>,
+  index: Int,
+) -> Int {
+  require 0 <= index < plot.trees.size
+
+  tree = plot.trees[index]
+  is_in_zone = zone == :whole_plot or not plot.is_in_buffer(tree, limits.buffer_feet)
+  if is_in_zone and marks.get(index) != Mark.cut { tree.diameter * tree.diameter } else { 0 }
 }
 
 // Changing one tree's mark changes the sum by that tree's stem alone.
 proof fn one_stem_changes(
-  trees: [Tree],
+  plot: Plot,
+  limits: Limits,
+  zone: Zone,
   before: Map<Int, Mark>,
   after: Map<Int, Mark>,
   index: Int,
   count: Int,
 ) {
-  require 0 <= index < trees.size and 0 <= count <= trees.size
+  require 0 <= index < plot.trees.size and 0 <= count <= plot.trees.size
   require every other: Int { other == index or after.get(other) == before.get(other) }
 
   spec change =
-    uncut_stem(trees[index], after.get(index)) - uncut_stem(trees[index], before.get(index))
-  claim uncut_stems(trees, after, count)
-    == uncut_stems(trees, before, count) + (if index < count { change } else { 0 })
+    uncut_stem(plot, limits, zone, after, index) - uncut_stem(plot, limits, zone, before, index)
+  claim uncut_stems(plot, limits, zone, after, count)
+    == uncut_stems(plot, limits, zone, before, count) + (if index < count { change } else { 0 })
 
-  if count > 0 { one_stem_changes(trees, before, after, index, count - 1) }
+  if count > 0 {
+    one_stem_changes(plot, limits, zone, before, after, index, count - 1)
+  }
 }
 
-pub spec fn Stand.is_dense_with(self, stems: Int) -> Bool {
-  stems * basal_area_factor >= @limits.min_density * 1000 * @plot.bounds.area()
+pub spec fn Stand.is_dense_with(self, zone: Zone, stems: Int) -> Bool {
+  share = if zone == :whole_plot { whole_share } else { @ground.outside_share }
+  stems * basal_area_factor * whole_share
+    >= @limits.min_density * 1000 * (@plot.bounds.area() * share)
+}
+
+pub spec fn Stand.is_dense_without(self, zone: Zone, index: Int) -> Bool {
+  require 0 <= index < @plot.trees.size
+
+  @is_dense_with(zone, @stems_left(zone) - uncut_stem(@plot, @limits, zone, @marks, index))
 }
 
 // Whether this tree's crown touches the circle around `center` that's as wide as the gap limit.
@@ -139,39 +183,58 @@ pub spec fn Stand.leaves_no_gap(self, index: Int) -> Bool {
 pub spec fn Stand.may_cut(self, index: Int) -> Bool {
   require 0 <= index < @plot.trees.size
 
-  not @is_protected(index)
-    and @is_dense_with(@stems_left() - @standing_stem(index))
-    and @leaves_no_gap(index)
+  not @is_protected(index) and @is_dense_without(:whole_plot, index) and @leaves_no_gap(index)
 }
 
-pub fn Stand.new(take plot: Plot, limits: Limits) -> Stand { Stand { plot, limits, marks: Map() } }
+pub fn Stand.new(take plot: Plot, limits: Limits) -> Stand {
+  ground = measure_ground(plot.bounds, plot.streams, limits.buffer_feet * foot)
+  buffered = plot.trees.map(tree => plot.is_in_buffer(tree, limits.buffer_feet))
+  Stand { plot, limits, marks: Map(), ground, buffered }
+}
 
 pub fn Stand.is_cut(self, index: Int) -> Bool { @marks.get(index) == Mark.cut }
 
-fn Stand.standing_stem(self, index: Int) -> Int {
-  uncut_stem(@plot.trees[index], @marks.get(index))
+fn Stand.share_of(self, zone: Zone) -> Share {
+  match zone {
+    :whole_plot => whole_share
+    :outside_buffers => @ground.outside_share
+  }
 }
 
-fn Stand.standing_stems(self) -> Int {
-  claim result == @stems_left()
+fn Stand.standing_stem(self, zone: Zone, index: Int) -> Int {
+  if @is_cut(index) or (zone == :outside_buffers and @buffered[index]) { return 0 }
+  stem_size(@plot.trees[index])
+}
+
+fn Stand.standing_stems(self, zone: Zone) -> Int {
+  claim result == @stems_left(zone)
+  claim every index in 0..@plot.trees.size {
+    0 <= uncut_stem(@plot, @limits, zone, @marks, index) <= result
+  }
 
   var stems = 0
-  for index in 0..@plot.trees.size { stems += @standing_stem(index) }
+  for index in 0..@plot.trees.size { stems += @standing_stem(zone, index) }
 
   stems
 }
 
-pub fn Stand.density(self) -> Int {
+pub fn Stand.density(self, zone: Zone) -> Int {
   // Once anything is cut, the figure on the page is never under the limit beside it.
   claim if any index in 0..@plot.trees.size { @is_cut(index) } {
     result >= @limits.min_density * 1000
   }
 
-  density_of(@standing_stems(), @plot.bounds)
+  density_of(@standing_stems(zone), @plot.bounds, share: @share_of(zone))
 }
 
-pub fn Stand.density_without(self, index: Int) -> Int {
-  density_of(@standing_stems() - @standing_stem(index), @plot.bounds)
+pub fn Stand.density_without(self, zone: Zone, index: Int) -> Int {
+  require 0 <= index < @plot.trees.size
+
+  // The forecast's figure is under the limit just when the cut would be.
+  claim (result >= @limits.min_density * 1000) == @is_dense_without(zone, index)
+
+  stems = @standing_stems(zone) - @standing_stem(zone, index)
+  density_of(stems, @plot.bounds, share: @share_of(zone))
 }
 
 // The trees whose crowns count against the gap that cutting this one would open.
@@ -201,24 +264,17 @@ pub fn Stand.obstacle(self, index: Int) -> Obstacle? {
     match reason {
       :habitat => @plot.trees[index].is_habitat
       :buffer => @plot.is_in_buffer(@plot.trees[index], @limits.buffer_feet)
-      :density => not @is_dense_with(@stems_left() - @standing_stem(index))
+      :density => not @is_dense_without(:whole_plot, index)
       :gap => not @leaves_no_gap(index)
     }
   }
 
-  tree = @plot.trees[index]
-  if tree.is_habitat { return :habitat }
-  if @plot.is_in_buffer(tree, @limits.buffer_feet) { return :buffer }
-  if @thins_too_far(index) { return :density }
+  if @plot.trees[index].is_habitat { return :habitat }
+  if @buffered[index] { return :buffer }
+  least = @limits.min_density * 1000
+  if @density_without(:whole_plot, index) < least { return :density }
   if @opens_gap(index) { return :gap }
   none
-}
-
-fn Stand.thins_too_far(self, index: Int) -> Bool {
-  require 0 <= index < @plot.trees.size
-  claim result == not @is_dense_with(@stems_left() - @standing_stem(index))
-
-  @density_without(index) < @limits.min_density * 1000
 }
 
 fn Stand.opens_gap(self, index: Int) -> Bool {
@@ -248,7 +304,16 @@ pub fn Stand.set_mark(edit self, index: Int, mark: Mark?) {
   // A changed verdict moves to the end, since it's now the latest.
   @marks.retain((other, _) => other != index)
   if mark is some(given) { @marks[index] = given }
-  proof one_stem_changes(@plot.trees, old @marks, @marks, index, @plot.trees.size)
+  proof one_stem_changes(@plot, @limits, :whole_plot, old @marks, @marks, index, @plot.trees.size)
+  proof one_stem_changes(
+    @plot,
+    @limits,
+    :outside_buffers,
+    old @marks,
+    @marks,
+    index,
+    @plot.trees.size,
+  )
 }
 
 // Gives the verdicts in order, and leaves out any that are refused or name no tree. So when the

@@ -18,7 +18,7 @@ test "a habitat tree and a tree in the buffer can be favored, but not cut" {
 test "cuts stop at the density, and taking one back makes room for another" {
   var stand = stand_of(row_of_four(), Limits { ..loose, min_density: 10 })
   stand.set_mark(0, :cut)
-  expect stand.density() == 10_263
+  expect stand.density(:whole_plot) == 10_263
   expect stand.set_mark(1, :cut) fails :density
   stand.set_mark(0, none)
   stand.set_mark(1, :cut)

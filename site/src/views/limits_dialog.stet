@@ -24,7 +24,7 @@ pub view LimitsDialog(on.close) {
         "Least density, in sq ft/acre"
         <input id="least-density" inputmode="numeric" required value={edit @density}/>
         <small>
-          "The basal area to keep. It was {words.density(session.unthinned.density())} before thinning."
+          "The basal area to keep. It was {words.density(session.unthinned.density(:whole_plot))} before thinning."
         </small>
       </label>
       <label>
@@ -51,8 +51,18 @@ pub view LimitsDialog(on.close) {
   </Dialog>
 }
 
-fn limits_from(density: MinDensity?, gap: GapFeet?, buffer: BufferFeet?, canopy: CanopyInches?) -> Limits? {
-  Limits { min_density: try density, max_gap_feet: try gap, buffer_feet: try buffer, min_canopy_inches: try canopy }
+fn limits_from(
+  density: MinDensity?,
+  gap: GapFeet?,
+  buffer: BufferFeet?,
+  canopy: CanopyInches?,
+) -> Limits? {
+  Limits {
+    min_density: try density,
+    max_gap_feet: try gap,
+    buffer_feet: try buffer,
+    min_canopy_inches: try canopy,
+  }
 }
 
 view CutsTakenBack(limits: Limits) {

@@ -48,7 +48,8 @@ pub view Forecast(index: Int) {
 
   <div class="forecast">
     <p>
-      "A cut would leave " <b>"{words.density(session.stand.density_without(index))} sq ft"</b>
+      "A cut would leave "
+      <b>"{words.density(session.stand.density_without(:whole_plot, index))} sq ft"</b>
       " to the acre, and " <b>{words.gap(session.gap)}</b> "."
     </p>
     <data_table.Table

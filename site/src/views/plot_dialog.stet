@@ -97,7 +97,7 @@ view Preview(survey: Survey) {
     <p>
       <b>{plot.name}</b>
       " has {plot.trees.size.with_noun("tree")} on {words.acres(plot.bounds)}, at "
-      "{words.density(Stand(plot, limits).density())} sq ft/acre, with "
+      "{words.density(Stand(plot, limits).density(:whole_plot))} sq ft/acre, with "
       {plot.trees.count(tree => tree.is_habitat).with_noun("habitat tree")}
       if plot.streams.is_empty() { " and no stream." } else { " and a stream buffer." }
     </p>

@@ -13,8 +13,8 @@ pub view Scoreboard() {
 }
 
 view Density() {
-  live now = session.stand.density()
-  live before = session.unthinned.density()
+  live now = session.stand.density(:whole_plot)
+  live before = session.unthinned.density(:whole_plot)
   live least = session.stand.limits.min_density
   live full = F64(max(max(@before, @least * 1000), 1))
 

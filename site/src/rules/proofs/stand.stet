@@ -12,29 +12,39 @@ spec fn is_lighter(lighter: Stand, heavier: Stand) -> Bool {
 }
 
 proof fn fewer_cuts_leave_more(
-  trees: [Tree],
+  plot: Plot,
+  limits: Limits,
+  zone: Zone,
   few: Map<Int, Mark>,
   many: Map<Int, Mark>,
   index: Int,
   count: Int,
 ) {
-  require 0 <= index < trees.size and 0 <= count <= trees.size
-  require every at in 0..trees.size {
+  require 0 <= index < plot.trees.size and 0 <= count <= plot.trees.size
+  require every at in 0..plot.trees.size {
     if few.get(at) == Mark.cut { many.get(at) == Mark.cut }
   }
 
-  spec extra = uncut_stem(trees[index], few.get(index)) - uncut_stem(trees[index], many.get(index))
-  claim uncut_stems(trees, few, count)
-    >= uncut_stems(trees, many, count) + (if index < count { extra } else { 0 })
+  spec extra =
+    uncut_stem(plot, limits, zone, few, index) - uncut_stem(plot, limits, zone, many, index)
+  claim uncut_stems(plot, limits, zone, few, count)
+    >= uncut_stems(plot, limits, zone, many, count) + (if index < count { extra } else { 0 })
 
-  if count > 0 { fewer_cuts_leave_more(trees, few, many, index, count - 1) }
+  if count > 0 {
+    fewer_cuts_leave_more(plot, limits, zone, few, many, index, count - 1)
+  }
 }
 
 proof fn fewer_cuts_allow_more(lighter: Stand, heavier: Stand, index: Int) {
   require is_lighter(lighter, heavier) and 0 <= index < lighter.plot.trees.size
   claim if heavier.is_cut(index) or heavier.may_cut(index) { lighter.may_cut(index) }
 
+  spec plot = lighter.plot
+  spec count = plot.trees.size
   fewer_cuts_leave_more(
-    lighter.plot.trees, lighter.marks, heavier.marks, index, lighter.plot.trees.size,
+    plot, lighter.limits, :whole_plot, lighter.marks, heavier.marks, index, count,
+  )
+  fewer_cuts_leave_more(
+    plot, lighter.limits, :outside_buffers, lighter.marks, heavier.marks, index, count,
   )
 }
