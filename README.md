@@ -14,16 +14,15 @@ It's written in Stet, whose pages are experimental. In site/src, rules/ has the 
 
 The rules below allow each of these, and the brief doesn't settle them.
 
-- **Should the buffers count toward the density?** They do, so the ground that's thinned can end up under the limit. Cutting all that's suggested on the sample leaves 80 overall, and 75 outside the buffer.
 - **Should a plot need corners?** With none, its area is estimated from its trees, which overstates the density if its edges are bare. The preview warns of that, but the report doesn't, and a saved file gives the estimate as corners.
 
 ## The rules that it keeps
 
 These are proved, for any plot and any order of verdicts. The claims are in rules/.
 
-- No cut, suggested or picked by hand, takes the stand below the chosen density or opens a gap beyond the limit. Nor do all the cuts together. That goes for a gap in the canopy too, whatever grows beneath it.
+- No cut, suggested or picked by hand, takes the whole plot or the ground outside the buffers below the chosen density, or opens a gap beyond the limit. Nor do all the cuts together. That goes for a gap in the canopy too, whatever grows beneath it. Measuring the area outside the buffers is only tested.
 - No habitat tree is suggested or cut, and nor is any tree in a buffer. A tree is in one just when some place along some stream is that close to its stem.
-- A cut is refused for those four reasons alone, and the reason that's given is true.
+- A cut is refused for those reasons alone, and the reason that's given is true. If both densities would fall short, it's the whole plot's.
 - In the stand that the page shows, a verdict gives its tree that mark, and changes no other tree's.
 - Giving a tree the mark that it already has changes nothing in a stand, not even the order of its marks.
 - New limits, or a loaded plot, keep every mark but the cuts that the limits forbid, and add none.
@@ -39,6 +38,7 @@ The proofs begin once a plot has been read, and stop at the values that the view
 The rest is only tested.
 
 - Reading and writing files, which includes finding the habitat trees, the streams, the corners and the limits in one.
+- The area outside the buffers, against areas worked out by hand and a plain model.
 - The formulas for basal area, crowding, exposure and volume, and so that a cut tree gives no shelter.
 - The totals, the mix, the counts of the trees that have to stay, that the marking list has no row twice, and how a gap's width is rounded.
 - That it's the latest cuts which are taken back, and that the page shows their list in time.
@@ -49,7 +49,8 @@ The rest is only tested.
 
 - **Units** are feet, inches and acres.
 - **A plot** is a rectangle whose sides run along x and y, within 2,000 feet of its origin. Give two opposite corners, or all four with any other stakes on the sides. Any other shape is refused, even a rectangle that's turned. With no corners, the area is estimated.
-- **Density** is basal area, in square feet to the acre, over the whole plot with its buffers.
+- **Density** is basal area, in square feet to the acre. The limit holds twice: over the whole plot, and for the standing trees that are in no buffer, over the plot's area that's in no buffer.
+- **The area outside the buffers** is found by cutting the plot into strips from west to east. Only ground that a buffer covers across a strip's whole depth is taken off, so overlaps count once, land beyond the boundary doesn't count, and the area is never too small. Each strip is halved until at most 0.4% of it is in doubt, which keeps the area within half a percent of the plot's.
 - **A canopy tree** is one of the least canopy diameter or more. That limit is in whole inches from 1 to 12, and is 5 by default, and in stored work or a file that has only the other three. It doesn't affect light, wind, volume or the size classes.
 - **A gap** is a circle that's centered in the plot and touches no crown that counts, to a tenth of a foot. When a canopy tree is cut, only standing canopy trees count. When a smaller one is, every standing crown does. The forecast's gap follows the same rule. A long, narrow opening counts by its width alone. A clearing that's already over the limit can't be widened. Land beyond the boundary counts as open, for gaps and for wind.
 - **A buffer** is measured from the stream's line to the stem.

@@ -39,10 +39,22 @@ test "the worst rival is passed over if it's a habitat tree" {
 
 expect order(stand_of([])) == []
 
-// This and the next measure a stand again in floating point, sharing no code with the rules.
+// This and the next two measure a stand again in floating point, sharing no code with the rules.
 fn basal_area(trees: [Tree]) -> F64 {
   square_feet = trees.sum(tree => 3.14159265 * (F64(tree.diameter) / 240.0).powi(2))
   square_feet * 43_560.0 / 3600.0
+}
+
+// The grove's stream runs 50 feet, from (60, 20) to (30, 60), and its buffer is 5 feet. The
+// boundary takes 16.7 and 9.4 square feet off that band's corners, and the round ends add 19.6.
+fn basal_area_outside(trees: [Tree]) -> F64 {
+  outside = trees.filter(tree => {
+    (east, north) = (F64(tree.position.x) / 10.0 - 60.0, F64(tree.position.y) / 10.0 - 20.0)
+    along = (0.8 * north - 0.6 * east).clamp(0.0, 50.0)
+    (east + 0.6 * along).hypot(north - 0.8 * along) > 5.000001
+  })
+
+  basal_area(outside) * 3600.0 / (3600.0 - 493.6)
 }
 
 fn feet_to_nearest_crown(trees: [Tree], x: Int, y: Int) -> F64 {
@@ -68,6 +80,7 @@ test "cutting all that's suggested does none of the harm that the limits forbid"
     List.filled_by(before.size, it => it).filter(it => not stand.is_cut(it)).map(it => before[it])
   expect after.count(tree => tree.is_habitat) == before.count(tree => tree.is_habitat)
   expect basal_area(after) >= min(40.0, basal_area(before))
+  expect basal_area_outside(after) >= min(40.0, basal_area_outside(before))
   expect_no_new_gap(before, after)
   expect_no_new_gap(
     before.filter(it => it.diameter >= 10 * canopy),

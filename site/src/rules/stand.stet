@@ -20,7 +20,7 @@ pub Mark is Json
 pub type Zone = whole_plot | outside_buffers
 
 // Why a tree can't be cut.
-pub type Obstacle = habitat | buffer | density | gap
+pub type Obstacle = habitat | buffer | density | density_outside | gap
 
 // `marks` is keyed by each tree's index, and has the verdicts in the order they were given.
 pub type Stand {
@@ -183,7 +183,10 @@ pub spec fn Stand.leaves_no_gap(self, index: Int) -> Bool {
 pub spec fn Stand.may_cut(self, index: Int) -> Bool {
   require 0 <= index < @plot.trees.size
 
-  not @is_protected(index) and @is_dense_without(:whole_plot, index) and @leaves_no_gap(index)
+  not @is_protected(index)
+    and @is_dense_without(:whole_plot, index)
+    and @is_dense_without(:outside_buffers, index)
+    and @leaves_no_gap(index)
 }
 
 pub fn Stand.new(take plot: Plot, limits: Limits) -> Stand {
@@ -259,12 +262,15 @@ pub fn Stand.obstacle(self, index: Int) -> Obstacle? {
   require 0 <= index < @plot.trees.size
   claim (result is none) == @may_cut(index)
 
-  // The reason that she's given is a true one.
+  // The reason that she's given is a true one, and is the whole plot if both zones would fall
+  // short.
   claim if result is some(reason) {
     match reason {
       :habitat => @plot.trees[index].is_habitat
       :buffer => @plot.is_in_buffer(@plot.trees[index], @limits.buffer_feet)
       :density => not @is_dense_without(:whole_plot, index)
+      :density_outside =>
+        @is_dense_without(:whole_plot, index) and not @is_dense_without(:outside_buffers, index)
       :gap => not @leaves_no_gap(index)
     }
   }
@@ -273,6 +279,7 @@ pub fn Stand.obstacle(self, index: Int) -> Obstacle? {
   if @buffered[index] { return :buffer }
   least = @limits.min_density * 1000
   if @density_without(:whole_plot, index) < least { return :density }
+  if @density_without(:outside_buffers, index) < least { return :density_outside }
   if @opens_gap(index) { return :gap }
   none
 }

@@ -24,6 +24,22 @@ test "cuts stop at the density, and taking one back makes room for another" {
   stand.set_mark(1, :cut)
 }
 
+test "the density holds in both zones, and the whole plot is named if both would fall short" {
+  // Half the plot is buffer. A cut leaves 20.5 outside it, and 10.2 overall if it's bare.
+  streams = [Segment { from: at(0, 0), to: at(0, 100) }]
+  (in_buffer, min_density, obstacle): (Int, Int, Obstacle?) = each(
+    (0, 10, none),
+    (0, 11, :density),
+    (0, 21, :density),
+    (9, 20, none),
+    (9, 21, :density_outside),
+  )
+  trees = [60, 70, 80, 90].map(x => tree_at(x, 50)) + List.filled(in_buffer, tree_at(10, 50))
+  stand =
+    Stand(square_plot(trees, streams: streams), Limits { ..loose, min_density, buffer_feet: 50 })
+  expect stand.obstacle(0) == obstacle
+}
+
 test "two cuts that are each allowed can't be made together if they'd open a gap" {
   ring = [tree_at(25, 50), tree_at(75, 50), tree_at(50, 25), tree_at(50, 75)]
   twins = [tree_at(50, 50), tree_at(50, 50)]

@@ -95,6 +95,7 @@ fn refusal(obstacle: Obstacle) -> Text {
     :habitat => "This is a habitat tree, so it can't be cut."
     :buffer => "It's within {limits.buffer_feet} ft of a stream, so it can't be cut."
     :density => "Cutting it would leave less than {limits.min_density} sq ft to the acre."
+    :density_outside => "Cutting it would leave less than {limits.min_density} sq ft to the acre outside the buffers."
     :gap => "Cutting it would open a gap more than {limits.max_gap_feet} ft across."
   }
 }
@@ -103,6 +104,7 @@ table held_for(obstacle: Obstacle) -> Str {
   :habitat => "kept for habitat"
   :buffer  => "in a stream buffer"
   :density => "needed to keep the density"
+  :density_outside => "needed to keep the density outside the buffers"
   :gap     => "needed to keep a gap closed"
 }
 
