@@ -46,8 +46,9 @@ pub live conditions = conditions_in(@stand)
 pub live tally = tally_all(@stand)
 
 live plot = @saved.value.plot
+live limits = @saved.value.limits
 pub live species = species_of(@plot.value)
-pub live unthinned = Stand(@plot.value, Limits {})
+pub live unthinned = Stand(@plot.value, @limits)
 pub live conditions_before = conditions_in(@unthinned)
 
 pub live queue = queue_for(@stand)

@@ -34,6 +34,58 @@ fn cut(tab: BrowserTab, numbers: [Int]) {
   }
 }
 
+fn densities(tab: BrowserTab) -> List<Text> { tab.texts(css(":is(#density, #density-outside) b")) }
+
+fn forecast(tab: BrowserTab) -> Text { tab.texts(css(".forecast > p:first-child")).join("") }
+
+test "both densities are shown while marking, in the forecast and in the report" {
+  tab = open_acre(with_a_wooded_buffer(), streams: List.filled(each(1, 2), stream))
+  expect densities(tab) == ["109.0", "87.2"]
+
+  // This one is in the buffer.
+  pick(tab, 21)
+  expect forecast(tab)
+    .contains("106.9 sq ft to the acre over the whole plot, 87.2 outside the buffers")
+  pick(tab, 1)
+  expect forecast(tab)
+    .contains("106.9 sq ft to the acre over the whole plot, 82.9 outside the buffers")
+  tab.click("Cut")
+  tab.click("Owner's report")
+  expect densities(tab) == ["106.9", "82.9"]
+  expect tab.has_text(css("#density-outside"), "From 87.2. The limit is 80.")
+  expect tab.has_text(css("#summary"), "80 sq ft/acre, over the whole plot or outside the buffers,")
+}
+
+test "a bare buffer still counts against the whole plot, and a wide one leaves no ground to thin" {
+  tab = open_acre(oaks(thinned_columns, [25, 45, 65, 85, 105, 125, 145, 165]))
+  cut(tab, [1, 2, 3, 4])
+  expect densities(tab) == ["80.7", "161.4"]
+  expect tab.is_visible(
+    "Cutting it would leave less than 80 sq ft to the acre over the whole plot."
+  )
+
+  tab.click("Limits")
+  tab.type(css("#stream-buffer"), "300")
+  tab.click("Apply")
+  pick(tab, 1)
+  expect forecast(tab).starts_with("A cut would leave 85.0 sq ft to the acre, and")
+  for screen in ["Owner's report", "Marking"] {
+    tab.click(screen)
+    expect densities(tab) == ["87.2"]
+    expect tab.is_visible("The buffers cover the whole plot, so there's no ground to thin.")
+  }
+}
+
+test "a plot with no buffer on it has one density" {
+  far_off = Segment { from: at(-110, 0), to: at(-110, 198) }
+  (streams, buffer_feet): (List<Segment>, Int) = each(([], 110), ([far_off], 110), ([stream], 0))
+  tab = open_acre(oaks(thinned_columns, [25]), streams: streams, buffer_feet: buffer_feet)
+  pick(tab, 1)
+  expect densities(tab) == ["10.9"] and tab.count(css("#density-outside")) == 0
+  expect forecast(tab).starts_with("A cut would leave 8.7 sq ft to the acre, and")
+  expect tab.is_visible("Cutting it would leave less than 80 sq ft to the acre.")
+}
+
 test "the buffer's trees don't pay for cuts outside it" {
   tab = open_acre(with_a_wooded_buffer(), streams: List.filled(each(1, 2), stream))
   cut(tab, [1, 2, 11])

@@ -19,6 +19,9 @@ pub Mark is Json
 // The ground that a density is taken over.
 pub type Zone = whole_plot | outside_buffers
 
+// How much of the plot the buffers cover.
+pub type Cover = nothing | some_of_it | all_of_it
+
 // Why a tree can't be cut.
 pub type Obstacle = habitat | buffer | density | density_outside | gap
 
@@ -196,6 +199,16 @@ pub fn Stand.new(take plot: Plot, limits: Limits) -> Stand {
 }
 
 pub fn Stand.is_cut(self, index: Int) -> Bool { @marks.get(index) == Mark.cut }
+
+// A stem can stand on the very edge of a buffer, or of the ground outside, so the trees count too.
+pub fn Stand.buffer_cover(self) -> Cover {
+  claim every tree in @plot.trees {
+    if @plot.is_in_buffer(tree, @limits.buffer_feet) { result != :nothing } else { result != :all_of_it }
+  }
+
+  if not @ground.has_buffer and not @buffered.has(true) { return :nothing }
+  if @ground.has_outside or @buffered.has(false) { :some_of_it } else { :all_of_it }
+}
 
 fn Stand.share_of(self, zone: Zone) -> Share {
   match zone {

@@ -91,21 +91,23 @@ fn is_repeat(click: PointerEvent) -> Bool { click.click_count > 1 }
 
 fn refusal(obstacle: Obstacle) -> Text {
   limits = session.stand.limits
+  too_thin = "Cutting it would leave less than {limits.min_density} sq ft to the acre"
   match obstacle {
     :habitat => "This is a habitat tree, so it can't be cut."
     :buffer => "It's within {limits.buffer_feet} ft of a stream, so it can't be cut."
-    :density => "Cutting it would leave less than {limits.min_density} sq ft to the acre."
-    :density_outside => "Cutting it would leave less than {limits.min_density} sq ft to the acre outside the buffers."
+    :density if session.stand.buffer_cover() == :nothing => "{too_thin}."
+    :density => "{too_thin} over the whole plot."
+    :density_outside => "{too_thin} outside the buffers."
     :gap => "Cutting it would open a gap more than {limits.max_gap_feet} ft across."
   }
 }
 
 table held_for(obstacle: Obstacle) -> Str {
-  :habitat => "kept for habitat"
-  :buffer  => "in a stream buffer"
-  :density => "needed to keep the density"
+  :habitat         => "kept for habitat"
+  :buffer          => "in a stream buffer"
+  :density         => "needed to keep the density"
   :density_outside => "needed to keep the density outside the buffers"
-  :gap     => "needed to keep a gap closed"
+  :gap             => "needed to keep a gap closed"
 }
 
 view Finished(on.finish) {

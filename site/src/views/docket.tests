@@ -23,7 +23,9 @@ test "the queue stops at the density" {
   expect tab.texts(css(".finished li")).last() == "1 needed to keep the density"
   pick(tab, 3)
   expect tab.is_disabled("Cut")
-  expect tab.is_visible("Cutting it would leave less than 18 sq ft to the acre.")
+  expect tab.is_visible(
+    "Cutting it would leave less than 18 sq ft to the acre over the whole plot."
+  )
 }
 
 test "a picked tree can't be cut against a limit, and the page says why" {

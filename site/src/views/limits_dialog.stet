@@ -24,7 +24,8 @@ pub view LimitsDialog(on.close) {
         "Least density, in sq ft/acre"
         <input id="least-density" inputmode="numeric" required value={edit @density}/>
         <small>
-          "The basal area to keep. It was {words.density(session.unthinned.density(:whole_plot))} before thinning."
+          "The basal area to keep, over the whole plot and outside any buffers. "
+          "The whole plot's was {words.density(session.unthinned.density(:whole_plot))} before thinning."
         </small>
       </label>
       <label>

@@ -50,7 +50,13 @@ pub view Forecast(index: Int) {
     <p>
       "A cut would leave "
       <b>"{words.density(session.stand.density_without(:whole_plot, index))} sq ft"</b>
-      " to the acre, and " <b>{words.gap(session.gap)}</b> "."
+      " to the acre"
+      if session.stand.buffer_cover() == :some_of_it {
+        " over the whole plot, "
+        <b>{words.density(session.stand.density_without(:outside_buffers, index))}</b>
+        " outside the buffers"
+      }
+      ", and " <b>{words.gap(session.gap)}</b> "."
     </p>
     <data_table.Table
       table={@table}

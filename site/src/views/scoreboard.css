@@ -1,4 +1,5 @@
 .scoreboard { display: grid; grid-template-columns: repeat(4, 1fr); gap: 0.75rem 1.5rem; margin: 0; padding-block: 0.7rem }
+.buffered { grid-template-columns: repeat(5, 1fr); column-gap: 1rem }
 dd { margin: 0; color: var(--muted-foreground); font-size: 0.8rem }
 b { color: var(--foreground); font-size: 1.5rem; line-height: 1.2; font-variant-numeric: tabular-nums }
 

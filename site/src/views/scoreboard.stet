@@ -1,34 +1,49 @@
 // The figures that change with each verdict.
 import ../rules/forecast { light_on_good_trees }
+import ../rules/stand { Zone }
 import ../session
 import ./words
 
 pub view Scoreboard() {
-  <dl class="scoreboard panel">
-    <Density/>
+  live cover = session.stand.buffer_cover()
+
+  <dl class="scoreboard panel" class.buffered={@cover != :nothing}>
+    <div id="density">
+      <dt class="eyebrow">
+        if @cover == :nothing { "Density left" } else { "Whole-plot density" }
+      </dt>
+      <Density zone={:whole_plot}/>
+    </div>
+    if @cover != :nothing {
+      <div id="density-outside">
+        <dt class="eyebrow">"Outside the buffers"</dt>
+        if @cover == :some_of_it {
+          <Density zone={:outside_buffers}/>
+        } else {
+          <dd>"The buffers cover the whole plot, so there's no ground to thin."</dd>
+        }
+      </div>
+    }
     <Light/>
     <Exposure/>
     <Harvest/>
   </dl>
 }
 
-view Density() {
-  live now = session.stand.density(:whole_plot)
-  live before = session.unthinned.density(:whole_plot)
+view Density(zone: Zone) {
+  live now = session.stand.density(zone)
+  live before = session.unthinned.density(zone)
   live least = session.stand.limits.min_density
   live full = F64(max(max(@before, @least * 1000), 1))
 
-  <div id="density">
-    <dt class="eyebrow">"Density left"</dt>
-    <dd><b>{words.density(@now)}</b> " sq ft/acre"</dd>
-    <dd>
-      <span class="gauge" aria-hidden="true">
-        <span style.width="{100.0 * F64(@now) / @full}%"></span>
-        <i style.left="{100_000.0 * F64(@least) / @full}%"></i>
-      </span>
-      "From {words.density(@before)}. The limit is {@least}."
-    </dd>
-  </div>
+  <dd><b>{words.density(@now)}</b> " sq ft/acre"</dd>
+  <dd>
+    <span class="gauge" aria-hidden="true">
+      <span style.width="{100.0 * F64(@now) / @full}%"></span>
+      <i style.left="{100_000.0 * F64(@least) / @full}%"></i>
+    </span>
+    "From {words.density(@before)}. The limit is {@least}."
+  </dd>
 }
 
 view Light() {

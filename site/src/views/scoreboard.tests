@@ -5,10 +5,12 @@ import ../rules/fixtures { loose, tree_at }
 with test_tabs
 
 test "every figure follows each cut" {
+  // The buffer has the hemlock and 35% of the ground. That makes 34.504 outside, less a hair
+  // since the area is rounded up.
   tab = open_glade()
-  expect tab.texts(css(".scoreboard b")) == ["23.9", "47%", "1", "0"]
+  expect tab.texts(css(".scoreboard b")) == ["23.9", "34.4", "47%", "1", "0"]
   tab.click("Cut")
-  expect tab.texts(css(".scoreboard b")) == ["20.5", "62%", "1", "0"]
+  expect tab.texts(css(".scoreboard b")) == ["20.5", "29.2", "62%", "1", "0"]
   tab.click("Cut")
   expect tab.texts(css("#density dd")) == ["17.1 sq ft/acre", "From 23.9. The limit is 10."]
   expect tab.texts(css("#light dd")) == ["69% on average", "47% before thinning"]
