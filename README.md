@@ -2,7 +2,7 @@
 
 A web page, with no server, for thinning a woodlot one tree at a time. It presents the tree that most crowds a good neighbor, and shows what a cut would do to the light and shelter around it. You answer **Cut**, **Leave** or **Favor** (or press C, L or F), and the crowns open on the plan. The owner's report has the marking list, the timber volume, and the species and sizes that remain.
 
-It opens on a sample acre. **Load a plot** takes your own CSV of up to 1,000 trees, shows its format, and saves the open plot with its marks and limits. **Limits** sets the density, the gap, the canopy diameter and the buffer. Pick any tree on the plan to change its mark. Your work is kept in the browser, even through a crash, and each change can be undone until you reload or work in another tab. If the browser won't store it, the page says so, offers that file, and asks before you leave. A verdict takes about half a second on the largest plot.
+It opens on a sample acre. **Load a plot** takes your own CSV of up to 1,000 trees, shows its format, and saves the open plot with its marks and limits. **Limits** sets the density, the gap, the canopy diameter and the buffer. Pick any tree on the plan to change its mark. Your work is kept in the browser, even through a crash, and each change can be undone until you reload or work in another tab. If the browser won't store it, the page says so, offers that file, and asks before you leave. A verdict takes about half a second on the largest plot. The buffers are measured when a plot opens or their width changes, which adds about half a second for a stream of 5,000 points, and two seconds for a hundred streams that each cross the plot.
 
     stet run --watch                    # serves the page
     stet prove --thorough

@@ -36,7 +36,8 @@ pub live is_unsaved = @saved.has_failed
 // A tree that she chose herself, in place of the queue's.
 pub var picked: Int? = none
 
-pub live stand = @saved.value.stand()
+// This is `@saved.value.stand()`, without measuring the buffers again at each verdict.
+pub live stand = @unthinned.remarked(@limits, @saved.value.marks)
 
 // Stored cuts that the limits forbid. They stay stored until her next change, and are named till
 // then.

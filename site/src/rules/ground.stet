@@ -34,7 +34,7 @@ pub fn measure_ground(bounds: Rectangle, streams: [Segment], reach: Int) -> Grou
     .map(segment => buffer_along(segment, F64(reach)))
     .filter(buffer => reach > 0 and not buffer.widest_in(plot).is_empty())
   var outside = Outside {}
-  outside.add(plot, buffers)
+  outside.add(plot, buffers, [])
   share = (outside.area * F64(whole_share) / F64(bounds.area())).ceil()
   Ground {
     outside_share: share.to_int_clamped(1, whole_share),
@@ -48,22 +48,31 @@ type Strip { across: Span, south: F64, north: F64 }
 // The most area that can be outside the buffers so far, and whether any of it surely is.
 type Outside { area: F64 = 0.0, is_found: Bool = false }
 
-fn Outside.add(edit self, strip: Strip, buffers: [Buffer]) {
-  most = length_left(strip.across, buffers.map(buffer => buffer.narrowest_in(strip)))
-  least = length_left(strip.across, buffers.map(buffer => buffer.widest_in(strip)))
+// `known` is what's already been found to be covered, by buffers that may no longer be listed.
+fn Outside.add(edit self, strip: Strip, buffers: [Buffer], known: [Span]) {
+  covered = merged(buffers.map(buffer => buffer.narrowest_in(strip)) + known)
+  widest = buffers.map(buffer => buffer.widest_in(strip))
+  most = length_left(strip.across, covered)
+  least = length_left(strip.across, merged(widest + known))
   if least > 0.0 { @is_found = true }
 
   depth = strip.north - strip.south
-  is_close = most - least <= doubt_allowed * (strip.across.east - strip.across.west)
+  is_close = most - least <= doubt_allowed * strip.across.length()
   is_searched = @is_found or most == 0.0 or depth <= finest_search
   if (is_close and is_searched) or depth <= thinnest_strip {
     @area += most * depth
     return
   }
 
+  // Most of a long stream's segments add nothing to what their neighbors cover.
+  var undecided = List<Buffer>()
+  for at, buffer in buffers {
+    if not is_inside(widest[at], covered) { undecided.push(buffer) }
+  }
+
   middle = strip.south + depth / 2.0
   for half in [Strip { ..strip, north: middle }, Strip { ..strip, south: middle }] {
-    @add(half, buffers.filter(buffer => buffer.is_level_with(half)))
+    @add(half, undecided.filter(buffer => buffer.is_level_with(half)), covered)
   }
 }
 
@@ -71,6 +80,7 @@ type Span { west: F64, east: F64 }
 
 const no_span = Span { west: F64.infinity(), east: -F64.infinity() }
 
+fn Span.length(self) -> F64 { @east - @west }
 fn Span.is_empty(self) -> Bool { @west >= @east }
 
 fn Span.joined(self, other: Span) -> Span {
@@ -81,16 +91,26 @@ fn Span.within(self, other: Span) -> Span {
   Span { west: max(@west, other.west), east: min(@east, other.east) }
 }
 
-// How much of `whole` is in none of its `parts`, which may overlap.
-fn length_left(whole: Span, parts: [Span]) -> F64 {
-  var left = 0.0, reached = whole.west
-  for part in parts.filter(it => not it.is_empty()).sorted_by(it => it.west) {
-    left += max(part.west - reached, 0.0)
-    reached = max(reached, part.east)
+// Joins the spans that meet into runs, from west to east.
+fn merged(spans: [Span]) -> List<Span> {
+  var runs = List<Span>()
+  for span in spans.filter(it => not it.is_empty()).sorted_by(it => it.west) {
+    if runs.last() is some(last) and span.west <= last.east {
+      runs[runs.size - 1] = last.joined(span)
+    } else {
+      runs.push(span)
+    }
   }
 
-  left + (whole.east - reached)
+  runs
 }
+
+fn is_inside(span: Span, runs: [Span]) -> Bool {
+  run = runs.get(runs.partition_point(it => it.east < span.east)) else return false
+  run.west <= span.west
+}
+
+fn length_left(whole: Span, runs: [Span]) -> F64 { whole.length() - runs.sum(run => run.length()) }
 
 type Place { x: F64, y: F64 }
 

@@ -45,6 +45,18 @@ test "many narrow buffers on a large plot aren't missed, whichever way they run"
   expect_area(2000, 2000, streams, 1, if along_x and along_y { 760_000.0 } else { 400_000.0 })
 }
 
+test "a stream of five thousand points has the area of the curve that it traces" {
+  ring = List.filled_by(5001, n => {
+    turn = 2.0 * pi * F64(n) / 5000.0
+    (x, y) = (4000.0 + 3000.0 * turn.cos(), 4000.0 + 3000.0 * turn.sin())
+    Point { x: x.round().to_int_clamped(0, 8000), y: y.round().to_int_clamped(0, 8000) }
+  })
+
+  // Rounding the points moves each bank by under a tenth of a foot.
+  streams = List.filled_by(5000, n => Segment { from: ring[n], to: ring[n + 1] })
+  expect_area(800, 800, streams, 25, 2.0 * pi * 300.0 * 50.2)
+}
+
 test "a buffer that only touches the plot, or has no width, isn't on it" {
   (stream, buffer_feet) = each(
     (line(-25, 0, -25, 100), 25),

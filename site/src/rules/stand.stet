@@ -203,7 +203,11 @@ pub fn Stand.is_cut(self, index: Int) -> Bool { @marks.get(index) == Mark.cut }
 // A stem can stand on the very edge of a buffer, or of the ground outside, so the trees count too.
 pub fn Stand.buffer_cover(self) -> Cover {
   claim every tree in @plot.trees {
-    if @plot.is_in_buffer(tree, @limits.buffer_feet) { result != :nothing } else { result != :all_of_it }
+    if @plot.is_in_buffer(tree, @limits.buffer_feet) {
+      result != :nothing
+    } else {
+      result != :all_of_it
+    }
   }
 
   if not @ground.has_buffer and not @buffered.has(true) { return :nothing }
@@ -336,13 +340,27 @@ pub fn Stand.set_mark(edit self, index: Int, mark: Mark?) {
   )
 }
 
-// Gives the verdicts in order, and leaves out any that are refused or name no tree. So when the
-// limits are tightened, the earliest cuts are the ones that stay.
 pub fn Stand.marked(take plot: Plot, limits: Limits, marks: Map<Int, Mark>) -> Stand {
   claim result.plot == plot and result.limits == limits
   claim result.keeps_what_it_can_of(marks)
 
-  var stand = Stand(plot, limits)
+  Stand(plot, limits).remarked(limits, marks)
+}
+
+// The same plot with these limits and verdicts. It's only measured again if the buffer has changed.
+//
+// This gives the verdicts in order, and leaves out any that are refused or name no tree. So when
+// the limits are tightened, the earliest cuts are the ones that stay.
+pub fn Stand.remarked(self, limits: Limits, marks: Map<Int, Mark>) -> Stand {
+  claim result.plot == @plot and result.limits == limits
+  claim result.keeps_what_it_can_of(marks)
+
+  var stand = if limits.buffer_feet == @limits.buffer_feet {
+    Stand { ..self, limits, marks: Map() }
+  } else {
+    Stand(@plot, limits)
+  }
+
   for index, mark in marks {
     invariant every at in 0..stand.plot.trees.size {
       if _rest.has(at) { not stand.marks.has(at) } else { stand.keeps_if_it_can(at, marks.get(at)) }

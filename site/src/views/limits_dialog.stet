@@ -1,7 +1,6 @@
 // The form in which the forester chooses her limits.
 import widgets/dialog { Dialog }
 import ../rules/plot { BufferFeet, CanopyInches, GapFeet, Limits, MinDensity }
-import ../rules/stand { Stand }
 import ../rules/work { cuts_taken_back }
 import ../session
 import ./words
@@ -67,7 +66,7 @@ fn limits_from(
 }
 
 view CutsTakenBack(limits: Limits) {
-  live after = Stand.marked(session.stand.plot, limits, session.stand.marks)
+  live after = session.stand.remarked(limits, session.stand.marks)
   live trees = cuts_taken_back(@after.plot.trees, session.stand.marks, @after.marks)
 
   if not @trees.is_empty() {

@@ -3,8 +3,8 @@ import icons { Icon }
 import uploads { DropZone, FileButton }
 import widgets/dialog { Dialog }
 import ../downloads { download, plot_csv }
+import ../rules/density { density_of, stem_size }
 import ../rules/plot_file { Survey, read_survey }
-import ../rules/stand { Stand }
 import ../rules/work { cuts_taken_back }
 import ../sample { sample_plot }
 import ../session
@@ -97,7 +97,7 @@ view Preview(survey: Survey) {
     <p>
       <b>{plot.name}</b>
       " has {plot.trees.size.with_noun("tree")} on {words.acres(plot.bounds)}, at "
-      "{words.density(Stand(plot, limits).density(:whole_plot))} sq ft/acre, with "
+      "{words.density(density_of(plot.trees.sum(stem_size), plot.bounds))} sq ft/acre, with "
       {plot.trees.count(tree => tree.is_habitat).with_noun("habitat tree")}
       if plot.streams.is_empty() { " and no stream." } else { " and a stream buffer." }
     </p>
