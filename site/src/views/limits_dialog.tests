@@ -11,7 +11,7 @@ test "each tighter limit says which cuts it takes back, and that can be undone" 
   tab.click("Limits")
   (field, typed, warning, left) = each(
     ("#least-density", "18", "1 cut: 3", 1),
-    ("#stream-buffer", "40", "1 cut: 2", 1),
+    ("#stream-buffer", "40", "2 cuts: 2, 3", 0),  // 2 is then in it, and only 3 is outside.
     ("#widest-gap", "30", "2 cuts: 2, 3", 0),
   )
   tab.type(css(field), typed)
