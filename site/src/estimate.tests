@@ -36,3 +36,32 @@ test "a plot with no corners stays an estimate after a reload, and after it's sa
     "The plot is 0.23 acres (estimated). It has no corners, so its area and density are estimated from where its trees stand."
   )
 }
+
+fn expect_each_area(tab: BrowserTab, is_estimated: Bool) {
+  text = tab.screen()
+  after_each = text.split_text(" acres").list()[1..]
+  expect not after_each.is_empty()
+  for after in after_each { expect after.starts_with(" (estimated)") == is_estimated }
+}
+
+test "wherever an area is shown, it's called an estimate just when the first file had no corners" {
+  set_time_limit(120s)
+  is_estimated = each(true, false)
+  tab = open_glade()
+  load(tab, if is_estimated { two_trees } else { two_trees + corners })
+  expect_each_area(tab, is_estimated)
+
+  file = saved_file(tab)
+  tab.click("Load a plot")
+  drop(tab, "Again.csv", file)
+  expect_each_area(tab, is_estimated)
+  expect tab.has_text(css(".preview"), "It has no corners") == is_estimated
+  for control in ["Load", "Owner's report"] {
+    tab.click(control)
+    expect_each_area(tab, is_estimated)
+  }
+
+  tab.set_printing(true)
+  expect_each_area(tab, is_estimated)
+  expect tab.has_text(css(".report"), "0.23 acres")
+}
