@@ -10,12 +10,6 @@ It opens on a sample acre. **Load a plot** takes your own CSV of up to 1,000 tre
 
 It's written in Stet, whose pages are experimental. In site/src, rules/ has the forestry, session.stet has the state, and views/ draws it.
 
-## Questions for the owner
-
-The rules below allow each of these, and the brief doesn't settle them.
-
-- **Should a plot need corners?** With none, its area is estimated from its trees, which overstates the density if its edges are bare. The preview warns of that, but the report doesn't, and a saved file gives the estimate as corners.
-
 ## The rules that it keeps
 
 These are proved, for any plot and any order of verdicts. The claims are in rules/.
@@ -48,7 +42,8 @@ The rest is only tested.
 ## Where the brief was silent
 
 - **Units** are feet, inches and acres.
-- **A plot** is a rectangle whose sides run along x and y, within 2,000 feet of its origin. Give two opposite corners, or all four with any other stakes on the sides. Any other shape is refused, even a rectangle that's turned. With no corners, the area is estimated.
+- **A plot** is a rectangle whose sides run along x and y, within 2,000 feet of its origin. Give two opposite corners, or all four with any other stakes on the sides. Any other shape is refused, even a rectangle that's turned.
+- **With no corners,** the plot reaches five feet past its trees. Its area is called an estimate wherever it's shown, and in the report on screen and paper. Its saved file has no corners either, so it loads as the same estimate. A plot that was stored before the page kept track of this counts as measured.
 - **Density** is basal area, in square feet to the acre. The limit holds twice: over the whole plot, and for the standing trees that are in no buffer, over the plot's area that's in no buffer.
 - **The area outside the buffers** is found by cutting the plot into strips from west to east. Only ground that a buffer covers across a strip's whole depth is taken off, so overlaps count once, land beyond the boundary doesn't count, and the area is never too small. Each strip is halved until at most 0.4% of it is in doubt, which keeps the area within half a percent of the plot's.
 - **Both densities are shown** where a buffer has some of the plot's ground or any of its trees, and otherwise just one. Where buffers have all of both, the page says that there's no ground to thin. That may overlook a treeless sliver under a tenth of a foot wide.

@@ -13,11 +13,17 @@ pub fn plot_csv(stand: Stand) -> Text {
     "tag", "species", "x", "y", "dbh", "quality", "habitat", "height", "crown_radius", "mark",
     "mark_order", "min_density", "max_gap_feet", "buffer_feet", "min_canopy_inches",
   ])
+
+  // An estimated plot is written with no corners, so the same trees give the same estimate. Each of
+  // them then has the limits, so that deleting a tree's row can't lose those.
   bounds = stand.plot.bounds
-  out.write_row(
-    point_row("", "corner", Point { x: bounds.west, y: bounds.south }, limits: stand.limits)
-  )
-  out.write_row(point_row("", "corner", Point { x: bounds.east, y: bounds.north }))
+  limits_by_trees = if stand.plot.is_estimated { some(stand.limits) } else { none }
+  if not stand.plot.is_estimated {
+    out.write_row(
+      point_row("", "corner", Point { x: bounds.west, y: bounds.south }, limits: stand.limits)
+    )
+    out.write_row(point_row("", "corner", Point { x: bounds.east, y: bounds.north }))
+  }
 
   var stream = 0
   for at, segment in stand.plot.streams {
@@ -44,7 +50,7 @@ pub fn plot_csv(stand: Stand) -> Text {
       stand.marks.get(index)?.name else "",
       oldest_first.find(index).map(at => "{at + 1}") else "",
     ]
-    out.write_row(cells + limit_cells(none))
+    out.write_row(cells + limit_cells(limits_by_trees))
   }
 
   out.take_text()

@@ -23,11 +23,17 @@ test "a file keeps all that the browser does, whatever limits it's loaded under"
   verdicts: List<(u8, Mark)>,
   chosen: Limits,
   current: Limits,
+  has_corners: Bool,
 ) {
   if grove.is_empty() { return }
   var plot = grown_plot(grove)
   for index in 0..grove.size { plot.trees[index].tag = "{index + 1}" }
+  if not has_corners {
+    rows = plot_csv(Stand(plot, loose)).lines().filter(row => not row.contains("corner"))
+    plot = read_survey(plot.name, rows.join("\n")).plot
+  }
 
+  expect plot.is_estimated != has_corners
   marks = Map.of(verdicts, ((tree, mark)) => (Int(tree) % grove.size, mark))
   work = Work.within(each(chosen, loose), Frozen.of(plot), marks)
   loaded = read_survey(plot.name, plot_csv(work.stand())).work(current)

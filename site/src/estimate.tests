@@ -65,3 +65,12 @@ test "wherever an area is shown, it's called an estimate just when the first fil
   expect_each_area(tab, is_estimated)
   expect tab.has_text(css(".report"), "0.23 acres")
 }
+
+test "a plot that was stored before estimates were kept counts as measured" {
+  tab = open_glade()
+  load(tab, two_trees)
+  stored = tab.stored(:unsent, "thinning") else panic("the plot is stored")
+  tab.store(:unsent, "thinning", stored.replace(`,"is_estimated":true`, ""))
+  tab.reload()
+  expect tab.is_visible("Lot · 0.23 acres · 2 trees")
+}

@@ -15,7 +15,6 @@ pub const max_trees = 1000
 pub data Survey {
   plot: Plot,
   marks: Map<Int, Mark>,
-  has_corners: Bool,
   limits: Limits? = none,
   unused_columns: List<Text> = [],
 }
@@ -74,9 +73,8 @@ pub fn read_survey(name: Str, text: Str) -> Survey {
 
   streams = draft.streams.values().flat_map(points => segments_through(points))
   Survey {
-    plot: Plot { name, bounds, trees: draft.trees, streams },
+    plot: Plot { name, bounds, trees: draft.trees, streams, is_estimated: not has_corners },
     marks: Map.of(draft.verdicts.sorted_by(it => it.order), it => (it.index, it.mark)),
-    has_corners,
     limits: draft.limits,
     unused_columns: draft.unused_columns,
   }

@@ -55,7 +55,7 @@ pub view PlotDialog(on.close) {
       </FileButton>
       <button
         class="link"
-        on.click={@chosen = :ready(Survey { plot: sample_plot(), marks: Map(), has_corners: true })}
+        on.click={@chosen = :ready(Survey { plot: sample_plot(), marks: Map() })}
       >
         "Use a fresh sample"
       </button>
@@ -96,16 +96,12 @@ view Preview(survey: Survey) {
   <div class="preview stack" role="status">
     <p>
       <b>{plot.name}</b>
-      " has {plot.trees.size.with_noun("tree")} on {words.acres(plot.bounds)}, at "
+      " has {plot.trees.size.with_noun("tree")} on {words.acres(plot)}, at "
       "{words.density(density_of(plot.trees.sum(stem_size), plot.bounds))} sq ft/acre, with "
       {plot.trees.count(tree => tree.is_habitat).with_noun("habitat tree")}
       if plot.streams.is_empty() { " and no stream." } else { " and a stream buffer." }
     </p>
-    if not survey.has_corners {
-      <p class="alert warning">
-        "It has no corners, so its area and density are estimated from where its trees stand."
-      </p>
-    }
+    if plot.is_estimated { <p class="alert warning">{words.no_corners}</p> }
     if not survey.unused_columns.is_empty() {
       <p class="alert warning">"These columns aren't used: {survey.unused_columns.join(", ")}."</p>
     }

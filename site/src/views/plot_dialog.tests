@@ -11,7 +11,7 @@ test "a file is previewed, loaded without its forbidden cut, and undone" {
   tab.click("Load a plot")
   drop(tab, "Back lot.csv", back_lot)
   expect tab.texts(css(".preview p"))[0]
-    == "Back lot has 3 trees on 0.23 acres, at 20.5 sq ft/acre, with 1 habitat tree and no stream."
+    == "Back lot has 3 trees on 0.23 acres (estimated), at 20.5 sq ft/acre, with 1 habitat tree and no stream."
   expect tab.is_visible("Your limits take back 1 of its cuts: C.")
   tab.click("Load")
   expect heading(tab) == "Elm B" and tab.count(css(".crown.felled")) == 0

@@ -8,6 +8,7 @@ import ./mix { SizeChart, SpeciesTable }
 import ./plan { Plan }
 import ./plan_panel { PlanKey }
 import ./scoreboard { Scoreboard }
+import ./words
 
 pub view Report() {
   live name = session.stand.plot.name
@@ -25,6 +26,10 @@ pub view Report() {
           "opens a gap over {@limits.max_gap_feet} ft, "
           "or takes a habitat tree or one within {@limits.buffer_feet} ft of a stream. "
           "Trees of {@limits.min_canopy_inches} in or more are the canopy, and no smaller one closes a gap in it."
+        </p>
+        <p>
+          "The plot is {words.acres(session.stand.plot)}."
+          if session.stand.plot.is_estimated { " {words.no_corners}" }
         </p>
       </hgroup>
       <div class="row screen-only">

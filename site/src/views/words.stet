@@ -1,6 +1,6 @@
 // How measurements are written on the page.
-import ../rules/geometry { Circle, Rectangle, foot }
-import ../rules/plot { Tree, widest_gap_limit }
+import ../rules/geometry { Circle, foot }
+import ../rules/plot { Plot, Tree, widest_gap_limit }
 import ../rules/timber { Volume }
 
 // Writes a number of tenths, with no decimal point if it's whole.
@@ -10,9 +10,13 @@ pub fn tenths(count: Int) -> Text {
 
 pub fn feet(length: Int) -> Text { "{tenths(length)} ft" }
 
-pub fn acres(bounds: Rectangle) -> Text {
-  "{(F64(bounds.area()) / F64(43_560 * foot * foot)).to_fixed(2)} acres"
+pub fn acres(plot: Plot) -> Text {
+  area = "{(F64(plot.bounds.area()) / F64(43_560 * foot * foot)).to_fixed(2)} acres"
+  if plot.is_estimated { "{area} (estimated)" } else { area }
 }
+
+pub const no_corners =
+  "It has no corners, so its area and density are estimated from where its trees stand."
 
 // A density is rounded down, so that one that's just under a limit doesn't read as the limit.
 pub fn density(thousandths: Int) -> Text { "{thousandths / 1000}.{thousandths / 100 % 10}" }
