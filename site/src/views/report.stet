@@ -22,7 +22,9 @@ pub view Report() {
         <p id="summary">
           "Cut {session.tally.trees_cut} of {session.tally.trees_before.with_noun("tree")}, and favor {@favored}. "
           "No cut takes the stand below {@limits.min_density} sq ft/acre, "
-          if session.stand.buffer_cover() == :some_of_it { "over the whole plot or outside the buffers, " }
+          if session.stand.buffer_cover() == :some_of_it {
+            "over the whole plot or outside the buffers, "
+          }
           "opens a gap over {@limits.max_gap_feet} ft, "
           "or takes a habitat tree or one within {@limits.buffer_feet} ft of a stream. "
           "Trees of {@limits.min_canopy_inches} in or more are the canopy, and no smaller one closes a gap in it."

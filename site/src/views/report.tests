@@ -1,4 +1,4 @@
-import test_tabs { BoundingBox, BrowserTab, css }
+import test_tabs { BoundingBox, BrowserTab, css, open_tab }
 import ../glade { open_glade, open_work, pick }
 import ../rules/fixtures { loose, square_plot, tree_at }
 import ../rules/geometry { Rectangle }
@@ -123,4 +123,20 @@ test "a long marking list is printed whole, even after it's been scrolled" {
   expect not tab.is_visible("Print")
   tab.set_printing(false)
   expect tab.is_visible("Print")
+}
+
+// Whether each cell is on the screen without scrolling sideways.
+fn are_figures_in_view(tab: BrowserTab, width: Int) -> Bool {
+  boxes = tab.bounding_boxes(css(".report td"))
+  boxes.all(box => box.width > 0.0 and box.x >= 0.0 and box.x + box.width <= F64(width))
+    and not tab.overflows_horizontally(css("html, .marking-list, .species-mix"))
+}
+
+test "a phone shows every figure of the sample's report" {
+  tab = open_tab("/")
+  for _ in 0..6 { tab.press("c") }
+  tab.click("Owner's report")
+  tab.resize(375, 800)
+  expect tab.count(css(".species-mix td")) == 7 * 7 and tab.count(css(".marking-list td")) == 6 * 9
+  expect are_figures_in_view(tab, 375)
 }
