@@ -140,3 +140,15 @@ test "a phone shows every figure of the sample's report" {
   expect tab.count(css(".species-mix td")) == 7 * 7 and tab.count(css(".marking-list td")) == 6 * 9
   expect are_figures_in_view(tab, 375)
 }
+
+test "no width of screen hides a figure of the report, or cuts one off" {
+  set_time_limit(120s)
+  tab = open_long_report(4)
+  for width in [
+    320, 375, 480, 600, 639, 640, 641, 667, 700, 768, 844, 932, 1000, 1023, 1024, 1366,
+  ] {
+    tab.resize(width, 800)
+    expect tab.count(css(".report td")) == 7 + 4 * 9
+    expect are_figures_in_view(tab, width) and not is_any_cell_cut_off(tab)
+  }
+}
