@@ -58,4 +58,4 @@ The rest is only tested.
 
 ## Stet's parts
 
-It uses the look, data_table, zoomable, undo, uploads, icons, dialog, tabs, tooltips, shortcuts and combobox. It leaves out toasts, since one for each verdict would cover the plan, menus, since the few commands fit in the bar, and panes, since the two columns have to stack on a phone. The marking list draws all of its own rows, since data_table's scrolling body left some out under the print styles.
+It uses the look, data_table, zoomable, undo, uploads, icons, dialog, tabs, tooltips, shortcuts and combobox. It leaves out toasts, since one for each verdict would cover the plan, menus, since the few commands fit in the bar, and panes, since the two columns have to stack on a phone. On a phone, the report's rows become data_table's cards. The marking list draws all of its own rows, since data_table's scrolling body left some out under the print styles.

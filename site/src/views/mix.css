@@ -1,5 +1,6 @@
 .share { display: grid; grid-template-columns: 1fr 2.6rem; align-items: center }
 .share span { height: 0.6rem; overflow: hidden; border-radius: 3px; background: var(--muted) }
+.share b { text-align: end }
 .share i { display: block; height: 100%; background: var(--foliage) }
 
 .sizes { display: grid; flex: 1; grid-template: auto minmax(10rem, 1fr) auto auto / repeat(6, minmax(0, 1fr)); gap: 0.25rem; margin: 0; padding: 0 }

@@ -49,7 +49,7 @@ pub view SpeciesTable() {
   ]
   live table = data_table.table(@rows, row => row.species, @columns, is_paged: false)
 
-  <data_table.Table table={@table} label="Species" cards={false} class="species-mix">
+  <data_table.Table table={@table} label="Species" class="species-mix">
     view cell(row, field) {
       match field {
         "species" => <SpeciesName species={row.species}/>

@@ -82,7 +82,6 @@ view MarkingList() {
     table={@table}
     label="Marking list"
     empty="No tree is marked to cut or favor yet."
-    cards={false}
     class="marking-list"
   >
     // The table's own body draws only the rows in view, and once scrolled leaves those off paper.
