@@ -31,8 +31,8 @@ The proofs begin once a plot has been read, and stop at the values that the view
 
 The rest is only tested.
 
-- Reading and writing files, which includes finding the habitat trees, the streams, the corners and the limits in one.
-- The area outside the buffers, against areas worked out by hand and a plain model.
+- Reading and writing files, which includes finding the habitat trees, the streams, the corners and the limits in one, and that an estimated area stays an estimate.
+- The area outside the buffers, against areas worked out by hand and a plain model. The same goes for whether buffers cover none of the ground, or all of it.
 - The formulas for basal area, crowding, exposure and volume, and so that a cut tree gives no shelter.
 - The totals, the mix, the counts of the trees that have to stay, that the marking list has no row twice, and how a gap's width is rounded.
 - That it's the latest cuts which are taken back, and that the page shows their list in time.
@@ -51,11 +51,12 @@ The rest is only tested.
 - **A gap** is a circle that's centered in the plot and touches no crown that counts, to a tenth of a foot. When a canopy tree is cut, only standing canopy trees count. When a smaller one is, every standing crown does. The forecast's gap follows the same rule. A long, narrow opening counts by its width alone. A clearing that's already over the limit can't be widened. Land beyond the boundary counts as open, for gaps and for wind.
 - **A buffer** is measured from the stream's line to the stem.
 - **A good neighbor** is a tree of good quality, or a favored one, which counts double. A good tree isn't suggested for the sake of a smaller one unless that's favored, or the queue would begin with the best trees.
-- **Tighter limits** take back the latest cuts that no longer fit, and the form names them first. Stored work and files lose their forbidden cuts in the same way. A file's preview names those trees, and for stored work the page does, until your next change. If the tab had missed another's save, Apply and Load show the new list and wait for a second press.
+- **Tighter limits** take back the latest cuts that no longer fit, and the form names them first. Stored work and files lose their forbidden cuts in the same way. A file's preview names those trees, and for stored work the page does, until your next change. Looser limits don't make those cuts again. If the tab had missed another's save, Apply and Load show the new list and wait for a second press.
 - **A file that the page saves** has the limits and the order of the marks, and loading it brings both back. A file with no limits is held to yours, and marks with no `mark_order` count as the latest, in the order of their rows. The preview names any column that isn't used.
+- **The report** shows every figure without sideways scrolling, on a screen of 320 pixels or more. On a phone, each row of its tables is a card.
 - **Light** falls as other crowns reach into a tree's growing space, and taller ones count for more. **Exposure** is how many of eight sides have no standing neighbor to shelter them, and a slender stem is at risk sooner. Both are indexes for comparing choices, and haven't been checked in the field.
 - **Volume** is an estimate for eastern North America: International ¼-inch board feet for sound sawtimber, and cords for other stems of 5 inches or more. A missing height or crown is estimated from the diameter. A conifer is known by a word of its English name, such as pine or fir, so a code or a Latin name counts as a hardwood.
 
 ## Stet's parts
 
-It uses the look, data_table, zoomable, undo, uploads, icons, dialog, tabs, tooltips, shortcuts and combobox. It leaves out toasts, since one for each verdict would cover the plan, menus, since the few commands fit in the bar, and panes, since the two columns have to stack on a phone. On a phone, the report's rows become data_table's cards. The marking list draws all of its own rows, since data_table's scrolling body left some out under the print styles.
+It uses the look, data_table, zoomable, undo, uploads, icons, dialog, tabs, tooltips, shortcuts and combobox. It leaves out toasts, since one for each verdict would cover the plan, menus, since the few commands fit in the bar, and panes, since the two columns have to stack on a phone. The marking list draws all of its own rows, since data_table's scrolling body left some out under the print styles.
