@@ -32,8 +32,13 @@ pub Tree is Json
 
 // The rules know a tree by its index in `trees`. If its file had no corners, `bounds` is estimated
 // from where they stand.
-pub data Plot { name: Text, bounds: Rectangle, trees: List<Tree>, streams: List<Segment>, is_estimated: Bool = false }
-  where bounds.west < bounds.east and bounds.south < bounds.north
+pub data Plot {
+  name: Text,
+  bounds: Rectangle,
+  trees: List<Tree>,
+  streams: List<Segment>,
+  is_estimated: Bool = false,
+} where bounds.west < bounds.east and bounds.south < bounds.north
 
 pub Plot is Json
 
