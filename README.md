@@ -42,13 +42,15 @@ The rest is only tested.
 ## Where the brief was silent
 
 - **Units** are feet, inches and acres.
-- **A plot** is a rectangle whose sides run along x and y, within 2,000 feet of its origin. Give two opposite corners, or all four with any other stakes on the sides. Any other shape is refused, even a rectangle that's turned.
-- **With no corners,** the plot reaches five feet past its trees. Its area is called an estimate wherever it's shown, and in the report on screen and paper. Its saved file has no corners either, so it loads as the same estimate. A plot that was stored before the page kept track of this counts as measured.
+- **A plot** is the ground inside its boundary or on it, within 2,000 feet of its origin. Three to 200 corners give the boundary, in the order of their rows, either way round. A corner that repeats the one before, or a last that repeats the first, is ignored, and isn't counted. A boundary with no area is refused, and so is one that crosses or touches itself, with the lines of two sides that meet. For a rectangle along x and y, two opposite corners will do, or all four in any order, with any number of other stakes on the sides.
+- **A tree over the line** has its center beyond the boundary, and is the adjoining owner's. It takes light, gives shelter and closes gaps, and the forecast lists it, but it counts in none of the plot's figures, nor among the trees that have to stay. It takes no mark, and a file's preview names any that's dropped. A file is refused if a tree is more than 100 feet beyond, or if none is on the plot. The limit of 1,000 counts every tree.
+- **A line tree** has its center on the plot, and no farther from the boundary than half its diameter. It counts in every figure, and may be left or favored, but is never suggested or cut. That reason comes before any other, and its stored or loaded cut is taken back and named.
+- **With no corners,** the plot reaches five feet past its trees, and has no line trees and none over the line. Its area is called an estimate wherever it's shown, and in the report on screen and paper. Its saved file has no corners either, so it loads as the same estimate. A plot that was stored before the page kept track of this counts as measured.
 - **Density** is basal area, in square feet to the acre. The limit holds twice: over the whole plot, and for the standing trees that are in no buffer, over the plot's area that's in no buffer.
-- **The area outside the buffers** is found by cutting the plot into strips from west to east. Only ground that a buffer covers across a strip's whole depth is taken off, so overlaps count once, land beyond the boundary doesn't count, and the area is never too small. Each strip is halved until at most 0.4% of it is in doubt, which keeps the area within half a percent of the plot's.
+- **The area outside the buffers** is found by cutting the plot into strips from west to east, which end at its boundary. Only ground that a buffer covers across a strip's whole depth is taken off, so overlaps count once, land beyond the boundary doesn't count, and the area is never too small. Each strip is halved until at most 0.4% of it is in doubt, which keeps the area within half a percent of the plot's, however thin that is.
 - **Both densities are shown** where a buffer has some of the plot's ground or any of its trees, and otherwise just one. Where buffers have all of both, the page says that there's no ground to thin. That may overlook a treeless sliver under a tenth of a foot wide.
 - **A canopy tree** is one of the least canopy diameter or more. That limit is in whole inches from 1 to 12, and is 5 by default, and in stored work or a file that has only the other three. It doesn't affect light, wind, volume or the size classes.
-- **A gap** is a circle that's centered in the plot and touches no crown that counts, to a tenth of a foot. When a canopy tree is cut, only standing canopy trees count. When a smaller one is, every standing crown does. The forecast's gap follows the same rule. A long, narrow opening counts by its width alone. A clearing that's already over the limit can't be widened. Land beyond the boundary counts as open, for gaps and for wind.
+- **A gap** is a circle that's centered in the plot and touches no crown that counts, to a tenth of a foot. When a canopy tree is cut, only standing canopy trees count. When a smaller one is, every standing crown does. The forecast's gap follows the same rule. A long, narrow opening counts by its width alone. A clearing that's already over the limit can't be widened. Land beyond the boundary counts as open, for gaps and for wind, but for the trees that were entered there.
 - **A buffer** is measured from the stream's line to the stem.
 - **A good neighbor** is a tree of good quality, or a favored one, which counts double. A good tree isn't suggested for the sake of a smaller one unless that's favored, or the queue would begin with the best trees.
 - **Tighter limits** take back the latest cuts that no longer fit, and the form names them first. Stored work and files lose their forbidden cuts in the same way. A file's preview names those trees, and for stored work the page does, until your next change. Looser limits don't make those cuts again. If the tab had missed another's save, Apply and Load show the new list and wait for a second press.
