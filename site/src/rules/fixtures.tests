@@ -1,9 +1,21 @@
 // Small plots for tests, measured in whole feet and inches.
+import ./boundary { are_in_line, sides_that_meet }
 import ./geometry { Point, Rectangle, Segment, foot }
 import ./plot { Limits, Plot, Quality, Tree, inch }
 import ./stand { Stand }
 
 pub fn at(x: Int, y: Int) -> Point { Point { x: x * foot, y: y * foot } }
+
+// Reads places such as "0,0 9,0 0,9".
+pub fn corners_at(places: Str) -> List<Point> {
+  places.words().list().map(place => {
+    feet = place.split(',').list().map(it => it.to_int() else panic("a place is two numbers"))
+    at(feet[0], feet[1])
+  })
+}
+
+// Three quarters of an acre, whose notch is to the northeast.
+pub fn ell() -> List<Point> { corners_at("0,0 220,0 220,99 110,99 110,198 0,198") }
 
 pub fn tree_at(
   x: Int,
@@ -60,4 +72,26 @@ pub fn grown_plot(seedlings: [Seedling]) -> Plot {
     )
   )
   square_plot(trees, side: 60, streams: [Segment { from: at(60, 20), to: at(30, 60) }])
+}
+
+// The grid is coarse, so that corners are often level or in line with each other.
+type Step = Int where 0 <= it <= 12
+
+pub type Sketch = List<(Step, Step)> where it.size <= 16
+
+// Puts each corner of the sketch wherever it leaves the boundary clear of itself, if anywhere does.
+// A step of the grid is this many tenths of a foot.
+pub fn untangled(sketch: Sketch, step: Int) -> List<Point>? {
+  var corners = List<Point>()
+  for (x, y) in sketch {
+    corner = Point { x: x * step, y: y * step }
+    if corners.has(corner) { continue }
+    for place in 0..=corners.size {
+      corners.insert(place, corner)
+      if corners.size < 3 or (not are_in_line(corners) and sides_that_meet(corners) is none) { break }
+      _ = corners.remove(place)
+    }
+  }
+
+  if corners.size < 3 { none } else { corners }
 }

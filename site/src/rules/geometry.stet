@@ -45,6 +45,35 @@ pub fn Rectangle.has(self, point: Point) -> Bool {
 
 pub fn Circle.has(self, point: Point) -> Bool { point.distance_squared(@center) <= square(@radius) }
 
+// How far the point is to the left of the segment's line, times the segment's length.
+pub fn Segment.leftward(self, point: Point) -> Int {
+  (@to.x - @from.x) * (point.y - @from.y) - (@to.y - @from.y) * (point.x - @from.x)
+}
+
+pub fn Segment.has(self, point: Point) -> Bool {
+  min(@from.y, @to.y) <= point.y <= max(@from.y, @to.y)
+    and min(@from.x, @to.x) <= point.x <= max(@from.x, @to.x)
+    and @leftward(point) == 0
+}
+
+// This counts the south end and not the north, so a ray through a boundary's corner crosses it once.
+pub fn Segment.passes_east_of(self, point: Point) -> Bool {
+  (@from.y <= point.y < @to.y and @leftward(point) > 0)
+    or (@to.y <= point.y < @from.y and @leftward(point) < 0)
+}
+
+pub fn Segment.meets(self, other: Segment) -> Bool {
+  (@separates(other.from, other.to) and other.separates(@from, @to))
+    or @has(other.from)
+    or @has(other.to)
+    or other.has(@from)
+    or other.has(@to)
+}
+
+fn Segment.separates(self, one: Point, other: Point) -> Bool {
+  min(@leftward(one), @leftward(other)) < 0 < max(@leftward(one), @leftward(other))
+}
+
 // A fraction of the way along a segment. It can be as fine as you like, so it reaches the places
 // that lie between whole tenths of a foot.
 pub spec data Fraction { part: Int, whole: Int }

@@ -1,0 +1,49 @@
+// A boundary runs through its corners in order, and from the last back to the first.
+import ./geometry { Point, Segment }
+
+// The side that starts at this corner.
+pub fn side_from(corners: [Point], at: Int) -> Segment {
+  require 0 <= at < corners.size
+
+  Segment { from: corners[at], to: corners[if at + 1 < corners.size { at + 1 } else { 0 }] }
+}
+
+pub fn sides_of(corners: [Point]) -> List<Segment> {
+  List.filled_by(corners.size, at => side_from(corners, at))
+}
+
+// The area is doubled so that it's a whole number.
+pub fn twice_area_within(corners: [Point]) -> Int {
+  sides_of(corners).sum(side => side.from.x * side.to.y - side.to.x * side.from.y).abs()
+}
+
+// Whether the point is inside the boundary or on it. From inside, a ray crosses the boundary an odd
+// number of times.
+pub fn encloses(corners: [Point], point: Point) -> Bool {
+  var is_inside = false
+  for at in 0..corners.size {
+    side = side_from(corners, at)
+    if side.has(point) { return true }
+    if side.passes_east_of(point) { is_inside = not is_inside }
+  }
+
+  is_inside
+}
+
+pub fn are_in_line(corners: [Point]) -> Bool {
+  sides_of(corners).all(side => corners.all(corner => side.leftward(corner) == 0))
+}
+
+// Finds where the boundary crosses or touches itself, and returns the corners at which those two
+// sides start. Sides that share a corner needn't be compared: if one doubles back along the other,
+// it touches a third too, unless all the corners are in line.
+pub fn sides_that_meet(corners: [Point]) -> (Int, Int)? {
+  sides = sides_of(corners)
+  for first, side in sides {
+    for second in first + 2..(if first == 0 { sides.size - 1 } else { sides.size }) {
+      if side.meets(sides[second]) { return (first, second) }
+    }
+  }
+
+  none
+}
