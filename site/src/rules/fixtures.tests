@@ -88,7 +88,10 @@ pub fn untangled(sketch: Sketch, step: Int) -> List<Point>? {
     if corners.has(corner) { continue }
     for place in 0..=corners.size {
       corners.insert(place, corner)
-      if corners.size < 3 or (not are_in_line(corners) and sides_that_meet(corners) is none) { break }
+      if corners.size < 3 or (not are_in_line(corners) and sides_that_meet(corners) is none) {
+        break
+      }
+
       _ = corners.remove(place)
     }
   }

@@ -39,6 +39,15 @@ pub fn Rectangle.width(self) -> Int { @east - @west }
 pub fn Rectangle.depth(self) -> Int { @north - @south }
 pub fn Rectangle.area(self) -> Int { @width() * @depth() }
 
+pub fn Rectangle.corners(self) -> List<Point> {
+  [
+    Point { x: @west, y: @south },
+    Point { x: @east, y: @south },
+    Point { x: @east, y: @north },
+    Point { x: @west, y: @north },
+  ]
+}
+
 pub fn Rectangle.has(self, point: Point) -> Bool {
   @west <= point.x <= @east and @south <= point.y <= @north
 }
@@ -56,7 +65,8 @@ pub fn Segment.has(self, point: Point) -> Bool {
     and @leftward(point) == 0
 }
 
-// This counts the south end and not the north, so a ray through a boundary's corner crosses it once.
+// This counts the south end and not the north, so a ray through a boundary's corner crosses it
+// once.
 pub fn Segment.passes_east_of(self, point: Point) -> Bool {
   (@from.y <= point.y < @to.y and @leftward(point) > 0)
     or (@to.y <= point.y < @from.y and @leftward(point) < 0)

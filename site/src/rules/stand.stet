@@ -34,7 +34,7 @@ pub type Stand {
   buffered: List<Bool>,
 }
   // These two take a pass over the streams, so they're worked out once.
-  claim @ground == measure_ground(@plot.bounds, @plot.streams, @limits.buffer_feet * foot)
+  claim @ground == measure_ground(@plot.bounds.corners(), @plot.streams, @limits.buffer_feet * foot)
   claim @buffered.size == @plot.trees.size and every index, tree in @plot.trees {
     @buffered[index] == @plot.is_in_buffer(tree, @limits.buffer_feet)
   }
@@ -193,7 +193,7 @@ pub spec fn Stand.may_cut(self, index: Int) -> Bool {
 }
 
 pub fn Stand.new(take plot: Plot, limits: Limits) -> Stand {
-  ground = measure_ground(plot.bounds, plot.streams, limits.buffer_feet * foot)
+  ground = measure_ground(plot.bounds.corners(), plot.streams, limits.buffer_feet * foot)
   buffered = plot.trees.map(tree => plot.is_in_buffer(tree, limits.buffer_feet))
   Stand { plot, limits, marks: Map(), ground, buffered }
 }
