@@ -1,5 +1,5 @@
 // A boundary runs through its corners in order, and from the last back to the first.
-import ./geometry { Point, Segment }
+import ./geometry { Point, Rectangle, Segment }
 
 // The side that starts at this corner.
 pub fn side_from(corners: [Point], at: Int) -> Segment {
@@ -28,6 +28,20 @@ pub fn encloses(corners: [Point], point: Point) -> Bool {
   }
 
   is_inside
+}
+
+// Whether the whole area is surely beyond the boundary: no side comes into it, and one of its
+// points is outside.
+pub fn is_beyond(area: Rectangle, corners: [Point]) -> Bool {
+  claim if result {
+    every point: Point { not (area.has(point) and encloses(corners, point)) }
+  }
+
+  for at in 0..corners.size {
+    if not side_from(corners, at).misses(area) { return false }
+  }
+
+  not encloses(corners, Point { x: area.west, y: area.south })
 }
 
 pub fn are_in_line(corners: [Point]) -> Bool {

@@ -32,7 +32,7 @@ pub fn effects_of_cutting(stand: Stand, cut: Int) -> List<Effect> {
 }
 
 pub fn gap_from_cutting(stand: Stand, cut: Int) -> Circle? {
-  widest_gap(stand.plot.bounds, stand.plot.trees[cut], stand.stand_ins(cut), widest_gap_limit)
+  widest_gap(stand.plot, stand.plot.trees[cut], stand.stand_ins(cut), widest_gap_limit)
 }
 
 // One tree's light and exposure.

@@ -1,7 +1,8 @@
 // A gap is an open circle: its center is in the plot, and it touches none of the crowns that count.
 // Cutting a tree opens such a circle if that tree's crown was the only one to touch it.
+import ./boundary { is_beyond }
 import ./geometry { Circle, Point, Rectangle, foot, square }
-import ./plot { Tree }
+import ./plot { Plot, Tree }
 
 // Whether taking `tree` from among `others` leaves a gap of this radius around `center`.
 pub spec fn is_gap_at(center: Point, radius: Int, tree: Tree, others: [Tree]) -> Bool {
@@ -10,41 +11,48 @@ pub spec fn is_gap_at(center: Point, radius: Int, tree: Tree, others: [Tree]) ->
 }
 
 // Returns the center of a gap of this radius that cutting `tree` would open, if there's one.
-//
+pub fn find_gap(plot: Plot, radius: Size, tree: Tree, others: [Tree]) -> Point? {
+  find_gap_in(plot.bounds, plot, radius, tree, others)
+}
+
 // A crown covers far too many points to try each. So this rules out a whole area at a time, and
 // halves the area when it can't.
-pub fn find_gap(area: Rectangle, radius: Size, tree: Tree, others: [Tree]) -> Point? {
-  claim if result is some(center) { area.has(center) and is_gap_at(center, radius, tree, others) }
+fn find_gap_in(area: Rectangle, plot: Plot, radius: Size, tree: Tree, others: [Tree]) -> Point? {
+  claim if result is some(center) {
+    area.has(center) and plot.has(center) and is_gap_at(center, radius, tree, others)
+  }
+
   claim if result is none {
     every center: Point {
-      not (area.has(center) and is_gap_at(center, radius, tree, others))
+      not (area.has(center) and plot.has(center) and is_gap_at(center, radius, tree, others))
     }
   }
 
   if not overlaps(tree.crown_with(radius), area) { return none }
   nearby = others.filter(other => overlaps(other.crown_with(radius), area))
   if nearby.any(other => covers(other.crown_with(radius), area)) { return none }
+  if is_off_plot(area, plot) { return none }
   if area.width() == 0 and area.depth() == 0 {
     center = Point { x: area.west, y: area.south }
     prove every other in nearby { not other.crown_with(radius).has(center) }
-    return center
+    return if plot.has(center) { center } else { none }
   }
 
   (first, second) = halves(area)
-  if find_gap(first, radius, tree, nearby) is some(center) { return center }
-  find_gap(second, radius, tree, nearby)
+  if find_gap_in(first, plot, radius, tree, nearby) is some(center) { return center }
+  find_gap_in(second, plot, radius, tree, nearby)
 }
 
 // Returns the widest gap that cutting `tree` would open, in whole feet across, up to `max_feet`.
-pub fn widest_gap(area: Rectangle, tree: Tree, others: [Tree], max_feet: Size) -> Circle? {
+pub fn widest_gap(plot: Plot, tree: Tree, others: [Tree], max_feet: Size) -> Circle? {
   // The gap is really there, and there's none that's a foot wider.
   claim if result is some(gap) {
-    area.has(gap.center) and is_gap_at(gap.center, gap.radius, tree, others)
+    plot.has(gap.center) and is_gap_at(gap.center, gap.radius, tree, others)
   }
 
   claim every center: Point {
     wider = (result?.radius else 0) + foot / 2
-    if wider <= max_feet * foot / 2 and area.has(center) {
+    if wider <= max_feet * foot / 2 and plot.has(center) {
       not is_gap_at(center, wider, tree, others)
     }
   }
@@ -54,12 +62,12 @@ pub fn widest_gap(area: Rectangle, tree: Tree, others: [Tree], max_feet: Size) -
   while too_wide - fits > 1 {
     invariant 0 <= fits < too_wide and (widest?.radius else 0) == fits * foot / 2
     invariant too_wide > max_feet or every center: Point {
-      not (area.has(center) and is_gap_at(center, too_wide * foot / 2, tree, others))
+      not (plot.has(center) and is_gap_at(center, too_wide * foot / 2, tree, others))
     }
 
     feet = (fits + too_wide) / 2
     radius = feet * foot / 2
-    if find_gap(area, radius, tree, others) is some(center) {
+    if find_gap(plot, radius, tree, others) is some(center) {
       widest = Circle { center, radius }
       fits = feet
     } else {
@@ -68,6 +76,14 @@ pub fn widest_gap(area: Rectangle, tree: Tree, others: [Tree], max_feet: Size) -
   }
 
   widest
+}
+
+fn is_off_plot(area: Rectangle, plot: Plot) -> Bool {
+  claim if result {
+    every point: Point { not (area.has(point) and plot.has(point)) }
+  }
+
+  not plot.corners.is_empty() and is_beyond(area, plot.corners)
 }
 
 fn overlaps(circle: Circle, area: Rectangle) -> Bool {

@@ -72,6 +72,21 @@ pub fn Segment.passes_east_of(self, point: Point) -> Bool {
     or (@to.y <= point.y < @from.y and @leftward(point) < 0)
 }
 
+// Whether the area is clear of the box around the segment, or all to one side of its line.
+pub fn Segment.misses(self, area: Rectangle) -> Bool {
+  if max(@from.x, @to.x) < area.west or min(@from.x, @to.x) > area.east { return true }
+  if max(@from.y, @to.y) < area.south or min(@from.y, @to.y) > area.north { return true }
+
+  (left_x, right_x) = if @from.y < @to.y { (area.west, area.east) } else { (area.east, area.west) }
+  (left_y, right_y) = if @from.x < @to.x {
+    (area.north, area.south)
+  } else {
+    (area.south, area.north)
+  }
+
+  @leftward(Point { x: left_x, y: left_y }) < 0 or @leftward(Point { x: right_x, y: right_y }) > 0
+}
+
 pub fn Segment.meets(self, other: Segment) -> Bool {
   (@separates(other.from, other.to) and other.separates(@from, @to))
     or @has(other.from)

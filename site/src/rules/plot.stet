@@ -1,5 +1,6 @@
 // What the forester measured, and the limits that she chose.
 import json { Json }
+import ./boundary { encloses, twice_area_within }
 import ./geometry { Circle, Fraction, Point, Rectangle, Segment, foot }
 
 pub table Quality | label: Str {
@@ -30,14 +31,18 @@ pub data Tree {
 
 pub Tree is Json
 
+pub type Corners = List<Point> where it.is_empty() or twice_area_within(it) > 0
+
 // The rules know a tree by its index in `trees`. If its file had no corners, `bounds` is estimated
-// from where they stand.
+// from where they stand. `corners` is empty if the plot fills `bounds`, and otherwise has the
+// boundary that `bounds` is the box around.
 pub data Plot {
   name: Text,
   bounds: Rectangle,
   trees: List<Tree>,
   streams: List<Segment>,
   is_estimated: Bool = false,
+  corners: Corners = [],
 } where bounds.west < bounds.east and bounds.south < bounds.north
 
 pub Plot is Json
@@ -62,6 +67,19 @@ pub Limits is Json
 // The ground that's under the crown, or within `margin` of its edge.
 pub fn Tree.crown_with(self, margin: Int) -> Circle {
   Circle { center: @position, radius: @crown_radius + margin }
+}
+
+pub fn Plot.boundary(self) -> List<Point> {
+  if @corners.is_empty() { @bounds.corners() } else { @corners }
+}
+
+pub fn Plot.twice_area(self) -> Int {
+  if @corners.is_empty() { 2 * @bounds.area() } else { twice_area_within(@corners) }
+}
+
+// Whether the point is inside the boundary or on it.
+pub fn Plot.has(self, point: Point) -> Bool {
+  @bounds.has(point) and (@corners.is_empty() or encloses(@corners, point))
 }
 
 pub fn Plot.is_in_buffer(self, tree: Tree, buffer_feet: BufferFeet) -> Bool {

@@ -34,7 +34,7 @@ pub type Stand {
   buffered: List<Bool>,
 }
   // These two take a pass over the streams, so they're worked out once.
-  claim @ground == measure_ground(@plot.bounds.corners(), @plot.streams, @limits.buffer_feet * foot)
+  claim @ground == measure_ground(@plot.boundary(), @plot.streams, @limits.buffer_feet * foot)
   claim @buffered.size == @plot.trees.size and every index, tree in @plot.trees {
     @buffered[index] == @plot.is_in_buffer(tree, @limits.buffer_feet)
   }
@@ -48,7 +48,7 @@ pub type Stand {
   // A circle as wide as the gap limit that touched a crown before the thinning still touches one.
   claim every center: Point {
     every index in 0..@plot.trees.size {
-      if @plot.bounds.has(center) and @closes_gap(index, center) {
+      if @plot.has(center) and @closes_gap(index, center) {
         any other in 0..@plot.trees.size { not @is_cut(other) and @closes_gap(other, center) }
       }
     }
@@ -56,7 +56,7 @@ pub type Stand {
   // If it touched a canopy tree's crown, it still touches one, whatever grows beneath.
   claim every center: Point {
     every index in 0..@plot.trees.size {
-      if @plot.bounds.has(center) and @is_canopy(index) and @closes_gap(index, center) {
+      if @plot.has(center) and @is_canopy(index) and @closes_gap(index, center) {
         any other in 0..@plot.trees.size {
           not @is_cut(other) and @is_canopy(other) and @closes_gap(other, center)
         }
@@ -132,8 +132,8 @@ proof fn one_stem_changes(
 
 pub spec fn Stand.is_dense_with(self, zone: Zone, stems: Int) -> Bool {
   share = if zone == :whole_plot { whole_share } else { @ground.outside_share }
-  stems * basal_area_factor * whole_share
-    >= @limits.min_density * 1000 * (@plot.bounds.area() * share)
+  2 * stems * basal_area_factor * whole_share
+    >= @limits.min_density * 1000 * (@plot.twice_area() * share)
 }
 
 pub spec fn Stand.is_dense_without(self, zone: Zone, index: Int) -> Bool {
@@ -174,7 +174,7 @@ pub spec fn Stand.leaves_no_gap(self, index: Int) -> Bool {
   require 0 <= index < @plot.trees.size
 
   every center: Point {
-    if @plot.bounds.has(center) and @closes_gap(index, center) {
+    if @plot.has(center) and @closes_gap(index, center) {
       any other in 0..@plot.trees.size {
         @stands_in_for(other, index) and @closes_gap(other, center)
       }
@@ -193,7 +193,7 @@ pub spec fn Stand.may_cut(self, index: Int) -> Bool {
 }
 
 pub fn Stand.new(take plot: Plot, limits: Limits) -> Stand {
-  ground = measure_ground(plot.bounds.corners(), plot.streams, limits.buffer_feet * foot)
+  ground = measure_ground(plot.boundary(), plot.streams, limits.buffer_feet * foot)
   buffered = plot.trees.map(tree => plot.is_in_buffer(tree, limits.buffer_feet))
   Stand { plot, limits, marks: Map(), ground, buffered }
 }
@@ -244,7 +244,7 @@ pub fn Stand.density(self, zone: Zone) -> Int {
     result >= @limits.min_density * 1000
   }
 
-  density_of(@standing_stems(zone), @plot.bounds, share: @share_of(zone))
+  density_of(@standing_stems(zone), @plot, share: @share_of(zone))
 }
 
 pub fn Stand.density_without(self, zone: Zone, index: Int) -> Int {
@@ -254,7 +254,7 @@ pub fn Stand.density_without(self, zone: Zone, index: Int) -> Int {
   claim (result >= @limits.min_density * 1000) == @is_dense_without(zone, index)
 
   stems = @standing_stems(zone) - @standing_stem(zone, index)
-  density_of(stems, @plot.bounds, share: @share_of(zone))
+  density_of(stems, @plot, share: @share_of(zone))
 }
 
 // The trees whose crowns count against the gap that cutting this one would open.
@@ -305,7 +305,7 @@ fn Stand.opens_gap(self, index: Int) -> Bool {
   require 0 <= index < @plot.trees.size
   claim result == not @leaves_no_gap(index)
 
-  find_gap(@plot.bounds, @limits.gap_radius(), @plot.trees[index], @stand_ins(index)) is not none
+  find_gap(@plot, @limits.gap_radius(), @plot.trees[index], @stand_ins(index)) is not none
 }
 
 // Gives a tree its verdict, or with none takes that away. Only a cut is ever refused.

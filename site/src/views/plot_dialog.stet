@@ -97,7 +97,7 @@ view Preview(survey: Survey) {
     <p>
       <b>{plot.name}</b>
       " has {plot.trees.size.with_noun("tree")} on {words.acres(plot)}, at "
-      "{words.density(density_of(plot.trees.sum(stem_size), plot.bounds))} sq ft/acre, with "
+      "{words.density(density_of(plot.trees.sum(stem_size), plot))} sq ft/acre, with "
       {plot.trees.count(tree => tree.is_habitat).with_noun("habitat tree")}
       if plot.streams.is_empty() { " and no stream." } else { " and a stream buffer." }
     </p>

@@ -11,7 +11,7 @@ pub fn tenths(count: Int) -> Text {
 pub fn feet(length: Int) -> Text { "{tenths(length)} ft" }
 
 pub fn acres(plot: Plot) -> Text {
-  area = "{(F64(plot.bounds.area()) / F64(43_560 * foot * foot)).to_fixed(2)} acres"
+  area = "{(F64(plot.twice_area()) / F64(2 * 43_560 * foot * foot)).to_fixed(2)} acres"
   if plot.is_estimated { "{area} (estimated)" } else { area }
 }
 
