@@ -2,7 +2,7 @@
 import browser
 import csv
 import ./rules/geometry { Point }
-import ./rules/plot { Limits }
+import ./rules/plot { Limits, Plot }
 import ./rules/stand { Stand }
 import ./views/words { tenths }
 
@@ -16,13 +16,11 @@ pub fn plot_csv(stand: Stand) -> Text {
 
   // An estimated plot is written with no corners, so the same trees give the same estimate. Each of
   // them then has the limits, so that deleting a tree's row can't lose those.
-  bounds = stand.plot.bounds
   limits_by_trees = if stand.plot.is_estimated { some(stand.limits) } else { none }
-  if not stand.plot.is_estimated {
+  for at, corner in corners_to_write(stand.plot) {
     out.write_row(
-      point_row("", "corner", Point { x: bounds.west, y: bounds.south }, limits: stand.limits)
+      point_row("", "corner", corner, limits: if at == 0 { stand.limits } else { none })
     )
-    out.write_row(point_row("", "corner", Point { x: bounds.east, y: bounds.north }))
   }
 
   var stream = 0
@@ -54,6 +52,15 @@ pub fn plot_csv(stand: Stand) -> Text {
   }
 
   out.take_text()
+}
+
+fn corners_to_write(plot: Plot) -> List<Point> {
+  if plot.is_estimated { return [] }
+  if not plot.corners.is_empty() { return plot.corners }
+  [
+    Point { x: plot.bounds.west, y: plot.bounds.south },
+    Point { x: plot.bounds.east, y: plot.bounds.north },
+  ]
 }
 
 fn point_row(tag: Str, kind: Str, point: Point, limits: Limits? = none) -> List<Text> {

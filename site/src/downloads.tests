@@ -1,5 +1,5 @@
 import json
-import ./rules/fixtures { Grove, at, grown_plot, loose }
+import ./rules/fixtures { Grove, at, ell, grown_plot, loose, plot_within, tree_at }
 import ./rules/geometry { Segment }
 import ./rules/plot { Limits }
 import ./rules/plot_file { read_survey }
@@ -15,6 +15,12 @@ test "a plot reads back as it was written" {
   stand.set_mark(3, :favored)
   survey = read_survey(plot.name, plot_csv(stand))
   expect survey.plot == plot and survey.marks == stand.marks
+}
+
+test "a boundary reads back with its corners in order, and with the limits" {
+  plot = plot_within(each(ell(), ell().reversed()), [tree_at(20, 25)])
+  survey = read_survey(plot.name, plot_csv(Stand(plot, loose)))
+  expect survey.plot == plot and survey.limits == loose
 }
 
 // The JSON is all that the browser keeps, so this covers whatever is added to Work later.

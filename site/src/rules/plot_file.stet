@@ -3,6 +3,7 @@
 // A file that the page saved also has the limits, and the order in which the marks were given.
 import csv
 import unicode
+import ./boundary { are_in_line, sides_that_meet }
 import ./geometry { Coordinate, Point, Rectangle, Segment, foot, max_coordinate }
 import ./plot { BufferFeet, CanopyInches, GapFeet, Limits, MinDensity, Plot, Quality, Tree }
 import ./stand { Mark }
@@ -11,6 +12,7 @@ import ./work { Work }
 
 // Each verdict compares every pair of trees, so a larger plot would be slow to mark.
 pub const max_trees = 1000
+pub const max_corners = 200
 
 pub data Survey {
   plot: Plot,
@@ -25,12 +27,14 @@ type BadRow { why: Text }
 
 type Verdict { index: Int, mark: Mark, order: Int }
 
+type Stake { position: Point, line: Int }
+
 type Draft {
   unused_columns: List<Text>,
   trees: List<Tree> = [],
   verdicts: List<Verdict> = [],
   limits: Limits? = none,
-  corners: List<Point> = [],
+  stakes: List<Stake> = [],
   streams: Map<Text, List<Point>> = Map(),
 }
 
@@ -44,8 +48,8 @@ const limit_columns: List<Text> = [
 const known_columns =
   required_columns + ["height", "crown_radius", "mark", "mark_order"] + limit_columns
 
-const not_a_rectangle = "The corners must make a rectangle whose sides run along x and y. "
-  + "Give two opposite corners, or all four."
+const no_area = "The corners enclose no area. "
+  + "Give three or more in order round the boundary, or two opposite corners of a rectangle."
 
 fn unreadable(problem: Str) -> Unreadable { Unreadable { problems: [problem] } }
 
@@ -59,21 +63,21 @@ pub fn read_survey(name: Str, text: Str) -> Survey {
   draft = read_rows(text) catch csv.ParseError(e) { fail unreadable("This isn't valid CSV: {e}.") }
   if draft.trees.is_empty() { fail unreadable("There are no trees in it.") }
 
-  has_corners = not draft.corners.is_empty()
-  stems = draft.trees.map(tree => tree.position)
-  bounds = if has_corners {
-    rectangle_from(draft.corners) else fail unreadable(not_a_rectangle)
+  is_estimated = draft.stakes.is_empty()
+  (bounds, corners) = if is_estimated {
+    (bounds_of(draft.trees.map(tree => tree.position), 5 * foot), List<Point>())
   } else {
-    bounds_of(stems, 5 * foot)
-  }
-
-  if draft.trees.first_where(tree => not bounds.has(tree.position)) is some(stray) {
-    fail unreadable("Tree {stray.tag} is outside the plot's corners.")
+    ground_within(draft.stakes)
   }
 
   streams = draft.streams.values().flat_map(points => segments_through(points))
+  plot = Plot { name, bounds, trees: draft.trees, streams, is_estimated, corners }
+  if plot.trees.first_where(tree => not plot.has(tree.position)) is some(stray) {
+    fail unreadable("Tree {stray.tag} is outside the plot's corners.")
+  }
+
   Survey {
-    plot: Plot { name, bounds, trees: draft.trees, streams, is_estimated: not has_corners },
+    plot,
     marks: Map.of(draft.verdicts.sorted_by(it => it.order), it => (it.index, it.mark)),
     limits: draft.limits,
     unused_columns: draft.unused_columns,
@@ -120,7 +124,7 @@ fn Draft.add(edit self, row: csv.Reader) {
   }
 
   match cell(row, "species").lower_ascii() {
-    "corner" => @corners.push(position)
+    "corner" => @stakes.push(Stake { position, line: row.line })
     "stream" => @streams.get_or_insert(unicode.name_key(cell(row, "tag")), []).push(position)
     else => {
       tree = read_tree(row, position)
@@ -230,7 +234,43 @@ fn capitalized(name: Str) -> Text {
   text
 }
 
-// The box around any other shape would be too large, and so would understate the density.
+// Returns a plot's `bounds` and `corners`.
+fn ground_within(stakes: [Stake]) -> (Rectangle, List<Point>) {
+  if rectangle_from(stakes.map(it => it.position)) is some(bounds) { return (bounds, []) }
+
+  kept = without_repeats(stakes)
+  corners = kept.map(it => it.position)
+  if corners.size > max_corners {
+    fail unreadable(
+      "It has {corners.size.with_commas()} corners, and a boundary can have {max_corners}."
+    )
+  }
+
+  if are_in_line(corners) { fail unreadable(no_area) }
+  if sides_that_meet(corners) is some((first, second)) {
+    fail unreadable(
+      "The boundary crosses or touches itself: {side_name(kept, first)} meets {side_name(kept, second)}."
+    )
+  }
+
+  (bounds_of(corners, 0), corners)
+}
+
+fn without_repeats(stakes: [Stake]) -> List<Stake> {
+  var kept = List<Stake>()
+  for stake in stakes {
+    if kept.last()?.position != stake.position { kept.push(stake) }
+  }
+
+  if kept.size > 1 and kept[kept.size - 1].position == kept[0].position { _ = kept.pop() }
+  kept
+}
+
+fn side_name(stakes: [Stake], at: Int) -> Text {
+  "the side from line {stakes[at].line} to line {stakes[(at + 1) % stakes.size].line}"
+}
+
+// These are the only corners whose order doesn't matter.
 fn rectangle_from(stakes: [Point]) -> Rectangle? {
   require not stakes.is_empty()
   claim every bounds: Rectangle { (result == bounds) == stake_out(stakes, bounds) }

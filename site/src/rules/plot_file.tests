@@ -1,4 +1,4 @@
-import ./fixtures { at }
+import ./fixtures { at, corners_at }
 
 const headings = "tag,species,x,y,dbh,quality,habitat\n"
 
@@ -111,6 +111,7 @@ test "two opposite corners or all four give the plot's area, in any order" {
     "0,0 200,100",
     "200,0 0,100",
     "0,0 200,100 0,100 200,0",
+    "0,0 200,0 0,100 200,100",
     "0,0 100,0 200,0 200,100 0,100 0,0",
   )
   bounds = read_survey("Lot", staked_at(corners)).plot.bounds
@@ -118,16 +119,52 @@ test "two opposite corners or all four give the plot's area, in any order" {
   expect bounds.area() == 20_000 * foot * foot
 }
 
-test "corners that enclose less than the box around them are refused" {
-  corners = each(
-    "100,0 200,100 100,200 0,100",              // A square that's turned
-    "0,0 200,0 0,200",                          // A triangle
-    "0,0 200,0 150,100 50,100",                 // A trapezoid
-    "0,0 200,0 200,100 100,100 100,200 0,200",  // An L
-    "0,0 200,0 200,200 100,100 0,200",          // A square with a notch
-    "0,50 200,50",                              // A line
+test "other corners give their own area, and not that of the box around them" {
+  (corners, square_feet) = each(
+    ("100,0 200,100 100,200 0,100", 20_000),              // A square that's turned
+    ("0,0 200,0 0,200", 20_000),                          // A triangle
+    ("0,0 200,0 150,100 50,100", 15_000),                 // A trapezoid
+    ("0,0 200,0 200,100 100,100 100,200 0,200", 30_000),  // An L
+    ("0,0 200,0 200,200 100,100 0,200", 30_000),          // A square with a notch
   )
-  expect problems_in(staked_at(corners)) == [not_a_rectangle]
+  places = corners.words().list()
+  plot = read_survey("Lot", staked_at(each(places, places.reversed()).join(" "))).plot
+  expect plot.twice_area() == 2 * square_feet * foot * foot and not plot.is_estimated
+}
+
+test "a corner that repeats the one before, or a last that repeats the first, is ignored" {
+  corners = each(
+    "100,0 200,100 100,200 0,100 100,0",
+    "100,0 100,0 200,100 100,200 100,200 100,200 0,100 100,0 100,0",
+  )
+  expect read_survey("Lot", staked_at(corners)).plot.corners
+    == corners_at("100,0 200,100 100,200 0,100")
+}
+
+test "corners with no area are refused" {
+  corners = each("0,50 200,50", "0,0 50,50 100,100", "0,0 100,100 50,50 70,70", "9,9 9,9 9,9")
+  expect problems_in(staked_at(corners)) == [no_area]
+}
+
+test "a boundary that crosses or touches itself is refused, with the lines of two sides that meet" {
+  (corners, lines) = each(
+    ("100,0 100,200 200,100 0,100", [2, 3, 4, 5]),
+    ("100,0 100,0 200,100 0,100 100,200 100,0", [4, 5, 6, 2]),
+    ("0,0 200,0 200,200 100,0 0,190", [2, 3, 4, 5]),
+    ("0,0 200,0 100,90 200,200 0,190 100,90", [3, 4, 6, 7]),
+  )
+  expect problems_in(staked_at(corners)) == [
+    "The boundary crosses or touches itself: the side from line {lines[0]} to line {lines[1]} "
+      + "meets the side from line {lines[2]} to line {lines[3]}.",
+  ]
+}
+
+test "a boundary can have 200 corners, not counting repeats, and a rectangle any number of stakes" {
+  south = List.filled_by(199, n => "{n},0").join(" ")
+  expect problems_in(staked_at("{south} 100,200 100,200 0,0")) == []
+  expect problems_in(staked_at("{south} 199,0 100,200"))
+    == ["It has 201 corners, and a boundary can have 200."]
+  expect problems_in(staked_at("0,100 200,0 {south} 200,100")) == []
 }
 
 test "with no corners, the plot reaches five feet past its trees" {
@@ -240,7 +277,7 @@ test "a file that makes no plot is refused" {
   expect problems_in(headings) == ["There are no trees in it."]
   expect problems_in("tag,species,x,y,quality")
     == ["The first row needs these headings: dbh, habitat."]
-  expect problems_in(ash + ",corner,0,0,,,") == [not_a_rectangle]
+  expect problems_in(ash + ",corner,0,0,,,") == [no_area]
   expect problems_in(ash + ",corner,0,0,,,\n,corner,5,5,,,")
     == ["Tree 1 is outside the plot's corners."]
   expect problems_in(ash + "a,stream,0,0,,,")

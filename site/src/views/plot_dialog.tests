@@ -40,7 +40,7 @@ test "the area is the one that the corners give, or else the page says why not" 
 
   turned = ["100,0", "200,100", "100,200", "0,100"].map(place => "\n,corner,{place},,,,")
   drop(tab, "Turned.csv", back_lot + turned.join(""))
-  expect tab.has_text(css(".problems"), "The corners must make a rectangle")
+  expect tab.has_text(css(".problems"), "Tree A is outside the plot's corners")
   expect tab.is_disabled("Load")
 }
 
