@@ -103,38 +103,47 @@ fn Segment.separates(self, one: Point, other: Point) -> Bool {
 // that lie between whole tenths of a foot.
 pub spec data Fraction { part: Int, whole: Int }
 
-// Whether the place that's this far along the segment is within `reach` of `point`.
-pub spec fn Segment.passes_near(self, point: Point, reach: Int, way: Fraction) -> Bool {
-  // Each length is multiplied by `whole`, so nothing is rounded.
+// Whether the place that's this far along the segment is within `reach / per` of `point`.
+pub spec fn Segment.passes_near(self, point: Point, reach: Int, per: Int, way: Fraction) -> Bool {
+  // Each length is multiplied by `whole` and by `per`, so nothing is rounded.
   (part, whole) = (way.part, way.whole)
   east = (whole - part) * @from.x + part * @to.x - whole * point.x
   north = (whole - part) * @from.y + part * @to.y - whole * point.y
-  whole > 0 and 0 <= part <= whole and east * east + north * north <= whole * whole * reach * reach
+  whole > 0
+    and 0 <= part <= whole
+    and per * per * (east * east + north * north) <= whole * whole * reach * reach
 }
 
 // Whether any part of the segment is in the circle.
-pub fn Circle.touches(self, segment: Segment) -> Bool {
-  claim result == any way: Fraction { segment.passes_near(@center, @radius, way) }
+pub fn Circle.touches(self, segment: Segment) -> Bool { segment.comes_within(@center, @radius) }
 
-  prove @has(segment.from) == segment.passes_near(@center, @radius, Fraction { part: 0, whole: 1 })
-  prove @has(segment.to) == segment.passes_near(@center, @radius, Fraction { part: 1, whole: 1 })
-  if @has(segment.from) or @has(segment.to) { return true }
+// Whether any part of the segment is within `reach / per` of the point.
+pub fn Segment.comes_within(self, point: Point, reach: Int, per: Int = 1) -> Bool {
+  require per > 0
+  claim result == any way: Fraction { @passes_near(point, reach, per, way) }
 
-  (run_x, run_y) = (segment.to.x - segment.from.x, segment.to.y - segment.from.y)
-  (offset_x, offset_y) = (@center.x - segment.from.x, @center.y - segment.from.y)
+  is_near_start = square(per) * point.distance_squared(@from) <= square(reach)
+  is_near_end = square(per) * point.distance_squared(@to) <= square(reach)
+  prove is_near_start == @passes_near(point, reach, per, Fraction { part: 0, whole: 1 })
+  prove is_near_end == @passes_near(point, reach, per, Fraction { part: 1, whole: 1 })
+  if is_near_start or is_near_end { return true }
+
+  (run_x, run_y) = (@to.x - @from.x, @to.y - @from.y)
+  (offset_x, offset_y) = (point.x - @from.x, point.y - @from.y)
   length_squared = square(run_x) + square(run_y)
 
-  // These place the center along the segment and to one side of it, both times its length.
+  // These place the point along the segment and to one side of it, both times its length.
   along = offset_x * run_x + offset_y * run_y
   aside = offset_x * run_y - offset_y * run_x
-  is_near = 0 < along < length_squared and square(aside) <= square(@radius) * length_squared
-  proof three_places_suffice(segment, @center, @radius, Fraction {
+  is_near =
+    0 < along < length_squared and square(aside) <= square(reach) * length_squared / square(per)
+  proof three_places_suffice(self, point, reach, per, Fraction {
     part: along,
     whole: length_squared,
   })
 
-  prove every way: Fraction { is_near or not segment.passes_near(@center, @radius, way) } by {
-    three_places_suffice(segment, @center, @radius, way)
+  prove every way: Fraction { is_near or not @passes_near(point, reach, per, way) } by {
+    three_places_suffice(self, point, reach, per, way)
   }
 
   is_near

@@ -1,6 +1,6 @@
 // What the forester measured, and the limits that she chose.
 import json { Json }
-import ./boundary { encloses, twice_area_within }
+import ./boundary { encloses, sides_of, twice_area_within }
 import ./geometry { Circle, Fraction, Point, Rectangle, Segment, foot }
 
 pub table Quality | label: Str {
@@ -47,6 +47,10 @@ pub data Plot {
 
 pub Plot is Json
 
+// Where a stem stands. One that's on the line belongs to both owners, and one whose center is over
+// it to the adjoining owner alone.
+pub type Footing = inside | on_line | over_line
+
 pub const widest_gap_limit = 200
 
 // Density is basal area, in square feet to the acre.
@@ -82,10 +86,40 @@ pub fn Plot.has(self, point: Point) -> Bool {
   @bounds.has(point) and (@corners.is_empty() or encloses(@corners, point))
 }
 
+// Whether some place along the boundary is within `reach / per` of the point.
+pub fn Plot.is_near_boundary(self, point: Point, reach: Int, per: Int = 1) -> Bool {
+  require per > 0
+
+  sides_of(@boundary()).any(side => side.comes_within(point, reach, per: per))
+}
+
+pub fn Plot.footing_of(self, tree: Tree) -> Footing {
+  claim (result == :over_line) == @is_over_line(tree)
+  claim (result == :on_line) == (@line_touches(tree) and not @is_over_line(tree))
+
+  if @is_estimated { return :inside }
+  if not @has(tree.position) { return :over_line }
+  if @is_near_boundary(tree.position, tree.diameter, per: 24) { :on_line } else { :inside }
+}
+
+pub spec fn Plot.is_over_line(self, tree: Tree) -> Bool {
+  not @is_estimated and not @has(tree.position)
+}
+
+// Whether some place along the boundary is within half the stem's diameter of its center. That's
+// half of a twelfth, since the diameter is in inches.
+pub spec fn Plot.line_touches(self, tree: Tree) -> Bool {
+  not @is_estimated and any side in sides_of(@boundary()) {
+    any way: Fraction { side.passes_near(tree.position, tree.diameter, 2 * 12, way) }
+  }
+}
+
 pub fn Plot.is_in_buffer(self, tree: Tree, buffer_feet: BufferFeet) -> Bool {
   // Some place along some stream is that close to the stem.
   claim result == any stream in @streams {
-    any way: Fraction { stream.passes_near(tree.position, buffer_feet * foot, way) }
+    any way: Fraction {
+      stream.passes_near(tree.position, buffer_feet * foot, 1, way)
+    }
   }
 
   around_stem = Circle { center: tree.position, radius: buffer_feet * foot }

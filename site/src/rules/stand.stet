@@ -4,7 +4,7 @@ import ./density { basal_area_factor, density_of, stem_size }
 import ./gaps { find_gap }
 import ./geometry { Point, foot }
 import ./ground { Ground, Share, measure_ground, whole_share }
-import ./plot { Limits, Plot, Tree }
+import ./plot { Footing, Limits, Plot, Tree }
 
 part proofs/stand
 
@@ -23,17 +23,20 @@ pub type Zone = whole_plot | outside_buffers
 pub type Cover = nothing | some_of_it | all_of_it
 
 // Why a tree can't be cut.
-pub type Obstacle = habitat | buffer | density | density_outside | gap
+pub type Obstacle = over_line | on_line | habitat | buffer | density | density_outside | gap
 
 // `marks` is keyed by each tree's index, and has the verdicts in the order they were given.
 pub type Stand {
   pub readonly plot: Plot,
   pub readonly limits: Limits,
   pub readonly marks: Map<Int, Mark>,
+  pub readonly footings: List<Footing>,
   ground: Ground,
   buffered: List<Bool>,
 }
-  // These two take a pass over the streams, so they're worked out once.
+  // These take a pass over the boundary or the streams, so they're worked out once.
+  claim @footings.size == @plot.trees.size
+    and every index, tree in @plot.trees { @footings[index] == @plot.footing_of(tree) }
   claim @ground == measure_ground(@plot.boundary(), @plot.streams, @limits.buffer_feet * foot)
   claim @buffered.size == @plot.trees.size and every index, tree in @plot.trees {
     @buffered[index] == @plot.is_in_buffer(tree, @limits.buffer_feet)
@@ -41,6 +44,12 @@ pub type Stand {
   claim every index, _ in @marks { 0 <= index < @plot.trees.size }
   // No habitat tree is cut, and nor is any tree in a stream's buffer.
   claim every index in 0..@plot.trees.size { not (@is_cut(index) and @is_protected(index)) }
+  // No tree is cut that stands over the boundary, or that the boundary touches.
+  claim every index, tree in @plot.trees {
+    if @is_cut(index) {
+      not @plot.is_over_line(tree) and not @plot.line_touches(tree)
+    }
+  }
   // If anything is cut, what's left is as dense as the forester asked, in both zones.
   claim if any index in 0..@plot.trees.size { @is_cut(index) } {
     every zone: Zone { @is_dense_with(zone, @stems_left(zone)) }
@@ -186,7 +195,8 @@ pub spec fn Stand.leaves_no_gap(self, index: Int) -> Bool {
 pub spec fn Stand.may_cut(self, index: Int) -> Bool {
   require 0 <= index < @plot.trees.size
 
-  not @is_protected(index)
+  @plot.footing_of(@plot.trees[index]) == :inside
+    and not @is_protected(index)
     and @is_dense_without(:whole_plot, index)
     and @is_dense_without(:outside_buffers, index)
     and @leaves_no_gap(index)
@@ -195,7 +205,8 @@ pub spec fn Stand.may_cut(self, index: Int) -> Bool {
 pub fn Stand.new(take plot: Plot, limits: Limits) -> Stand {
   ground = measure_ground(plot.boundary(), plot.streams, limits.buffer_feet * foot)
   buffered = plot.trees.map(tree => plot.is_in_buffer(tree, limits.buffer_feet))
-  Stand { plot, limits, marks: Map(), ground, buffered }
+  footings = plot.trees.map(tree => plot.footing_of(tree))
+  Stand { plot, limits, marks: Map(), footings, ground, buffered }
 }
 
 pub fn Stand.is_cut(self, index: Int) -> Bool { @marks.get(index) == Mark.cut }
@@ -283,6 +294,8 @@ pub fn Stand.obstacle(self, index: Int) -> Obstacle? {
   // short.
   claim if result is some(reason) {
     match reason {
+      :over_line => @plot.is_over_line(@plot.trees[index])
+      :on_line => @plot.line_touches(@plot.trees[index])
       :habitat => @plot.trees[index].is_habitat
       :buffer => @plot.is_in_buffer(@plot.trees[index], @limits.buffer_feet)
       :density => not @is_dense_without(:whole_plot, index)
@@ -292,6 +305,15 @@ pub fn Stand.obstacle(self, index: Int) -> Obstacle? {
     }
   }
 
+  // The boundary comes before any other reason.
+  claim if @plot.is_over_line(@plot.trees[index]) {
+    result == Obstacle.over_line
+  } else if @plot.line_touches(@plot.trees[index]) {
+    result == Obstacle.on_line
+  }
+
+  if @footings[index] == :over_line { return :over_line }
+  if @footings[index] == :on_line { return :on_line }
   if @plot.trees[index].is_habitat { return :habitat }
   if @buffered[index] { return :buffer }
   least = @limits.min_density * 1000

@@ -93,6 +93,9 @@ fn refusal(obstacle: Obstacle) -> Text {
   limits = session.stand.limits
   too_thin = "Cutting it would leave less than {limits.min_density} sq ft to the acre"
   match obstacle {
+    :over_line =>
+      "It's over the line, so it's the adjoining owner's, and can't be cut, left or favored."
+    :on_line => "This is a line tree, which belongs to both owners, so it can't be cut."
     :habitat => "This is a habitat tree, so it can't be cut."
     :buffer => "It's within {limits.buffer_feet} ft of a stream, so it can't be cut."
     :density if session.stand.buffer_cover() == :nothing => "{too_thin}."
@@ -103,6 +106,8 @@ fn refusal(obstacle: Obstacle) -> Text {
 }
 
 table held_for(obstacle: Obstacle) -> Str {
+  :over_line       => "over the line"
+  :on_line         => "on the line, and shared with the adjoining owner"
   :habitat         => "kept for habitat"
   :buffer          => "in a stream buffer"
   :density         => "needed to keep the density"

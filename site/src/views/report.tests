@@ -73,7 +73,7 @@ fn open_long_report(tree_count: Size) -> BrowserTab {
   })
 
   var plot = square_plot(trees)
-  plot.bounds = Rectangle { west: -11_000, south: -11_000, east: -10_000, north: -10_200 }
+  plot.bounds = Rectangle { west: -11_050, south: -11_050, east: -10_000, north: -10_200 }
   var work = Work { plot: Frozen.of(plot), limits: loose }
   for n in 0..tree_count {
     work.marks[n] = if n % 2 == 0 { Mark.cut } else { Mark.favored }

@@ -30,6 +30,9 @@ pub view StorageWarnings() {
     <p class="alert warning taken-back" role="status">
       "Your limits no longer allow {session.taken_back.size.with_noun("cut")} that you made, "
       "now taken back: {words.tags(session.taken_back)}. Check for paint on each."
+      if session.taken_back.any(tree => session.stand.plot.footing_of(tree) == :on_line) {
+        " A line tree belongs to both owners, so no limits allow its cut."
+      }
     </p>
   }
 }

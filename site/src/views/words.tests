@@ -9,6 +9,9 @@ expect gap(Circle { center: at(0, 0), radius: 100 * foot }) == "a gap of over 20
 test "the width that's shown is the tightest gap limit that allows the cut" (grove: Grove) {
   var plot = grown_plot(grove)
   plot.streams.clear()
+
+  // An estimated plot has no line trees, so those at its edge are tried too.
+  plot.is_estimated = true
   for index, tree in plot.trees {
     shown = gap(gap_from_cutting(Stand(plot, loose), index))
     feet = shown.replace("a gap of ", "").replace(" ft", "").to_int() else continue

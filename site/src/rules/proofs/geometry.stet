@@ -1,8 +1,10 @@
-// Why `Circle.touches` needs to try only three places on a segment: its ends, and the place that's
-// level with the circle's center.
+// Why `Segment.comes_within` needs to try only three places on a segment: its ends, and the place
+// that's level with the point.
 part of geometry
 
-proof fn three_places_suffice(segment: Segment, point: Point, reach: Int, way: Fraction) {
+proof fn three_places_suffice(segment: Segment, point: Point, reach: Int, per: Int, way: Fraction) {
+  require per > 0
+
   spec run_x = segment.to.x - segment.from.x
   spec run_y = segment.to.y - segment.from.y
   spec offset_x = point.x - segment.from.x
@@ -15,17 +17,18 @@ proof fn three_places_suffice(segment: Segment, point: Point, reach: Int, way: F
   spec to_start = offset_x * offset_x + offset_y * offset_y
   spec to_end = to_start - 2 * along + length
   spec limit = reach * reach
+  spec scale = per * per
 
-  spec is_near_middle = 0 < along < length and aside * aside <= limit * length
-  claim if segment.passes_near(point, reach, way) {
-    to_start <= limit or to_end <= limit or is_near_middle
+  spec is_near_middle = 0 < along < length and aside * aside <= limit * length / scale
+  claim if segment.passes_near(point, reach, per, way) {
+    scale * to_start <= limit or scale * to_end <= limit or is_near_middle
   }
 
   claim if is_near_middle and way.part == along and way.whole == length {
-    segment.passes_near(point, reach, way)
+    segment.passes_near(point, reach, per, way)
   }
 
-  where_excess_is_least(to_start - limit, along, length, way)
+  where_excess_is_least(scale * to_start - limit, scale * along, scale * length, way)
 }
 
 // How far the squared distance to a place on the segment is over the limit, times `whole` squared.
