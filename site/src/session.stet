@@ -48,7 +48,7 @@ pub live tally = tally_all(@stand)
 
 live plot = @saved.value.plot
 live limits = @saved.value.limits
-pub live species = species_of(@plot.value)
+pub live species = species_of(@unthinned)
 pub live unthinned = Stand(@plot.value, @limits)
 pub live conditions_before = conditions_in(@unthinned)
 
@@ -78,7 +78,7 @@ pub live gap: Circle? = if @current is some(index) { gap_from_cutting(@stand, in
 // With none, this goes back to the queue.
 pub fn pick(index: Int?) { @picked = index }
 
-// Gives the current tree its verdict, unless that's a cut that the limits forbid.
+// Gives the current tree its verdict, unless the stand refuses it.
 pub fn give(mark: Mark?) {
   // If the work has changed, the current tree may not be the one that she was looking at.
   if catch_up() { return }

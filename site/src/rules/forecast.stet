@@ -35,13 +35,15 @@ pub fn gap_from_cutting(stand: Stand, cut: Int) -> Circle? {
   widest_gap(stand.plot, stand.plot.trees[cut], stand.stand_ins(cut), widest_gap_limit)
 }
 
-// One tree's light and exposure.
+// One tree's light and exposure. Only the plot's own standing trees count as at risk.
 pub data Condition { light: Int, sides_open: Int, is_at_risk: Bool }
 
 pub fn conditions_in(stand: Stand) -> List<Condition> {
   List.filled_by(stand.plot.trees.size, index => {
     sides_open = open_sides(stand, index).size
-    is_at_risk = not stand.is_cut(index) and wind_risk(stand.plot.trees[index], sides_open) == :high
+    is_at_risk = not stand.is_cut(index)
+      and not stand.is_over_line(index)
+      and wind_risk(stand.plot.trees[index], sides_open) == :high
     Condition { light: light_percent(stand, index), sides_open, is_at_risk }
   })
 }

@@ -5,11 +5,12 @@ import ./stand { Mark, Obstacle, Stand }
 // A tree that could be cut, and the good neighbor that it crowds most.
 pub data Suggestion { key index: Int, neighbor: Int, urgency: Int }
 
-// `held` has the reason for each tree that crowds a good one, but can't be cut.
+// `held` has the reason for each of the plot's trees that crowds a good one, but can't be cut.
 pub data Queue { ready: List<Suggestion>, held: List<Obstacle> }
 
-// A good tree is one that's worth giving room to.
+// A good tree is one that's worth giving room to, and is the owner's.
 pub fn is_good(stand: Stand, index: Int) -> Bool {
+  if stand.is_over_line(index) { return false }
   is_favored(stand, index) or (stand.plot.trees[index].quality == :good and not stand.is_cut(index))
 }
 
@@ -26,7 +27,9 @@ fn urgency(stand: Stand, index: Int, neighbor: Int) -> Int {
   spec crowded = stand.plot.trees[neighbor]
   spec is_worth_room =
     crowded.quality == :good and (rival.quality != :good or rival.diameter <= crowded.diameter)
-  spec weight = if stand.marks.get(neighbor) == Mark.favored {
+  spec weight = if stand.plot.is_over_line(crowded) {
+    0
+  } else if stand.marks.get(neighbor) == Mark.favored {
     2
   } else if is_worth_room {
     1
@@ -82,6 +85,13 @@ pub fn queue_for(stand: Stand) -> Queue {
   // Each suggestion crowds a good tree, has no verdict yet, and can be cut within the limits.
   claim every it in result.ready { is_true_of(it, stand) and is_open_to_cut(stand, it.index) }
 
+  // None stands over the boundary or is touched by it, and none is for the adjoining owner's sake.
+  claim every it in result.ready {
+    not stand.plot.is_over_line(stand.plot.trees[it.index])
+      and not stand.plot.line_touches(stand.plot.trees[it.index])
+      and not stand.plot.is_over_line(stand.plot.trees[it.neighbor])
+  }
+
   // No such tree crowds a good one more than the first does. If there's any, there is a first.
   claim every index in 0..stand.plot.trees.size {
     every neighbor in 0..stand.plot.trees.size {
@@ -101,7 +111,7 @@ pub fn queue_for(stand: Stand) -> Queue {
       }
     }
 
-    if stand.marks.has(index) { continue }
+    if stand.marks.has(index) or stand.is_over_line(index) { continue }
     suggestion = case_against(stand, index) else continue
     if stand.obstacle(index) is some(obstacle) {
       held.push(obstacle)

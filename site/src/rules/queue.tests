@@ -1,4 +1,5 @@
-import ./fixtures { Grove, grown_plot, loose, stand_of, tree_at }
+import ./fixtures { Grove, Sketch, grown_plot, loose, plot_within, stand_of, tree_at, untangled }
+import ./geometry { Point, foot }
 import ./plot { CanopyInches, Limits, Tree }
 
 fn order(stand: Stand) -> List<Int> { queue_for(stand).ready.map(it => it.index) }
@@ -35,6 +36,12 @@ test "the worst rival is passed over if it's a habitat tree" {
   stand = stand_of([tree_at(50, 50, :good), tree_at(55, 50, is_habitat: true), tree_at(30, 50)])
   expect order(stand) == [2]
   expect queue_for(stand).held == [:habitat]
+}
+
+test "a tree over the line is neither suggested nor held, and nothing is suggested for its sake" {
+  (good_x, rival_x) = each((95, 105), (105, 95))
+  stand = stand_of([tree_at(good_x, 50, :good), tree_at(rival_x, 50)])
+  expect queue_for(stand) == Queue { ready: [], held: [] }
 }
 
 expect order(stand_of([])) == []
@@ -93,6 +100,47 @@ fn expect_no_new_gap(before: [Tree], after: [Tree]) {
     for y in 0..=60 by 3 {
       expect feet_to_nearest_crown(after, x, y) <= 12.0
         or feet_to_nearest_crown(before, x, y) > 12.0
+    }
+  }
+}
+
+fn feet_to_boundary(corners: [Point], point: Point) -> F64 {
+  var nearest = F64.infinity()
+  for index, from in corners {
+    to = corners[(index + 1) % corners.size]
+    (run_x, run_y) = (F64(to.x - from.x), F64(to.y - from.y))
+    (east, north) = (F64(point.x - from.x), F64(point.y - from.y))
+    way = ((east * run_x + north * run_y) / (run_x * run_x + run_y * run_y)).clamp(0.0, 1.0)
+    nearest = min(nearest, (east - way * run_x).hypot(north - way * run_y) / 10.0)
+  }
+
+  nearest
+}
+
+test "cutting all that can be cut does no harm within any boundary" (grove: Grove, sketch: Sketch) {
+  corners = untangled(sketch, 5 * foot) else return
+  before = grown_plot(grove).trees
+  plot = plot_within(corners, before)
+  var stand = Stand(plot, Limits { min_density: 40, max_gap_feet: 24, min_canopy_inches: 1 })
+  var after = List<Tree>()
+  for index, tree in before {
+    stand.set_mark(index, :cut) catch _ {
+      after.push(tree)
+      continue
+    }
+
+    expect plot.has(tree.position)
+    expect feet_to_boundary(corners, tree.position) > F64(tree.diameter) / 240.0
+  }
+
+  own_area = basal_area(after.filter(tree => plot.has(tree.position))) * 3600.0
+  expect stand.marks.is_empty() or own_area / (F64(plot.twice_area()) / 200.0) >= 40.0
+  for x in 0..=60 {
+    for y in 0..=60 {
+      if plot.has(Point { x: x * foot, y: y * foot })
+          and feet_to_nearest_crown(before, x, y) <= 12.0 {
+        expect feet_to_nearest_crown(after, x, y) <= 12.0
+      }
     }
   }
 }

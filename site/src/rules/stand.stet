@@ -50,6 +50,8 @@ pub type Stand {
       not @plot.is_over_line(tree) and not @plot.line_touches(tree)
     }
   }
+  // The adjoining owner's trees take no mark.
+  claim every index, tree in @plot.trees { not (@plot.is_over_line(tree) and @marks.has(index)) }
   // If anything is cut, what's left is as dense as the forester asked, in both zones.
   claim if any index in 0..@plot.trees.size { @is_cut(index) } {
     every zone: Zone { @is_dense_with(zone, @stems_left(zone)) }
@@ -89,7 +91,8 @@ pub spec fn Stand.stems_left(self, zone: Zone) -> Int {
   uncut_stems(@plot, @limits, zone, @marks, @plot.trees.size)
 }
 
-// The sizes of the zone's stems that aren't cut, among the first `count` trees.
+// The sizes of the zone's stems that aren't cut, among the first `count` trees. A tree over the
+// line is in neither zone.
 spec fn uncut_stems(
   plot: Plot,
   limits: Limits,
@@ -112,7 +115,8 @@ spec fn uncut_stem(
   require 0 <= index < plot.trees.size
 
   tree = plot.trees[index]
-  is_in_zone = zone == :whole_plot or not plot.is_in_buffer(tree, limits.buffer_feet)
+  is_in_zone = not plot.is_over_line(tree)
+    and (zone == :whole_plot or not plot.is_in_buffer(tree, limits.buffer_feet))
   if is_in_zone and marks.get(index) != Mark.cut { tree.diameter * tree.diameter } else { 0 }
 }
 
@@ -202,6 +206,13 @@ pub spec fn Stand.may_cut(self, index: Int) -> Bool {
     and @leaves_no_gap(index)
 }
 
+pub spec fn Stand.refuses(self, index: Int, mark: Mark?) -> Bool {
+  require 0 <= index < @plot.trees.size
+
+  (mark == Mark.cut and not @may_cut(index))
+    or (mark is not none and @plot.is_over_line(@plot.trees[index]))
+}
+
 pub fn Stand.new(take plot: Plot, limits: Limits) -> Stand {
   ground = measure_ground(plot.boundary(), plot.streams, limits.buffer_feet * foot)
   buffered = plot.trees.map(tree => plot.is_in_buffer(tree, limits.buffer_feet))
@@ -211,18 +222,32 @@ pub fn Stand.new(take plot: Plot, limits: Limits) -> Stand {
 
 pub fn Stand.is_cut(self, index: Int) -> Bool { @marks.get(index) == Mark.cut }
 
+pub fn Stand.is_over_line(self, index: Int) -> Bool {
+  require 0 <= index < @plot.trees.size
+  claim result == @plot.is_over_line(@plot.trees[index])
+
+  @footings[index] == :over_line
+}
+
 // A stem can stand on the very edge of a buffer, or of the ground outside, so the trees count too.
 pub fn Stand.buffer_cover(self) -> Cover {
   claim every tree in @plot.trees {
-    if @plot.is_in_buffer(tree, @limits.buffer_feet) {
-      result != :nothing
-    } else {
-      result != :all_of_it
-    }
+    @plot.is_over_line(tree)
+      or if @plot.is_in_buffer(tree, @limits.buffer_feet) {
+        result != :nothing
+      } else {
+        result != :all_of_it
+      }
   }
 
-  if not @ground.has_buffer and not @buffered.has(true) { return :nothing }
-  if @ground.has_outside or @buffered.has(false) { :some_of_it } else { :all_of_it }
+  var has_buffer = @ground.has_buffer, has_outside = @ground.has_outside
+  for index, is_buffered in @buffered {
+    if @is_over_line(index) { continue }
+    if is_buffered { has_buffer = true } else { has_outside = true }
+  }
+
+  if not has_buffer { return :nothing }
+  if has_outside { :some_of_it } else { :all_of_it }
 }
 
 fn Stand.share_of(self, zone: Zone) -> Share {
@@ -233,7 +258,8 @@ fn Stand.share_of(self, zone: Zone) -> Share {
 }
 
 fn Stand.standing_stem(self, zone: Zone, index: Int) -> Int {
-  if @is_cut(index) or (zone == :outside_buffers and @buffered[index]) { return 0 }
+  if @is_cut(index) or @is_over_line(index) { return 0 }
+  if zone == :outside_buffers and @buffered[index] { return 0 }
   stem_size(@plot.trees[index])
 }
 
@@ -330,10 +356,11 @@ fn Stand.opens_gap(self, index: Int) -> Bool {
   find_gap(@plot, @limits.gap_radius(), @plot.trees[index], @stand_ins(index)) is not none
 }
 
-// Gives a tree its verdict, or with none takes that away. Only a cut is ever refused.
+// Gives a tree its verdict, or with none takes that away. Only a cut is ever refused, or any mark
+// on a tree over the line.
 pub fn Stand.set_mark(edit self, index: Int, mark: Mark?) {
   require 0 <= index < @plot.trees.size
-  claim fails == (mark == Mark.cut and not (old self).may_cut(index))
+  claim fails == (old self).refuses(index, mark)
   claim if fails { identical(self, old self) } else { @marks.get(index) == mark }
   claim every other: Int {
     other == index or @marks.get(other) == (old @marks).get(other)
@@ -344,6 +371,7 @@ pub fn Stand.set_mark(edit self, index: Int, mark: Mark?) {
   // A verdict that the tree already has changes nothing, not even the order.
   claim if (old @marks).get(index) == mark { identical(self, old self) }
 
+  if mark is not none and @is_over_line(index) { fail Obstacle.over_line }
   if mark == Mark.cut and @obstacle(index) is some(obstacle) { fail obstacle }
   if @marks.get(index) == mark { return }
 
@@ -404,7 +432,7 @@ pub fn Stand.remarked(self, limits: Limits, marks: Map<Int, Mark>) -> Stand {
   stand
 }
 
-// Whether each tree has just the mark that it has in `marks`, but for cuts that the limits forbid.
+// Whether each tree has just the mark that it has in `marks`, but for those that are refused.
 pub spec fn Stand.keeps_what_it_can_of(self, marks: Map<Int, Mark>) -> Bool {
   every index in 0..@plot.trees.size { @keeps_if_it_can(index, marks.get(index)) }
 }
@@ -412,7 +440,7 @@ pub spec fn Stand.keeps_what_it_can_of(self, marks: Map<Int, Mark>) -> Bool {
 pub spec fn Stand.keeps_if_it_can(self, index: Int, mark: Mark?) -> Bool {
   require 0 <= index < @plot.trees.size
 
-  @marks.get(index) == mark or (mark == Mark.cut and not @marks.has(index) and not @may_cut(index))
+  @marks.get(index) == mark or (not @marks.has(index) and @refuses(index, mark))
 }
 
 // When a stand's own marks are given afresh, in any order, not one is lost.

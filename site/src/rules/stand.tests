@@ -69,3 +69,26 @@ test "a mark that's refused or names no tree doesn't stop the ones after it" {
   stand = Stand.marked(plot, loose, Map.of(given, it => it))
   expect stand.marks.keys() == [4, 1] and stand.marks.values() == [:cut, :leave]
 }
+
+test "a tree over the line takes no mark, however it's given" {
+  var stand = stand_of([tree_at(50, 50), tree_at(101, 50, is_habitat: true)])
+  mark = each(Mark.all)
+  expect stand.set_mark(1, mark) fails :over_line
+  expect Stand.marked(stand.plot, loose, Map.of([1], it => (it, mark))).marks.is_empty()
+}
+
+test "trees over the line pay for no cut, in either zone" {
+  streams = [Segment { from: at(0, 0), to: at(0, 100) }]
+  beyond = List.filled(9, tree_at(110, 50, inches: 30))
+  (in_buffer, obstacle) = each((0, Obstacle.density), (9, Obstacle.density_outside))
+  trees = [60, 70, 80, 90].map(x => tree_at(x, 50)) + List.filled(in_buffer, tree_at(10, 50))
+  limits = Limits { ..loose, min_density: 21, buffer_feet: 50 }
+  expect Stand(square_plot(trees + beyond, streams: streams), limits).obstacle(0) == obstacle
+}
+
+test "a tree over the line doesn't put a buffer on the plot, or ground outside one" {
+  streams = [Segment { from: at(130, 0), to: at(130, 100) }]
+  plot = square_plot([tree_at(50, 50), tree_at(120, 50), tree_at(-50, 50)], streams: streams)
+  expect Stand(plot, Limits { ..loose, buffer_feet: 25 }).buffer_cover() == :nothing
+  expect Stand(plot, Limits { ..loose, buffer_feet: 140 }).buffer_cover() == :all_of_it
+}

@@ -1,6 +1,6 @@
-// What the thinning takes and what it leaves.
+// What the thinning takes and what it leaves, of the plot's own trees.
 import ./density { stem_size }
-import ./plot { Plot, Tree, inch }
+import ./plot { Tree, inch }
 import ./stand { Stand }
 import ./timber { Cords, volume_of }
 
@@ -37,7 +37,7 @@ table class_for(whole_inches: Int) -> SizeClass {
 fn tally_where(stand: Stand, counts: fn(Tree) -> Bool) -> Tally {
   var tally = Tally {}
   for index, tree in stand.plot.trees {
-    if not counts(tree) { continue }
+    if stand.is_over_line(index) or not counts(tree) { continue }
     tally.trees_before += 1
     tally.stems_before += stem_size(tree)
     if not stand.is_cut(index) { continue }
@@ -62,8 +62,11 @@ pub fn tally_size(stand: Stand, size: SizeClass) -> Tally {
 }
 
 // The species with the most basal area before the thinning comes first.
-pub fn species_of(plot: Plot) -> List<Text> {
+pub fn species_of(stand: Stand) -> List<Text> {
   var stems = Map<Text, Int>()
-  for tree in plot.trees { stems.get_or_insert(tree.species, 0) += stem_size(tree) }
+  for index, tree in stand.plot.trees {
+    if not stand.is_over_line(index) { stems.get_or_insert(tree.species, 0) += stem_size(tree) }
+  }
+
   stems.keys().sorted_by(species => -stems[species])
 }

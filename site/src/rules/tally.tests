@@ -11,9 +11,15 @@ test "only the cut trees are harvested, and each is counted by its species and i
   stand.set_mark(2, :leave)
   all = tally_all(stand)
   expect (all.trees_cut, all.board_feet, all.cords, all.stems_left()) == (2, 177, 0.25, 22_500)
-  expect species_of(stand.plot) == ["Red oak", "Red maple"]
+  expect species_of(stand) == ["Red oak", "Red maple"]
   expect tally_species(stand, "Red maple").trees_left() == 0
   expect SizeClass.all.map(size => tally_size(stand, size).trees_before) == [0, 0, 0, 1, 2, 0]
+}
+
+test "a tree over the line is in no count and no species, and a line tree is" {
+  stand = stand_of([tree_at(100, 50), tree_at(101, 50, inches: 30, species: "Ash")])
+  expect tally_all(stand) == Tally { trees_before: 1, stems_before: 14_400 }
+  expect species_of(stand) == ["Red maple"]
 }
 
 test "each size class begins and ends where its label says" {

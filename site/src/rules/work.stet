@@ -20,7 +20,7 @@ pub fn Work.is_same_as(self, other: Work) -> Bool {
 pub fn Work.with_verdict(self, shown: Stand, index: Int, mark: Mark?) -> Work {
   require 0 <= index < shown.plot.trees.size
   require shown.plot == @plot.value and shown.limits == @limits
-  claim fails == (mark == Mark.cut and not shown.may_cut(index))
+  claim fails == shown.refuses(index, mark)
   claim if succeeds and result.stand() returns next {
     next.plot == shown.plot
       and next.limits == shown.limits
