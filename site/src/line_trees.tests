@@ -43,9 +43,14 @@ test "a line tree is given room, and has to stay however it crowds another" {
 
 test "a file's cut of a line tree is taken back and named" {
   tab = preview(with_large_oak("50,50", mark: "cut"))
+  tags: List<Text> = ["Line trees, which belong to both owners and can't be cut: 2."]
   expect tab.is_visible("Its limits take back 1 of its cuts: 2.")
+  expect tab.texts(css(".on-line-tags, .over-line-tags")) == tags
   tab.click("Load")
   expect cut_tags(tab) == []
+  tab.click("Owner's report")
+  tab.set_printing(true)
+  expect tab.texts(css(".on-line-tags, .over-line-tags")) == tags
 }
 
 test "work that was stored before there were boundaries loses its cut of a line tree, and names it" {

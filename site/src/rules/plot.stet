@@ -102,6 +102,10 @@ pub fn Plot.footing_of(self, tree: Tree) -> Footing {
   if @is_near_boundary(tree.position, tree.diameter, per: 24) { :on_line } else { :inside }
 }
 
+pub fn Plot.trees_with(self, footing: Footing) -> List<Tree> {
+  @trees.filter(tree => @footing_of(tree) == footing)
+}
+
 pub spec fn Plot.is_over_line(self, tree: Tree) -> Bool {
   not @is_estimated and not @has(tree.position)
 }

@@ -14,11 +14,16 @@ import ./work { Work }
 pub const max_trees = 1000
 pub const max_corners = 200
 
+// A tree that's farther than this over the line is probably mistyped.
+pub const max_feet_beyond = 100
+
+// `unmarked` has the trees over the line whose marks were dropped.
 pub data Survey {
   plot: Plot,
   marks: Map<Int, Mark>,
   limits: Limits? = none,
   unused_columns: List<Text> = [],
+  unmarked: List<Tree> = [],
 }
 
 pub data Unreadable { problems: List<Text> }
@@ -72,16 +77,27 @@ pub fn read_survey(name: Str, text: Str) -> Survey {
 
   streams = draft.streams.values().flat_map(points => segments_through(points))
   plot = Plot { name, bounds, trees: draft.trees, streams, is_estimated, corners }
-  if plot.trees.first_where(tree => not plot.has(tree.position)) is some(stray) {
-    fail unreadable("Tree {stray.tag} is outside the plot's corners.")
-  }
+  check_trees_beyond(plot)
 
+  is_own = plot.trees.map(tree => plot.footing_of(tree) != :over_line)
+  kept = draft.verdicts.filter(it => is_own[it.index])
+  unmarked = draft.verdicts.filter(it => not is_own[it.index]).map(it => plot.trees[it.index])
   Survey {
     plot,
-    marks: Map.of(draft.verdicts.sorted_by(it => it.order), it => (it.index, it.mark)),
+    marks: Map.of(kept.sorted_by(it => it.order), it => (it.index, it.mark)),
     limits: draft.limits,
     unused_columns: draft.unused_columns,
+    unmarked,
   }
+}
+
+fn check_trees_beyond(plot: Plot) {
+  beyond = plot.trees_with(:over_line)
+  problems: List<Text> = beyond
+    .filter(tree => not plot.is_near_boundary(tree.position, max_feet_beyond * foot))
+    .map(tree => "Tree {tree.tag} is more than {max_feet_beyond} feet beyond the boundary. Check its x and y.")
+  if not problems.is_empty() { fail Unreadable { problems } }
+  if beyond.size == plot.trees.size { fail unreadable("There's no tree on the plot. They're all beyond its boundary.") }
 }
 
 fn read_rows(text: Str) -> Draft {

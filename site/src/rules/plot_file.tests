@@ -279,7 +279,7 @@ test "a file that makes no plot is refused" {
     == ["The first row needs these headings: dbh, habitat."]
   expect problems_in(ash + ",corner,0,0,,,") == [no_area]
   expect problems_in(ash + ",corner,0,0,,,\n,corner,5,5,,,")
-    == ["Tree 1 is outside the plot's corners."]
+    == ["There's no tree on the plot. They're all beyond its boundary."]
   expect problems_in(ash + "a,stream,0,0,,,")
     == ["A stream needs two or more rows with the same tag."]
   expect problems_in(ash + "\"2,Ash").size == 1 and problems_in("").size == 1
@@ -289,4 +289,17 @@ test "a plot can have a thousand trees, and no more" {
   rows = List.filled_by(1001, tag => "{tag},Ash,{tag},0,12,good,\n")
   expect problems_in(headings + rows[1..].join("")) == []
   expect problems_in(headings + rows.join("")).size == 1
+}
+
+test "the trees over the line count toward the thousand" {
+  rows = List.filled_by(1000, tag => "B{tag},Ash,210,{tag / 10},12,good,\n")
+  expect problems_in(staked_at("0,0 200,100") + "\n" + rows[1..].join("")) == []
+  expect problems_in(staked_at("0,0 200,100") + "\n" + rows.join("")).size == 1
+}
+
+test "a tree may be 100 feet beyond a side or a corner, and each that's farther is named" {
+  lot = staked_at("0,0 500,0 500,99 110,99 110,500 0,500")
+  expect problems_in(lot + "\nA,Ash,600,25,14,poor,\nB,Ash,-60,-80,14,poor,\nC,Ash,400,199,9,poor,") == []
+  expect problems_in(lot + "\nA,Ash,600.1,25,14,poor,\nB,Ash,-60,-80.1,14,poor,\nC,Ash,400,199.1,9,poor,")
+    == ["A", "B", "C"].map(tag => "Tree {tag} is more than 100 feet beyond the boundary. Check its x and y.")
 }

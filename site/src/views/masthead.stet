@@ -14,7 +14,7 @@ pub view Masthead(children: view()) {
     <Icon name={icons.trees}/>
     <hgroup>
       <h1>"Cut or Leave This Tree"</h1>
-      <p>"{@plot.name} · {words.acres(@plot)} · {@plot.trees.size.with_noun("tree")}"</p>
+      <p>"{@plot.name} · {words.acres(@plot)} · {session.tally.trees_before.with_noun("tree")}"</p>
     </hgroup>
     children()
     <div class="row">

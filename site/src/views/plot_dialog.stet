@@ -4,10 +4,11 @@ import uploads { DropZone, FileButton }
 import widgets/dialog { Dialog }
 import ../downloads { download, plot_csv }
 import ../rules/density { density_of, stem_size }
-import ../rules/plot_file { Survey, read_survey }
+import ../rules/plot_file { Survey, max_corners, max_feet_beyond, read_survey }
 import ../rules/work { cuts_taken_back }
 import ../sample { sample_plot }
 import ../session
+import ./boundary_trees { BoundaryTrees }
 import ./words
 
 const max_bytes = 5_000_000
@@ -18,7 +19,9 @@ const example = """
   1,Red oak,52,40.5,16.2,good,
   2,Beech,61,44,21,poor,yes
   ,corner,0,0,,,
-  ,corner,200,150,,,
+  ,corner,200,0,,,
+  ,corner,180,150,,,
+  ,corner,0,160,,,
   Brook,stream,0,120,,,
   Brook,stream,200,135,,,
   """
@@ -89,6 +92,7 @@ view Problems(problems: List<Text>) {
 
 view Preview(survey: Survey) {
   plot = survey.plot
+  own = plot.trees.filter(tree => plot.footing_of(tree) != :over_line)
   work = survey.work(session.stand.limits)
   limits = work.limits
   dropped = cuts_taken_back(plot.trees, survey.marks, work.marks)
@@ -96,11 +100,17 @@ view Preview(survey: Survey) {
   <div class="preview stack" role="status">
     <p>
       <b>{plot.name}</b>
-      " has {plot.trees.size.with_noun("tree")} on {words.acres(plot)}, at "
-      "{words.density(density_of(plot.trees.sum(stem_size), plot))} sq ft/acre, with "
-      {plot.trees.count(tree => tree.is_habitat).with_noun("habitat tree")}
+      " has {own.size.with_noun("tree")} on {words.acres(plot)}, at "
+      "{words.density(density_of(own.sum(stem_size), plot))} sq ft/acre, with "
+      {own.count(tree => tree.is_habitat).with_noun("habitat tree")}
       if plot.streams.is_empty() { " and no stream." } else { " and a stream buffer." }
     </p>
+    <BoundaryTrees plot={plot}/>
+    if not survey.unmarked.is_empty() {
+      <p class="alert warning">
+        "A tree over the line takes no mark, so these trees' marks are dropped: {words.tags(survey.unmarked)}."
+      </p>
+    }
     if plot.is_estimated { <p class="alert warning">{words.no_corners}</p> }
     if not survey.unused_columns.is_empty() {
       <p class="alert warning">"These columns aren't used: {survey.unused_columns.join(", ")}."</p>
@@ -136,11 +146,17 @@ view FileFormat() {
     <li><b>"quality"</b> " is good, fair or poor. Room is made for the good."</li>
     <li>"Add " <b>"height"</b> " and " <b>"crown_radius"</b> " in feet, or they're estimated."</li>
     <li>
-      "Two "
+      "Three to {max_corners} "
       <b>"corner"</b>
-      " rows give the plot's rectangle, whose sides run along x and y, and "
-      <b>"stream"</b>
-      " rows trace a stream."
+      " rows give the boundary, in order, either way round. It may bend inward, but can't cross or "
+      "touch itself. Two opposite corners will do for a rectangle."
     </li>
+    <li>
+      "A tree up to {max_feet_beyond} feet "
+      <b>"over the line"</b>
+      " is the adjoining owner's. It shades and shelters yours, but isn't counted or marked."
+    </li>
+    <li>"A stem that the boundary touches is a " <b>"line tree"</b> ". It counts, but is never cut."</li>
+    <li><b>"stream"</b> " rows trace a stream."</li>
   </ul>
 }

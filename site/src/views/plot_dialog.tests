@@ -40,8 +40,23 @@ test "the area is the one that the corners give, or else the page says why not" 
 
   turned = ["100,0", "200,100", "100,200", "0,100"].map(place => "\n,corner,{place},,,,")
   drop(tab, "Turned.csv", back_lot + turned.join(""))
-  expect tab.has_text(css(".problems"), "Tree A is outside the plot's corners")
+  expect tab.has_text(css(".preview"), "has 1 tree on 0.46 acres, at 6.8 sq ft/acre")
+
+  crossed = [turned[0], turned[2], turned[1], turned[3]]
+  drop(tab, "Crossed.csv", back_lot + crossed.join(""))
+  expect tab.has_text(css(".problems"), "from line 5 to line 6 meets the side from line 7 to line 8")
   expect tab.is_disabled("Load")
+}
+
+test "the dialog explains the boundary, and the trees on it and over it" {
+  tab = open_glade()
+  tab.click("Load a plot")
+  for rule in ["Three to 200 corner rows", "up to 100 feet over the line", "is a line tree"] {
+    expect tab.has_text(css(".format"), rule)
+  }
+
+  drop(tab, "Example.csv", example)
+  expect tab.has_text(css(".preview"), "Example has 2 trees on 0.67 acres")
 }
 
 test "the preview names the columns that it won't use" {

@@ -4,6 +4,7 @@ import extra/data_table { column }
 import ../downloads { download }
 import ../rules/marking_list { marking_list, marking_list_csv }
 import ../session
+import ./boundary_trees { BoundaryTrees }
 import ./mix { SizeChart, SpeciesTable }
 import ./plan { Plan }
 import ./plan_panel { PlanKey }
@@ -33,6 +34,7 @@ pub view Report() {
           "The plot is {words.acres(session.stand.plot)}."
           if session.stand.plot.is_estimated { " {words.no_corners}" }
         </p>
+        <BoundaryTrees plot={session.stand.plot}/>
       </hgroup>
       <div class="row screen-only">
         <button on.click={download("{@name} marking list", marking_list_csv(session.stand))}>
