@@ -42,6 +42,9 @@ html, body { background: var(--paper) }
 .wind-1 { --foliage: #e0b34f }
 .wind-2 { --foliage: #a8324a }
 
+/* The adjoining owner's trees have no color, so this comes after all the others. */
+.over-line { --foliage: #dcdcd6 }
+
 .swatched { display: inline-flex; align-items: center; gap: 0.4em }
 .swatch { flex: none; width: 0.8em; height: 0.8em; border-radius: 50%; background: var(--foliage) }
 

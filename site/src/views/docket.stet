@@ -14,7 +14,9 @@ pub view Docket(on.finish) {
       <Heading index={index} tree={tree}/>
       <SideView index={index} tree={tree}/>
       <Verdicts index={index}/>
-      if not session.stand.is_cut(index) { <Forecast index={index}/> }
+      if not session.stand.is_cut(index) and not session.stand.is_over_line(index) {
+        <Forecast index={index}/>
+      }
     } else {
       <Finished on.finish={on.finish()}/>
     }
@@ -34,7 +36,7 @@ view Heading(index: Int, tree: Tree) {
     <h2>{words.tree_name(tree)}</h2>
     <p class="facts">
       "{tree.quality.label} stem · {words.tenths(tree.diameter)} in · {words.feet(tree.height)} tall"
-      " · {words.volume(volume_of(tree))}"
+      if not session.stand.is_over_line(index) { " · {words.volume(volume_of(tree))}" }
     </p>
     <p class="reason"><Reason index={index}/></p>
   </header>
@@ -55,15 +57,16 @@ view Reason(index: Int) {
 view Verdicts(index: Int) {
   live obstacle = session.stand.obstacle(index)
   live given: Mark? = session.stand.marks.get(index)
+  live is_over_line = session.stand.is_over_line(index)
 
   <div class="verdicts">
     <Verdict mark={:cut} given={@given} disabled={@obstacle is not none}>
       <Icon name={icons.axe}/>"Cut"<kbd aria-hidden="true">"C"</kbd>
     </Verdict>
-    <Verdict mark={:leave} given={@given}>
+    <Verdict mark={:leave} given={@given} disabled={@is_over_line}>
       <Icon name={icons.tree_deciduous}/>"Leave"<kbd aria-hidden="true">"L"</kbd>
     </Verdict>
-    <Verdict mark={:favored} given={@given}>
+    <Verdict mark={:favored} given={@given} disabled={@is_over_line}>
       <Icon name={icons.star}/>"Favor"<kbd aria-hidden="true">"F"</kbd>
     </Verdict>
   </div>
@@ -132,6 +135,7 @@ view Finished(on.finish) {
         }
       </ul>
     }
+    if session.stand.footings.has(:over_line) { <p>"That leaves out the trees over the line."</p> }
     <button class="primary" on.click={on.finish()}>"See the owner's report"</button>
     <p class="muted">"You can still pick a tree on the plan, to favor it or change its mark."</p>
   </div>

@@ -14,6 +14,7 @@ data Row {
   name: Text,
   species: Text,
   is_good: Bool,
+  is_over_line: Bool,
   light_now: Int,
   light_gain: Int,
   open_now: Int,
@@ -29,6 +30,7 @@ fn row_for(stand: Stand, effect: Effect) -> Row {
     name: words.tree_name(tree),
     species: tree.species,
     is_good: is_good(stand, effect.index),
+    is_over_line: stand.is_over_line(effect.index),
     light_now: effect.light_now,
     light_gain: effect.light_after - effect.light_now,
     open_now: effect.open_now,
@@ -77,9 +79,13 @@ view Cell(row: Row, field: Str) {
   match field {
     "name" => {
       <span class="swatched">
-        <i class="swatch species-{species_color(row.species)}"></i>
+        <i
+          class="swatch species-{species_color(row.species)}"
+          class.over-line={row.is_over_line}
+        ></i>
         {row.name}
         if row.is_good { " " <span class="badge success">"good"</span> }
+        if row.is_over_line { " " <span class="badge">"over the line"</span> }
       </span>
     }
     "light_gain" => <Change now={row.light_now} after={row.light_now + row.light_gain} unit="%"/>

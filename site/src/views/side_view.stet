@@ -66,6 +66,7 @@ view Figure(index: Int, part: Part, camera: Camera) {
 
   <g
     class="figure-{part.name} species-{species_color(tree.species)}"
+    class.over-line={session.stand.is_over_line(index)}
     class.felled={session.stand.is_cut(index)}
     transform="translate({camera.x_of(tree).to_fixed(0)})"
   >
