@@ -7,6 +7,7 @@
   --paper: light-dark(#f5f2e8, #151713);
   --sunlit: #fbf0c2;
   --buffer: #b5dbe0;
+  --boundary: #22201a;
 
   /* These are the colors of a forester's marking paint. */
   --cut: #c8430b;

@@ -6,6 +6,10 @@
 .buffer { stroke: var(--buffer) }
 .stream { stroke: #2f86b5 }
 
+.boundary, .boundary-halo { fill: none; stroke-linejoin: round; vector-effect: non-scaling-stroke; pointer-events: none }
+.boundary { stroke: var(--boundary); stroke-width: 1.75px }
+.boundary-halo { stroke: #ffffffb0; stroke-width: 4px }
+
 .crown {
   fill: var(--foliage);
   fill-opacity: 0.9;
@@ -14,6 +18,8 @@
   vector-effect: non-scaling-stroke;
   transition: scale 0.8s ease-in-out, fill 0.8s;
 }
+
+.crown.over-line { fill-opacity: 0.7; stroke: #55554d; stroke-dasharray: 3 2 }
 
 .crown, .stem { cursor: pointer }
 .crown:hover { stroke: white; stroke-width: 2px }
@@ -25,6 +31,8 @@
 .leave { fill: white; stroke: #22301e; stroke-width: 1.2 }
 .favored { fill: var(--favored); stroke: white; stroke-width: 1.6 }
 .habitat { fill: var(--habitat); stroke: white; stroke-width: 1.4 }
+.line-tree { fill: #ffe94d; stroke: var(--boundary); stroke-width: 1.6 }
+.adjoining { fill: white; stroke: #55554d; stroke-width: 1.4; stroke-linejoin: round }
 
 .gap {
   fill: #fffbe680;

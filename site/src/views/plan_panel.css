@@ -9,6 +9,8 @@
 .key li { display: flex; align-items: center; gap: 0.35em; margin: 0 }
 .key svg { width: 1.2em }
 .swatch.buffer { border-radius: 2px; background: var(--buffer) }
+.swatch.boundary { width: 1.3em; height: 2px; border-radius: 0; outline: 1px solid #ffffffb0; background: var(--boundary) }
+.swatch.over-line { border: 1px dashed #55554d }
 .swatch.gap { border: 1.5px dashed var(--foreground) }
 
 @media (width < 60rem) {

@@ -19,8 +19,7 @@ pub view PlanPanel() {
     restart on session.current
 
     index = session.current else return
-    (x, y) =
-      frame_around(session.stand.plot.bounds).share_at(session.stand.plot.trees[index].position)
+    (x, y) = frame_around(session.stand.plot).share_at(session.stand.plot.trees[index].position)
     edge = 0.5 / @zoom.scale
     @zoom = Zoom.new(@zoom.scale, x.clamp(edge, 1.0 - edge), y.clamp(edge, 1.0 - edge))
   }
@@ -94,6 +93,24 @@ pub view PlanKey(lens: Lens, is_live: Bool = false) {
         <svg viewBox="-10 -10 20 20" aria-hidden="true"><Paint mark={none} is_habitat={true}/></svg>
         "Habitat"
       </li>
+      if not session.stand.plot.is_estimated { <li><i class="swatch boundary"></i>"Boundary"</li> }
+      if session.stand.footings.has(:on_line) {
+        <li>
+          <svg viewBox="-12 -12 24 24" aria-hidden="true">
+            <Paint mark={none} footing={:on_line}/>
+          </svg>
+          "Line tree"
+        </li>
+      }
+      if session.stand.footings.has(:over_line) {
+        <li>
+          <i class="swatch over-line"></i>
+          <svg viewBox="-10 -12 20 20" aria-hidden="true">
+            <Paint mark={none} footing={:over_line}/>
+          </svg>
+          "Over the line"
+        </li>
+      }
       <li><i class="swatch buffer"></i>"Stream buffer"</li>
       if is_live { <li><i class="swatch gap"></i>"Gap if it's cut"</li> }
     </ul>

@@ -1,5 +1,6 @@
-import test_tabs { css }
+import test_tabs { BoundingBox, css }
 import ../glade { heading, open_glade, open_trees }
+import ../lots { diamond, lot, open_lot, stem }
 import ../rules/fixtures { loose, tree_at }
 
 with test_tabs
@@ -42,4 +43,42 @@ test "a tree can be found by typing, which gives no verdict" {
   tab.type("Find a tree", "5")
   tab.press("enter")
   expect heading(tab) == "Hemlock 5" and tab.is_disabled("Undo")
+}
+
+fn is_within(inner: BoundingBox, outer: BoundingBox) -> Bool {
+  outer.x <= inner.x
+    and inner.x + inner.width <= outer.x + outer.width
+    and outer.y <= inner.y
+    and inner.y + inner.height <= outer.y + outer.height
+}
+
+test "each plan draws the boundary, fits it and every tree, and has a key to both kinds" {
+  set_time_limit(120s)
+  beyond = ["-100,100", "300,100", "100,-100", "100,300"].map(
+    it => stem("B{it.replace(",", "/")}", it, radius: 40)
+  )
+  tab = open_lot(lot(diamond, beyond + [stem("1", "100,100"), stem("2", "50,50")]))
+  tab.resize(each(1366, 375), 800)
+  for screen in ["marking", "report", "paper"] {
+    if screen == "report" { tab.click("Owner's report") }
+    tab.set_printing(screen == "paper")
+    expect tab.attribute(css(".plan .boundary"), "d") == "M1000,0L2000,-1000L1000,-2000L0,-1000Z"
+    expect tab.count(css(".plan .crown.over-line")) == 4 and tab.count(css(".plan .adjoining")) == 4
+    expect tab.attribute(css(".stem:has(.line-tree)"), "data-index") == "5"
+    for sign in ["Boundary", "Line tree", "Over the line"] {
+      expect tab.has_text(css(".key"), sign)
+    }
+
+    plan = tab.bounding_box(css(".plan"))
+    expect tab.bounding_boxes(css(".plan :is(.boundary, .crown, .scale)"))
+      .all(it => is_within(it, plan))
+  }
+}
+
+test "an estimated plot has no boundary to draw, and no key to one" {
+  tab = open_lot(lot("", [stem("1", "100,100")]))
+  expect tab.count(css(".plan .ground")) == 1 and tab.count(css(".plan .boundary")) == 0
+  for sign in ["Boundary", "Line tree", "Over the line"] {
+    expect not tab.has_text(css(".key"), sign)
+  }
 }
