@@ -28,7 +28,9 @@ fn ell_with(others: [Text], limits: Str = "80,200,25") -> Text {
 }
 
 const in_notch = stem("N", "160,150", inches: "20", radius: 15)
-const notch_tags = "Trees over the line, which are the adjoining owner's, can't be cut and aren't counted: N."
+
+const notch_tags =
+  "Trees over the line, which are the adjoining owner's, can't be cut and aren't counted: N."
 
 fn cut(tab: BrowserTab, number: Int) {
   pick(tab, number)
@@ -71,7 +73,10 @@ test "the boundary and every tree outlast Undo, a reload, and saving and loading
   set_time_limit(120s)
   field = open_lot(ell_with([in_notch]))
   for number in [1, 2] { cut(field, number) }
-  for control in ["Load a plot", "Save the open plot", "Use a fresh sample", "Load", "Undo"] { field.click(control) }
+  for control in ["Load a plot", "Save the open plot", "Use a fresh sample", "Load", "Undo"] {
+    field.click(control)
+  }
+
   expect_thinned_ell(field)
   field.reload()
   expect_thinned_ell(field)

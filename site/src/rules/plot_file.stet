@@ -95,9 +95,13 @@ fn check_trees_beyond(plot: Plot) {
   beyond = plot.trees_with(:over_line)
   problems: List<Text> = beyond
     .filter(tree => not plot.is_near_boundary(tree.position, max_feet_beyond * foot))
-    .map(tree => "Tree {tree.tag} is more than {max_feet_beyond} feet beyond the boundary. Check its x and y.")
+    .map(
+      tree => "Tree {tree.tag} is more than {max_feet_beyond} feet beyond the boundary. Check its x and y."
+    )
   if not problems.is_empty() { fail Unreadable { problems } }
-  if beyond.size == plot.trees.size { fail unreadable("There's no tree on the plot. They're all beyond its boundary.") }
+  if beyond.size == plot.trees.size {
+    fail unreadable("There's no tree on the plot. They're all beyond its boundary.")
+  }
 }
 
 fn read_rows(text: Str) -> Draft {

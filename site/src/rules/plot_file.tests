@@ -299,7 +299,12 @@ test "the trees over the line count toward the thousand" {
 
 test "a tree may be 100 feet beyond a side or a corner, and each that's farther is named" {
   lot = staked_at("0,0 500,0 500,99 110,99 110,500 0,500")
-  expect problems_in(lot + "\nA,Ash,600,25,14,poor,\nB,Ash,-60,-80,14,poor,\nC,Ash,400,199,9,poor,") == []
-  expect problems_in(lot + "\nA,Ash,600.1,25,14,poor,\nB,Ash,-60,-80.1,14,poor,\nC,Ash,400,199.1,9,poor,")
-    == ["A", "B", "C"].map(tag => "Tree {tag} is more than 100 feet beyond the boundary. Check its x and y.")
+  expect problems_in(lot + "\nA,Ash,600,25,14,poor,\nB,Ash,-60,-80,14,poor,\nC,Ash,400,199,9,poor,")
+    == []
+  expect problems_in(
+    lot + "\nA,Ash,600.1,25,14,poor,\nB,Ash,-60,-80.1,14,poor,\nC,Ash,400,199.1,9,poor,"
+  )
+    == ["A", "B", "C"].map(
+      tag => "Tree {tag} is more than 100 feet beyond the boundary. Check its x and y."
+    )
 }

@@ -9,8 +9,8 @@ import ./colors { Lens, band_for, species_color }
 import ./shapes { crown_outline }
 import ./words
 
-// The part of the ground that's drawn, which is the plot, every crown and a margin. Labels and marks
-// are drawn in multiples of `unit`, so that they're the same size on any plot.
+// The part of the ground that's drawn, which is the plot, every crown and a margin. Labels and
+// marks are drawn in multiples of `unit`, so that they're the same size on any plot.
 pub type Frame { left: F64, top: F64, width: F64, height: F64, unit: F64 }
 
 pub fn frame_around(plot: Plot) -> Frame {
@@ -126,7 +126,11 @@ view Stem(index: Int, tree: Tree, unit: F64) {
   >
     <title>{words.tree_name(tree)}</title>
     <circle r="9" fill="transparent"/>
-    <Paint mark={session.stand.marks.get(index)} is_habitat={tree.is_habitat} footing={session.stand.footings[index]}/>
+    <Paint
+      mark={session.stand.marks.get(index)}
+      is_habitat={tree.is_habitat}
+      footing={session.stand.footings[index]}
+    />
     if session.stand.is_cut(index) { <text class="tag" y="17">{tree.tag}</text> }
   </g>
 }
@@ -134,7 +138,9 @@ view Stem(index: Int, tree: Tree, unit: F64) {
 // The sign on a stem. Each has a shape of its own as well as a color.
 pub view Paint(mark: Mark?, is_habitat: Bool = false, footing: Footing = :inside) {
   <g class="paint">
-    if footing == :on_line { <path class="line-tree" d="M-11,0L-5.5,-9.5H5.5L11,0L5.5,9.5H-5.5Z"/> }
+    if footing == :on_line {
+      <path class="line-tree" d="M-11,0L-5.5,-9.5H5.5L11,0L5.5,9.5H-5.5Z"/>
+    }
     if footing == :over_line { <path class="adjoining" d="M0,-10L8.7,5H-8.7Z"/> }
     if is_habitat { <path class="habitat" d="M0,-9L9,0L0,9L-9,0Z"/> }
     match mark {
@@ -182,7 +188,10 @@ view Scale(frame: Frame) {
     [500, 200, 100, 50, 20, 10, 5].first_where(it => F64(it * foot) <= 200.0 * frame.unit) else 1
   live length = F64(@feet * foot) / frame.unit
 
-  <g class="scale" transform="translate({frame.left} {frame.top + frame.height}) scale({frame.unit})">
+  <g
+    class="scale"
+    transform="translate({frame.left} {frame.top + frame.height}) scale({frame.unit})"
+  >
     <path d="M20,-13v5h{@length}v-5"/>
     <text x={@length + 28.0} y="-6">"{@feet} ft · north is up"</text>
   </g>

@@ -156,7 +156,9 @@ view FileFormat() {
       <b>"over the line"</b>
       " is the adjoining owner's. It shades and shelters yours, but isn't counted or marked."
     </li>
-    <li>"A stem that the boundary touches is a " <b>"line tree"</b> ". It counts, but is never cut."</li>
+    <li>
+      "A stem that the boundary touches is a " <b>"line tree"</b> ". It counts, but is never cut."
+    </li>
     <li><b>"stream"</b> " rows trace a stream."</li>
   </ul>
 }

@@ -44,7 +44,10 @@ test "the area is the one that the corners give, or else the page says why not" 
 
   crossed = [turned[0], turned[2], turned[1], turned[3]]
   drop(tab, "Crossed.csv", back_lot + crossed.join(""))
-  expect tab.has_text(css(".problems"), "from line 5 to line 6 meets the side from line 7 to line 8")
+  expect tab.has_text(
+    css(".problems"),
+    "from line 5 to line 6 meets the side from line 7 to line 8",
+  )
   expect tab.is_disabled("Load")
 }
 
