@@ -1,5 +1,7 @@
 // A boundary runs through its corners in order, and from the last back to the first.
-import ./geometry { Point, Rectangle, Segment }
+import ./geometry { Coordinate, Point, Rectangle, Segment }
+
+part proofs/boundary
 
 // The side that starts at this corner.
 pub fn side_from(corners: [Point], at: Int) -> Segment {
@@ -20,14 +22,25 @@ pub fn twice_area_within(corners: [Point]) -> Int {
 // Whether the point is inside the boundary or on it. From inside, a ray crosses the boundary an odd
 // number of times.
 pub fn encloses(corners: [Point], point: Point) -> Bool {
+  spec is_on_side = any at in 0..corners.size { side_from(corners, at).has(point) }
+  claim result == (is_on_side or crosses_oddly(corners, point, corners.size))
+
   var is_inside = false
   for at in 0..corners.size {
+    invariant is_inside == crosses_oddly(corners, point, at)
+
     side = side_from(corners, at)
     if side.has(point) { return true }
     if side.passes_east_of(point) { is_inside = not is_inside }
   }
 
   is_inside
+}
+
+// Whether an odd number of the first `count` sides pass east of the point.
+spec fn crosses_oddly(corners: [Point], point: Point, count: Int) -> Bool {
+  if not (0 < count <= corners.size) { return false }
+  crosses_oddly(corners, point, count - 1) != side_from(corners, count - 1).passes_east_of(point)
 }
 
 // Whether the whole area is surely beyond the boundary: no side comes into it, and one of its
@@ -41,7 +54,14 @@ pub fn is_beyond(area: Rectangle, corners: [Point]) -> Bool {
     if not side_from(corners, at).misses(area) { return false }
   }
 
-  not encloses(corners, Point { x: area.west, y: area.south })
+  southwest = Point { x: area.west, y: area.south }
+  prove every point: Point {
+    if area.has(point) { encloses(corners, point) == encloses(corners, southwest) }
+  } by {
+    all_inside_or_all_outside(corners, area, point, southwest)
+  }
+
+  not encloses(corners, southwest)
 }
 
 pub fn are_in_line(corners: [Point]) -> Bool {

@@ -242,6 +242,10 @@ pub fn Stand.buffer_cover(self) -> Cover {
 
   var has_buffer = @ground.has_buffer, has_outside = @ground.has_outside
   for index, is_buffered in @buffered {
+    invariant every done in 0..index {
+      @is_over_line(done) or if @buffered[done] { has_buffer } else { has_outside }
+    }
+
     if @is_over_line(index) { continue }
     if is_buffered { has_buffer = true } else { has_outside = true }
   }

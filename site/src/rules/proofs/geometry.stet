@@ -28,7 +28,28 @@ proof fn three_places_suffice(segment: Segment, point: Point, reach: Int, per: I
     segment.passes_near(point, reach, per, way)
   }
 
+  // Dividing the limit gives the same answer as multiplying the distance, and can't overflow.
+  dividing_is_exact(aside * aside, limit * length, scale)
+  prove aside * aside == to_start * length - along * along
+  spec middle = (scale * to_start - limit) * (scale * length) - (scale * along) * (scale * along)
+  prove middle == scale * (scale * (aside * aside) - limit * length)
+  scaling_keeps_the_sign(scale, scale * (aside * aside) - limit * length)
+  prove (middle <= 0) == (scale * (aside * aside) <= limit * length)
+  spec here = excess(scale * to_start - limit, scale * along, scale * length, way)
+  prove segment.passes_near(point, reach, per, way)
+    == (way.whole > 0 and 0 <= way.part <= way.whole and here <= 0)
+  prove (0 < scale * along < scale * length) == (0 < along < length)
   where_excess_is_least(scale * to_start - limit, scale * along, scale * length, way)
+}
+
+proof fn dividing_is_exact(small: Int, large: Int, scale: Int) {
+  require large >= 0 and scale > 0
+  claim (small <= large / scale) == (scale * small <= large)
+}
+
+proof fn scaling_keeps_the_sign(scale: Int, value: Int) {
+  require scale > 0
+  claim (scale * value <= 0) == (value <= 0)
 }
 
 // How far the squared distance to a place on the segment is over the limit, times `whole` squared.
@@ -51,8 +72,10 @@ proof fn where_excess_is_least(start: Int, along: Int, length: Int, way: Fractio
     start <= 0 or end <= 0 or (0 < along < length and middle <= 0)
   }
 
-  claim if part == along and whole == length and middle <= 0 { here <= 0 }
+  claim if whole > 0 and length > 0 and whole * along == part * length and middle <= 0 { here <= 0 }
 
+  prove here * length
+    == (whole * along - part * length) * (whole * along - part * length) + whole * whole * middle
   if whole > 0 and 0 <= part <= whole {
     if along <= 0 {
       // The segment leads away from the point, so its start is nearest.
