@@ -27,8 +27,6 @@ pub fn encloses(corners: [Point], point: Point) -> Bool {
 
   var is_inside = false
   for at in 0..corners.size {
-    invariant is_inside == crosses_oddly(corners, point, at)
-
     side = side_from(corners, at)
     if side.has(point) { return true }
     if side.passes_east_of(point) { is_inside = not is_inside }

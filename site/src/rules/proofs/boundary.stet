@@ -47,6 +47,7 @@ proof fn one_side_differs(side: Segment, area: Rectangle, one: Point, other: Poi
     == (is_between_rays(side.from, area, one, other) != is_between_rays(side.to, area, one, other))
 
   if max(side.from.x, side.to.x) < area.west or min(side.from.x, side.to.x) > area.east {
+    // The side is all to the west or all to the east, of both points.
     passes_where_its_ends_are(side, one)
     passes_where_its_ends_are(side, other)
   } else if max(side.from.y, side.to.y) >= area.south
@@ -55,12 +56,10 @@ proof fn one_side_differs(side: Segment, area: Rectangle, one: Point, other: Poi
     on_the_same_side(side, area, one, other)
     if area.south <= side.from.y <= area.north {
       on_the_same_side(side, area, one, Point { x: area.east, y: side.from.y })
-      level_with_an_end(side, side.from, area.east)
     }
 
     if area.south <= side.to.y <= area.north {
       on_the_same_side(side, area, one, Point { x: area.east, y: side.to.y })
-      level_with_an_end(side, side.to, area.east)
     }
   }
 }
@@ -70,21 +69,6 @@ proof fn passes_where_its_ends_are(side: Segment, point: Point) {
   claim if min(side.from.x, side.to.x) > point.x {
     side.passes_east_of(point) == ((side.from.y > point.y) != (side.to.y > point.y))
   }
-
-  prove side.leftward(point)
-    == (side.to.x - point.x) * (point.y - side.from.y)
-      + (side.from.x - point.x) * (side.to.y - point.y)
-}
-
-proof fn level_with_an_end(side: Segment, end: Point, x: Coordinate) {
-  require end == side.from or end == side.to
-
-  spec leftward = side.leftward(Point { x, y: end.y })
-  claim if leftward != 0 {
-    (end.x > x) == ((leftward > 0) == (side.to.y > side.from.y)) and side.to.y != side.from.y
-  }
-
-  prove leftward == (side.to.y - side.from.y) * (end.x - x)
 }
 
 proof fn on_the_same_side(side: Segment, area: Rectangle, one: Point, other: Point) {
@@ -99,6 +83,8 @@ proof fn on_the_same_side(side: Segment, area: Rectangle, one: Point, other: Poi
   (run_x, run_y) = (side.to.x - side.from.x, side.to.y - side.from.y)
   scaling_keeps_between(run_x, one.y, area.south, area.north)
   scaling_keeps_between(run_y, one.x, area.west, area.east)
+
+  // The same goes for the other point.
   scaling_keeps_between(run_x, other.y, area.south, area.north)
   scaling_keeps_between(run_y, other.x, area.west, area.east)
 }

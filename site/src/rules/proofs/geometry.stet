@@ -30,11 +30,7 @@ proof fn three_places_suffice(segment: Segment, point: Point, reach: Int, per: I
 
   // Dividing the limit gives the same answer as multiplying the distance, and can't overflow.
   dividing_is_exact(aside * aside, limit * length, scale)
-  prove aside * aside == to_start * length - along * along
-  spec middle = (scale * to_start - limit) * (scale * length) - (scale * along) * (scale * along)
-  prove middle == scale * (scale * (aside * aside) - limit * length)
   scaling_keeps_the_sign(scale, scale * (aside * aside) - limit * length)
-  prove (middle <= 0) == (scale * (aside * aside) <= limit * length)
   spec here = excess(scale * to_start - limit, scale * along, scale * length, way)
   prove segment.passes_near(point, reach, per, way)
     == (way.whole > 0 and 0 <= way.part <= way.whole and here <= 0)
@@ -86,8 +82,6 @@ proof fn where_excess_is_least(start: Int, along: Int, length: Int, way: Fractio
       mul_nonnegative(whole * rest, along - length)
     } else {
       // It passes the point, and no place is nearer than the one that's level with it.
-      spec miss = whole * along - part * length
-      prove here * length == miss * miss + whole * whole * middle
       prove here * length >= whole * whole * middle
     }
   }
