@@ -17,17 +17,18 @@
 
 html, body { background: var(--paper) }
 
-.species-0 { --foliage: #5a9147 }
-.species-1 { --foliage: #9db955 }
-.species-2 { --foliage: #c7a545 }
-.species-3 { --foliage: #7fb592 }
-.species-4 { --foliage: #7b8339 }
-.species-5 { --foliage: #b98a63 }
-.species-6 { --foliage: #a3a898 }
-.species-7 { --foliage: #2f7468 }
-.species-8 { --foliage: #27503c }
-.species-9 { --foliage: #4d7388 }
-.species-10 { --foliage: #566660 }
+/* These differ in hue or lightness, so that no two species look alike. */
+.species-0 { --foliage: #4f9440 }
+.species-1 { --foliage: #e6b93a }
+.species-2 { --foliage: #d98577 }
+.species-3 { --foliage: #b7a6d9 }
+.species-4 { --foliage: #8a5a36 }
+.species-5 { --foliage: #c3dc7a }
+.species-6 { --foliage: #8f9094 }
+.species-7 { --foliage: #1c9aa3 }
+.species-8 { --foliage: #27435a }
+.species-9 { --foliage: #5f86c9 }
+.species-10 { --foliage: #9c3f7a }
 
 .quality-0 { --foliage: #2f7a45 }
 .quality-1 { --foliage: #a9bd84 }

@@ -5,3 +5,11 @@ p { margin: 0 }
 .sign-key { font-size: 0.76rem; text-align: end }
 .badge { padding-block: 0; font-size: 0.68rem }
 @media (width < 60rem) { .forecast { flex-basis: 15rem } }
+
+/* A phone is too narrow for the columns' own widths, so the names give way to the headings. */
+@media (width < 40rem) {
+  .forecast :global(table) { min-width: 0; table-layout: auto }
+  .forecast :global(th) { width: auto }
+  .forecast :global(td) { max-width: none }
+  .forecast :global(.neighbors td.numeric) { white-space: nowrap }
+}

@@ -1,4 +1,4 @@
-import test_tabs { css }
+import test_tabs { css, open_tab }
 import ../glade { open_glade, open_trees, pick }
 import ../rules/fixtures { loose, tree_at }
 
@@ -44,4 +44,13 @@ test "the wind sign is explained without a mouse, when there's one to explain" {
   // No tree stands near this one.
   pick(tab, 3)
   expect not tab.is_visible(note)
+}
+
+test "a phone shows each heading whole, however the neighbors are sorted" {
+  tab = open_tab("/")
+  tab.resize(each(320, 375), 800)
+  for _ in 0..2 {
+    expect not tab.overflows_horizontally(css(".neighbors, .neighbors th *:not(.sr-only)"))
+    tab.click("Open sides")
+  }
 }

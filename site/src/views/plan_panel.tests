@@ -1,4 +1,4 @@
-import test_tabs { BoundingBox, css }
+import test_tabs { BoundingBox, becomes_true, css, open_tab }
 import ../glade { heading, open_glade, open_trees }
 import ../lots { diamond, lot, open_lot, stem }
 import ../rules/fixtures { loose, tree_at }
@@ -81,4 +81,18 @@ test "an estimated plot has no boundary to draw, and no key to one" {
   for sign in ["Boundary", "Line tree", "Over the line"] {
     expect not tab.has_text(css(".key"), sign)
   }
+}
+
+test "the zoom buttons cover none of the picture, and still zoom it" {
+  tab = open_tab("/")
+  tab.resize(each(375, 1366), 800)
+  (picture, buttons) =
+    (tab.bounding_box(css(".zoomable-frame")), tab.bounding_box(css(".zoomable-buttons")))
+  expect buttons.y >= picture.y + picture.height or buttons.x >= picture.x + picture.width
+  expect is_within(buttons, tab.bounding_box(css(".frame")))
+
+  before = tab.bounding_box(css(".plan .boundary"))
+  expect is_within(before, picture)
+  tab.click("Zoom in")
+  expect becomes_true(2s, () => tab.bounding_box(css(".plan .boundary")).width > 1.9 * before.width)
 }

@@ -1,4 +1,4 @@
-import test_tabs { css }
+import test_tabs { css, open_tab }
 import ../glade { open_glade, open_trees }
 import ../rules/fixtures { loose, tree_at }
 
@@ -27,4 +27,15 @@ test "a plot with no good tree says so" {
   tab = open_trees([tree_at(50, 50)], loose)
   expect tab.is_visible("No good tree is standing.")
   expect tab.is_visible("No unmarked tree is crowding a better one.")
+}
+
+test "the five figures line up, and so do their labels and their notes" {
+  tab = open_tab("/")
+  for width in [1366, 1200, 1024, 700] {
+    tab.resize(width, 768)
+    for part in ["dt", "b", "dd:last-child"] {
+      tops = tab.bounding_boxes(css(".scoreboard {part}")).map(box => box.y)
+      expect tops == List.filled(5, tops[0])
+    }
+  }
 }
