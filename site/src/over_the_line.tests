@@ -29,7 +29,7 @@ test "a tree over the line takes no mark by a button or a key, and picking it sa
   pick(tab, 2)
   for key in ["c", "l", "f"] { tab.press(key) }
   for control in ["Cut", "Leave", "Favor", "Undo"] { expect tab.is_disabled(control) }
-  expect heading(tab) == "Ash 2" and tab.count(css(".forecast")) == 0
+  expect heading(tab) == "Ash 2" and tab.count(css(".forecast, .plan .gap")) == 0
   expect tab.is_visible(
     "It's over the line, so it's the adjoining owner's, and can't be cut, left or favored."
   )

@@ -73,7 +73,11 @@ pub live effects: List<Effect> = if @current is some(index) {
   []
 }
 
-pub live gap: Circle? = if @current is some(index) { gap_from_cutting(@stand, index) } else { none }
+pub live gap: Circle? = if @current is some(index) and not @stand.is_over_line(index) {
+  gap_from_cutting(@stand, index)
+} else {
+  none
+}
 
 // With none, this goes back to the queue.
 pub fn pick(index: Int?) { @picked = index }
