@@ -111,6 +111,21 @@ test "trees over the line close a gap, if they're in the canopy" {
   expect_gap(open_strip(places, others: beyond), 3, whole_feet)
 }
 
+test "a thousand trees within 200 corners can be loaded and marked" {
+  set_time_limit(120s)
+
+  // The north side zigzags between the last two rows of trees, so the last row is over the line.
+  zigzag = List.filled_by(198, n => "{3 * (197 - n) + 40},{if n % 2 == 0 { 372 } else { 380 }}")
+  corners = "-9,-9 640,-9 {zigzag[..197].join(" ")} -9,376"
+  rows = List.filled_by(1000, n => {
+    stem("{n}", "{n % 40 * 16},{n / 40 * 16}", quality: if n % 7 == 0 { "good" } else { "fair" })
+  })
+
+  tab = open_lot(lot(corners, rows, limits: "80,30,25"))
+  for _ in 0..5 { tab.press("c") }
+  expect cut_tags(tab).size == 5 and tab.count(css(".crown.over-line")) == 40
+}
+
 test "the sample has neither kind of tree" {
   tab = open_tab("/")
   expect heading(tab) == "Red oak 106" and tab.is_visible("Next of 75 in the queue")
