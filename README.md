@@ -2,7 +2,7 @@
 
 A web page, with no server, for thinning a woodlot one tree at a time. It presents the tree that most crowds a good neighbor, and shows what a cut would do to the light and shelter around it. You answer **Cut**, **Leave** or **Favor** (or press C, L or F), and the crowns open on the plan. The owner's report has the marking list, the timber volume, and the species and sizes that remain.
 
-It opens on a sample acre. **Load a plot** takes your own CSV of up to 1,000 trees, shows its format, and saves the open plot with its marks and limits. **Limits** sets the density, the gap, the canopy diameter and the buffer. Pick any tree on the plan to change its mark. Your work is kept in the browser, even through a crash, and each change can be undone until you reload or work in another tab. If the browser won't store it, the page says so, offers that file, and asks before you leave. A verdict takes about half a second on the largest plot. The buffers are measured when a plot opens or their width changes, which adds about half a second for a stream of 5,000 points, and two seconds for a hundred streams that each cross the plot.
+It opens on a sample acre. **Load a plot** takes your own CSV of up to 1,000 trees and 200 corners, shows its format, and saves the open plot with its marks and limits. **Limits** sets the density, the gap, the canopy diameter and the buffer. Pick any tree on the plan to change its mark. Your work is kept in the browser, even through a crash, and each change can be undone until you reload or work in another tab. If the browser won't store it, the page says so, offers that file, and asks before you leave. A verdict takes about half a second on the largest plot. The buffers are measured when a plot opens or their width changes, which adds about half a second for a stream of 5,000 points, or two seconds within 200 corners. A hundred streams that each cross the plot add two seconds, or twenty if each crosses all 200 sides.
 
     stet run --watch                    # serves the page
     stet prove --thorough
@@ -10,31 +10,38 @@ It opens on a sample acre. **Load a plot** takes your own CSV of up to 1,000 tre
 
 It's written in Stet, whose pages are experimental. In site/src, rules/ has the forestry, session.stet has the state, and views/ draws it.
 
+## A question for the owner
+
+- **Should a gap's width be rounded down?** The boundary ticket's cases give gaps of 20, 41, 34 and 11 feet. They measure 20.7, 41.2, 34.3 and 11.4, and the page shows 21, 42, 35 and 12, since it has always rounded up. Each cut is allowed or refused as the ticket says. Rounding down would change the sample's figures, and a cut could be refused under a limit of 30 with "a gap of 30 ft".
+
 ## The rules that it keeps
 
-These are proved, for any plot and any order of verdicts. The claims are in rules/.
+These are proved, for a plot of any shape and any order of verdicts. The claims are in rules/.
 
-- No cut, suggested or picked by hand, takes the whole plot or the ground outside the buffers below the chosen density, or opens a gap beyond the limit. Nor do all the cuts together. That goes for a gap in the canopy too, whatever grows beneath it. Measuring the area outside the buffers is only tested.
+- No cut, suggested or picked by hand, takes the whole plot or the ground outside the buffers below the chosen density, or opens a gap beyond the limit. Nor do all the cuts together. That goes for a gap in the canopy too, whatever grows beneath it. Measuring the plot's area, and the part that's outside the buffers, is only tested.
+- No tree is suggested or cut if it's over the line, or if some place along the boundary is within half its diameter of its center. That reason is given before any other. The rule that says which side of the boundary a point is on is only tested.
+- A tree over the line adds to neither density, takes no mark, and has nothing suggested for its sake. So it's never on the marking list.
 - No habitat tree is suggested or cut, and nor is any tree in a buffer. A tree is in one just when some place along some stream is that close to its stem.
 - A cut is refused for those reasons alone, and the reason that's given is true. If both densities would fall short, it's the whole plot's.
 - In the stand that the page shows, a verdict gives its tree that mark, and changes no other tree's.
 - Giving a tree the mark that it already has changes nothing in a stand, not even the order of its marks.
-- New limits, or a loaded plot, keep every mark but the cuts that the limits forbid, and add none.
+- New limits, or a loaded plot, keep every mark but the cuts that are forbidden and the marks on trees over the line, and add none.
 - The list of cuts that were taken back has each such tree, and no other.
 - A tree that's marked for cutting takes no one's light, is never suggested, and has nothing suggested for its sake.
 - Of the unmarked trees that may be cut, none scores higher for crowding a good neighbor than the queue's first. The queue is empty only if none scores at all.
-- The search for a cut's widest gap finds a real one, and there's none a foot wider, up to 200 feet.
+- The search for a cut's widest gap finds a real one that's centered on the plot, and there's none a foot wider, up to 200 feet.
 - The marking list has every cut or favored tree, with its own tag, species, diameter, position and mark, and has no other tree.
-- Corners make a plot just when they stake out a rectangle, and then it's that rectangle.
+- Corners are taken for a rectangle just when they stake one out, and then it's that rectangle.
 
 The proofs begin once a plot has been read, and stop at the values that the views are given. They cover the calls that return, so they don't rule out a panic. One thing is checked at run time: that a verdict is given on a stand with the saved plot and limits.
 
 The rest is only tested.
 
-- Reading and writing files, which includes finding the habitat trees, the streams, the corners and the limits in one, and that an estimated area stays an estimate.
+- Reading and writing files, which includes finding the habitat trees, the streams, the corners and the limits in one, and that an estimated area stays an estimate. So are refusing a boundary that meets itself or a tree that's too far beyond it, and naming the marks that are dropped.
+- Which points a boundary encloses, and its area, against a plain model.
 - The area outside the buffers, against areas worked out by hand and a plain model. The same goes for whether buffers cover none of the ground, or all of it.
 - The formulas for basal area, crowding, exposure and volume, and so that a cut tree gives no shelter.
-- The totals, the mix, the counts of the trees that have to stay, that the marking list has no row twice, and how a gap's width is rounded.
+- The totals, the mix, the counts of the trees that have to stay, that trees over the line are left out of those and of the average light and the wind count, that the marking list has no row twice, and how a gap's width is rounded.
 - That it's the latest cuts which are taken back, and that the page shows their list in time.
 - Saving in the browser, undo, that each control calls the right rule, and all that the page draws. Recovery from a crash has only been tried by hand.
 - Layout and printing, in Chromium alone. A list of 300 trees is whole in the print styles, but no test splits it into sheets.
@@ -45,12 +52,13 @@ The rest is only tested.
 - **A plot** is the ground inside its boundary or on it, within 2,000 feet of its origin. Three to 200 corners give the boundary, in the order of their rows, either way round. A corner that repeats the one before, or a last that repeats the first, is ignored, and isn't counted. A boundary with no area is refused, and so is one that crosses or touches itself, with the lines of two sides that meet. For a rectangle along x and y, two opposite corners will do, or all four in any order, with any number of other stakes on the sides.
 - **A tree over the line** has its center beyond the boundary, and is the adjoining owner's. It takes light, gives shelter and closes gaps, and the forecast lists it, but it counts in none of the plot's figures, nor among the trees that have to stay. It takes no mark, and a file's preview names any that's dropped. A file is refused if a tree is more than 100 feet beyond, or if none is on the plot. The limit of 1,000 counts every tree.
 - **A line tree** has its center on the plot, and no farther from the boundary than half its diameter. It counts in every figure, and may be left or favored, but is never suggested or cut. That reason comes before any other, and its stored or loaded cut is taken back and named.
-- **With no corners,** the plot reaches five feet past its trees, and has no line trees and none over the line. Its area is called an estimate wherever it's shown, and in the report on screen and paper. Its saved file has no corners either, so it loads as the same estimate. A plot that was stored before the page kept track of this counts as measured.
+- **The plans** draw the boundary, a yellow hexagon on a line tree, and a pale crown with a triangle for a tree over the line, whatever the crowns are colored by. Picking one of those over the line shows no forecast or volume.
+- **With no corners,** the plot reaches five feet past its trees, and has no boundary to draw, no line trees and none over the line. Its area is called an estimate wherever it's shown, and in the report on screen and paper. Its saved file has no corners either, so it loads as the same estimate. A plot that was stored before the page kept track of this counts as measured.
 - **Density** is basal area, in square feet to the acre. The limit holds twice: over the whole plot, and for the standing trees that are in no buffer, over the plot's area that's in no buffer.
 - **The area outside the buffers** is found by cutting the plot into strips from west to east, which end at its boundary. Only ground that a buffer covers across a strip's whole depth is taken off, so overlaps count once, land beyond the boundary doesn't count, and the area is never too small. Each strip is halved until at most 0.4% of it is in doubt, which keeps the area within half a percent of the plot's, however thin that is.
-- **Both densities are shown** where a buffer has some of the plot's ground or any of its trees, and otherwise just one. Where buffers have all of both, the page says that there's no ground to thin. That may overlook a treeless sliver under a tenth of a foot wide.
+- **Both densities are shown** where a buffer has some of the plot's ground or any of its own trees, and otherwise just one. Where buffers have all of both, the page says that there's no ground to thin. That may overlook a treeless sliver under a tenth of a foot wide.
 - **A canopy tree** is one of the least canopy diameter or more. That limit is in whole inches from 1 to 12, and is 5 by default, and in stored work or a file that has only the other three. It doesn't affect light, wind, volume or the size classes.
-- **A gap** is a circle that's centered in the plot and touches no crown that counts, to a tenth of a foot. When a canopy tree is cut, only standing canopy trees count. When a smaller one is, every standing crown does. The forecast's gap follows the same rule. A long, narrow opening counts by its width alone. A clearing that's already over the limit can't be widened. Land beyond the boundary counts as open, for gaps and for wind, but for the trees that were entered there.
+- **A gap** is a circle that's centered on the plot and touches no crown that counts, to a tenth of a foot. When a canopy tree is cut, only standing canopy trees count. When a smaller one is, every standing crown does. The forecast's gap follows the same rule, and is rounded up to a whole foot. A long, narrow opening counts by its width alone. A clearing that's already over the limit can't be widened. Land beyond the boundary counts as open, for gaps and for wind, but for the trees that were entered there.
 - **A buffer** is measured from the stream's line to the stem.
 - **A good neighbor** is a tree of good quality, or a favored one, which counts double. A good tree isn't suggested for the sake of a smaller one unless that's favored, or the queue would begin with the best trees.
 - **Tighter limits** take back the latest cuts that no longer fit, and the form names them first. Stored work and files lose their forbidden cuts in the same way. A file's preview names those trees, and for stored work the page does, until your next change. Looser limits don't make those cuts again. If the tab had missed another's save, Apply and Load show the new list and wait for a second press.
