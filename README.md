@@ -20,7 +20,7 @@ These are proved, for a plot of any shape and any order of verdicts. The claims 
 
 - No cut, suggested or picked by hand, takes the whole plot or the ground outside the buffers below the chosen density, or opens a gap beyond the limit. Nor do all the cuts together. That goes for a gap in the canopy too, whatever grows beneath it. Measuring the plot's area, and the part that's outside the buffers, is only tested.
 - No tree is suggested or cut if it's over the line, or if some place along the boundary is within half its diameter of its center. That reason is given before any other. The rule that says which side of the boundary a point is on is only tested.
-- A tree over the line adds to neither density, takes no mark, and has nothing suggested for its sake. So it's never on the marking list.
+- A tree over the line never pays for a cut's density, takes no mark, and has nothing suggested for its sake. So it's never on the marking list.
 - No habitat tree is suggested or cut, and nor is any tree in a buffer. A tree is in one just when some place along some stream is that close to its stem.
 - A cut is refused for those reasons alone, and the reason that's given is true. If both densities would fall short, it's the whole plot's.
 - In the stand that the page shows, a verdict gives its tree that mark, and changes no other tree's.

@@ -12,6 +12,13 @@ pub spec fn is_gap_at(center: Point, radius: Int, tree: Tree, others: [Tree]) ->
 
 // Returns the center of a gap of this radius that cutting `tree` would open, if there's one.
 pub fn find_gap(plot: Plot, radius: Size, tree: Tree, others: [Tree]) -> Point? {
+  claim if result is some(center) { plot.has(center) and is_gap_at(center, radius, tree, others) }
+  claim if result is none {
+    every center: Point {
+      not (plot.has(center) and is_gap_at(center, radius, tree, others))
+    }
+  }
+
   find_gap_in(plot.bounds, plot, radius, tree, others)
 }
 

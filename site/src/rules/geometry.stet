@@ -115,7 +115,11 @@ pub spec fn Segment.passes_near(self, point: Point, reach: Int, per: Int, way: F
 }
 
 // Whether any part of the segment is in the circle.
-pub fn Circle.touches(self, segment: Segment) -> Bool { segment.comes_within(@center, @radius) }
+pub fn Circle.touches(self, segment: Segment) -> Bool {
+  claim result == any way: Fraction { segment.passes_near(@center, @radius, 1, way) }
+
+  segment.comes_within(@center, @radius)
+}
 
 // Whether any part of the segment is within `reach / per` of the point.
 pub fn Segment.comes_within(self, point: Point, reach: Int, per: Int = 1) -> Bool {
