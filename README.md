@@ -10,10 +10,6 @@ It opens on a sample acre. **Load a plot** takes your own CSV of up to 1,000 tre
 
 It's written in Stet, whose pages are experimental. In site/src, rules/ has the forestry, session.stet has the state, and views/ draws it.
 
-## A question for the owner
-
-- **Should a gap's width be rounded down?** The boundary ticket's cases give gaps of 20, 41, 34 and 11 feet. They measure 20.7, 41.2, 34.3 and 11.4, and the page shows 21, 42, 35 and 12, since it has always rounded up. Each cut is allowed or refused as the ticket says. Rounding down would change the sample's figures, and a cut could be refused under a limit of 30 with "a gap of 30 ft".
-
 ## The rules that it keeps
 
 These are proved, for a plot of any shape and any order of verdicts. The claims are in rules/.
@@ -62,6 +58,8 @@ The rest is only tested.
 - **A buffer** is measured from the stream's line to the stem.
 - **A good neighbor** is a tree of good quality, or a favored one, which counts double. A good tree isn't suggested for the sake of a smaller one unless that's favored, or the queue would begin with the best trees.
 - **Tighter limits** take back the latest cuts that no longer fit, and the form names them first. Stored work and files lose their forbidden cuts in the same way. A file's preview names those trees, and for stored work the page does, until your next change. Looser limits don't make those cuts again. If the tab had missed another's save, Apply and Load show the new list and wait for a second press.
+- **A correction** changes a tree's diameter, height, crown radius, quality or habitat, and never its tag, species or position. Its numbers are rounded to a tenth and then held to their ranges, as a file's are, and none is estimated again. It's one step for Undo, and leaves that tree as your pick. With nothing altered it changes nothing, not even the pick.
+- **A correction can forbid a cut,** of that tree or another: by making it a habitat tree or a line tree, lowering the density or opening a gap. Those cuts are taken back as they are by tighter limits, and the form names them first. Correcting the tree back doesn't make them again, but Undo does. If another tab changes or replaces the tree while the form is open, the form says so and can't be applied.
 - **A file that the page saves** has the limits and the order of the marks, and loading it brings both back. A file with no limits is held to yours, and marks with no `mark_order` count as the latest, in the order of their rows. The preview names any column that isn't used.
 - **The report** shows every figure without sideways scrolling, on a screen of 320 pixels or more. On a phone, each row of its tables is a card.
 - **Light** falls as other crowns reach into a tree's growing space, and taller ones count for more. **Exposure** is how many of eight sides have no standing neighbor to shelter them, and a slender stem is at risk sooner. Both are indexes for comparing choices, and haven't been checked in the field.
