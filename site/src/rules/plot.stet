@@ -31,6 +31,15 @@ pub data Tree {
 
 pub Tree is Json
 
+// All that can be corrected of a tree.
+pub data Correction {
+  diameter: Diameter,
+  height: Height,
+  crown_radius: CrownRadius,
+  quality: Quality,
+  is_habitat: Bool,
+}
+
 pub type Corners = List<Point> where it.is_empty() or twice_area_within(it) > 0
 
 // The rules know a tree by its index in `trees`. If its file had no corners, `bounds` is estimated
@@ -67,6 +76,11 @@ pub data Limits {
 }
 
 pub Limits is Json
+
+pub fn Tree.corrected(self, correction: Correction) -> Tree {
+  Correction { diameter, height, crown_radius, quality, is_habitat } = correction
+  Tree { ..self, diameter, height, crown_radius, quality, is_habitat }
+}
 
 // The ground that's under the crown, or within `margin` of its edge.
 pub fn Tree.crown_with(self, margin: Int) -> Circle {

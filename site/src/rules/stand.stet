@@ -4,7 +4,7 @@ import ./density { basal_area_factor, density_of, stem_size }
 import ./gaps { find_gap }
 import ./geometry { Point, foot }
 import ./ground { Ground, Share, measure_ground, whole_share }
-import ./plot { Footing, Limits, Plot, Tree }
+import ./plot { Correction, Footing, Limits, Plot, Tree }
 
 part proofs/stand
 
@@ -434,6 +434,25 @@ pub fn Stand.remarked(self, limits: Limits, marks: Map<Int, Mark>) -> Stand {
   }
 
   stand
+}
+
+// The same stand with one tree corrected, and without the cuts that this forbids. No stem moves, so
+// the buffers aren't measured again.
+pub fn Stand.corrected(self, index: Int, correction: Correction) -> Stand {
+  require 0 <= index < @plot.trees.size
+  claim result.plot == Plot { ..@plot, trees: result.plot.trees } and result.limits == @limits
+  claim result.plot.trees.size == @plot.trees.size and every at, tree in @plot.trees {
+    result.plot.trees[at] == if at == index { tree.corrected(correction) } else { tree }
+  }
+
+  claim result.keeps_what_it_can_of(@marks)
+
+  var plot = copy @plot, footings = copy @footings
+  plot.trees[index] = plot.trees[index].corrected(correction)
+
+  // A thicker stem may reach the boundary.
+  footings[index] = plot.footing_of(plot.trees[index])
+  Stand { ..self, plot, footings, marks: Map() }.remarked(@limits, @marks)
 }
 
 // Whether each tree has just the mark that it has in `marks`, but for those that are refused.

@@ -1,7 +1,7 @@
 // The forester's work as it's saved, and each change that she can make to it. The page shows
 // `Work.stand`, so the claims here compare what she sees before a change with what she sees after.
 import json { Json }
-import ./plot { Limits, Plot, Tree }
+import ./plot { Correction, Limits, Plot, Tree }
 import ./stand { Mark, Stand, marks_are_restored }
 
 pub data Work { plot: Frozen<Plot>, limits: Limits = Limits {}, marks: Map<Int, Mark> = Map() }
@@ -48,6 +48,46 @@ pub fn Work.within(limits: Limits, take plot: Frozen<Plot>, marks: Map<Int, Mark
   kept = Stand.marked(plot.value, limits, marks)
   spec saved = kept
   work = Work { plot, limits, marks: kept.marks }
+  proof if work.stand() returns next { marks_are_restored(saved, next) }
+  work
+}
+
+// The work once a tree of the stand that's shown has been corrected. As with new limits, a cut that
+// this forbids isn't saved.
+pub fn Work.corrected(shown: Stand, index: Int, correction: Correction) -> Work {
+  require 0 <= index < shown.plot.trees.size
+
+  // The tree has the new measurements, and is still the same tree in the same place.
+  spec was = shown.plot.trees[index]
+  claim result.plot.trees.get(index) == Tree {
+    tag: was.tag,
+    species: was.species,
+    position: was.position,
+    diameter: correction.diameter,
+    height: correction.height,
+    crown_radius: correction.crown_radius,
+    quality: correction.quality,
+    is_habitat: correction.is_habitat,
+  }
+
+  // No other tree changes, and nor do the boundary, the streams or the limits.
+  claim result.plot.trees.size == shown.plot.trees.size
+    and every other, tree in shown.plot.trees { other == index or result.plot.trees[other] == tree }
+
+  claim result.plot.value == Plot { ..shown.plot, trees: result.plot.trees }
+  claim result.limits == shown.limits
+  claim if result.stand() returns next { next.keeps_what_it_can_of(shown.marks) }
+
+  // No tree gains a mark, and the only verdict that she can lose is a cut.
+  claim if result.stand() returns next {
+    every at in 0..shown.plot.trees.size {
+      next.marks.get(at) == shown.marks.get(at) or (shown.is_cut(at) and not next.marks.has(at))
+    }
+  }
+
+  kept = shown.corrected(index, correction)
+  spec saved = kept
+  work = Work { plot: Frozen.of(kept.plot), limits: kept.limits, marks: kept.marks }
   proof if work.stand() returns next { marks_are_restored(saved, next) }
   work
 }
