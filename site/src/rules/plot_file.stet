@@ -5,6 +5,7 @@ import csv
 import unicode
 import ./boundary { are_in_line, sides_that_meet }
 import ./geometry { Coordinate, Point, Rectangle, Segment, foot, max_coordinate }
+import ./measure { Span, crown_radii, diameters, heights }
 import ./plot { BufferFeet, CanopyInches, GapFeet, Limits, MinDensity, Plot, Quality, Tree }
 import ./stand { Mark }
 import ./timber { usual_crown_radius, usual_height }
@@ -129,11 +130,8 @@ fn read_rows(text: Str) -> Draft {
 }
 
 fn Draft.add(edit self, row: csv.Reader) {
-  farthest = max_coordinate / foot
-  position = Point {
-    x: tenths(row, "x", -farthest, farthest),
-    y: tenths(row, "y", -farthest, farthest),
-  }
+  places = Span { least: -max_coordinate / foot, most: max_coordinate / foot }
+  position = Point { x: tenths(row, "x", places), y: tenths(row, "y", places) }
 
   if read_limits(row) is some(limits) {
     if @limits is some(earlier) and earlier != limits {
@@ -167,17 +165,17 @@ fn read_tree(row: csv.Reader, position: Point) -> Tree {
     fail BadRow { why: "a tree needs a tag and a species" }
   }
 
-  diameter = tenths(row, "dbh", 1, 120)
+  diameter = tenths(row, "dbh", diameters)
   height = if cell(row, "height").is_empty() {
     usual_height(diameter)
   } else {
-    tenths(row, "height", 5, 350)
+    tenths(row, "height", heights)
   }
 
   crown_radius = if cell(row, "crown_radius").is_empty() {
     usual_crown_radius(species, diameter)
   } else {
-    tenths(row, "crown_radius", 1, 75)
+    tenths(row, "crown_radius", crown_radii)
   }
 
   quality = Quality.from_name(cell(row, "quality").lower_ascii())
@@ -238,10 +236,8 @@ fn cell(row: csv.Reader, column: Str) -> Text {
 // typed with.
 fn tidied(text: Str) -> Text { unicode.nfc(unicode.words(unicode.trim(text)).join(" ")) }
 
-fn tenths(row: csv.Reader, column: Str, least: Int, most: Int) -> Int {
-  number = cell(row, column).to_float() else F64.nan()
-  (number * 10.0).round().to_int(least * 10, most * 10)
-    else fail BadRow { why: "{column} must be a number from {least} to {most}" }
+fn tenths(row: csv.Reader, column: Str, span: Span) -> Int {
+  span.tenths_in(cell(row, column)) else fail BadRow { why: "{column} must be {span.wanted()}" }
 }
 
 // "RED OAK" and "red oak" are one species.
