@@ -3,7 +3,7 @@ import storage
 import extra/undo { History }
 import ./rules/forecast { Effect, conditions_in, effects_of_cutting, gap_from_cutting }
 import ./rules/geometry { Circle }
-import ./rules/plot { Limits }
+import ./rules/plot { Correction, Limits, Tree }
 import ./rules/plot_file { Survey }
 import ./rules/queue { case_against, queue_for }
 import ./rules/stand { Mark, Stand }
@@ -108,6 +108,21 @@ pub fn load(survey: Survey) -> Bool {
   work = survey.work(@stand.limits)
   if was_behind and work.marks != survey.marks { return false }
   commit(work)
+  true
+}
+
+pub fn has_tree(index: Int, tree: Tree) -> Bool { @stand.plot.trees.get(index) == tree }
+
+// Returns false, and changes nothing, if the tree at `index` is no longer the one that the form
+// shows, or if this would take back a cut that the form may not have named.
+pub fn correct(index: Int, tree: Tree, correction: Correction) -> Bool {
+  if tree.corrected(correction) == tree { return true }
+  was_behind = catch_up()
+  if not has_tree(index, tree) { return false }
+  work = Work.corrected(@stand, index, correction)
+  if was_behind and work.marks != @saved.value.marks { return false }
+  commit(work)
+  @picked = index
   true
 }
 

@@ -3,6 +3,8 @@ p { margin: 0 }
 h2 { margin: 0.15rem 0; font-family: var(--font-heading); font-size: 1.7rem; line-height: 1.2; overflow-wrap: anywhere }
 .eyebrow { display: flex; justify-content: space-between; align-items: baseline }
 .eyebrow button { font-size: 0.8rem; line-height: 1 }
+.name { display: flex; justify-content: space-between; align-items: center; gap: 0.5rem }
+.name button { flex: none }
 .facts { color: var(--muted-foreground) }
 .reason { margin-top: 0.3rem; font-size: 1rem }
 .reason b { color: light-dark(var(--favored), #8db4ff) }

@@ -4,14 +4,18 @@ import ../rules/plot { Tree }
 import ../rules/stand { Mark, Obstacle }
 import ../rules/timber { volume_of }
 import ../session
+import ./correction_dialog { CorrectionDialog }
 import ./neighbors { Forecast }
 import ./side_view { SideView }
 import ./words
 
 pub view Docket(on.finish) {
+  // The form keeps to the tree that it opened on, even if another tab's save brings up the next.
+  var correcting: (Int, Tree)? = none
+
   <section id="docket" class="docket panel" aria-label="Verdict" tabindex="-1">
     if session.current is some(index) and session.stand.plot.trees.get(index) is some(tree) {
-      <Heading index={index} tree={tree}/>
+      <Heading index={index} tree={tree} on.correct={@correcting = (index, tree)}/>
       <SideView index={index} tree={tree}/>
       <Verdicts index={index}/>
       if not session.stand.is_cut(index) and not session.stand.is_over_line(index) {
@@ -21,9 +25,12 @@ pub view Docket(on.finish) {
       <Finished on.finish={on.finish()}/>
     }
   </section>
+  if @correcting is some((index, tree)) {
+    <CorrectionDialog index={index} tree={tree} on.close={@correcting = none}/>
+  }
 }
 
-view Heading(index: Int, tree: Tree) {
+view Heading(index: Int, tree: Tree, on.correct) {
   <header aria-live="polite" aria-atomic="true">
     <p class="eyebrow">
       if session.picked is none {
@@ -33,7 +40,10 @@ view Heading(index: Int, tree: Tree) {
         <button class="link" on.click={session.pick(none)}>"Back to the queue"</button>
       }
     </p>
-    <h2>{words.tree_name(tree)}</h2>
+    <div class="name">
+      <h2>{words.tree_name(tree)}</h2>
+      <button class="small" on.click={on.correct()}><Icon name={icons.pencil}/>"Correct"</button>
+    </div>
     <p class="facts">
       "{tree.quality.label} stem · {words.tenths(tree.diameter)} in · {words.feet(tree.height)} tall"
       if not session.stand.is_over_line(index) { " · {words.volume(volume_of(tree))}" }
