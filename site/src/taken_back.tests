@@ -55,7 +55,13 @@ test "new limits wait until they've named the cuts of a save that the tab had mi
   expect tab.texts(css(".plan .tag")) == ["2"]
 }
 
-type Route = reload | other_tab | file | limits_after_missed_save | file_after_missed_limits
+type Route =
+  | reload
+  | other_tab
+  | file
+  | limits_after_missed_save
+  | file_after_missed_limits
+  | correction_after_missed_save
 
 // The tags that the page's warnings list, after their colons.
 fn named(tab: BrowserTab) -> List<Text> {
@@ -105,6 +111,13 @@ test "however cuts reach the page, each is either kept or named" {
     :limits_after_missed_save => {
       tab.click("Limits")
       tab.type(css("#least-density"), "18")
+      store(tab, loose, is_heard: false)
+      confirm(tab, "Apply")
+    }
+    :correction_after_missed_save => {
+      pick(tab, 4)
+      tab.click("Correct")
+      tab.type(css("#diameter"), "8")
       store(tab, loose, is_heard: false)
       confirm(tab, "Apply")
     }

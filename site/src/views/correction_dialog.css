@@ -1,1 +1,2 @@
+form { gap: 0.75rem }
 h2, .alert { overflow-wrap: anywhere }

@@ -1,6 +1,8 @@
+import json
 import test_tabs { BrowserTab, css, open_tab }
-import ../glade { heading, pick }
-import ../lots { density, lot, open_lot, stem }
+import ../glade { heading, open_glade, pick }
+import ../lots { cut_tags, density, lot, open_lot, stem }
+import ../rules/work { Work }
 
 with test_tabs
 
@@ -185,4 +187,122 @@ test "a tree over the line can be corrected, and still isn't counted" {
   correct(tab, [("diameter", "20"), ("height", "60")])
   expect light(tab)[0] == "80% on average" and density(tab) == "24.3"
   expect facts(tab) == "Poor stem · 20 in · 60 ft tall"
+}
+
+fn stored_work(tab: BrowserTab) -> Work {
+  json.decode<Work>(tab.stored(:unsent, "thinning") else panic("the plot is stored"))
+}
+
+fn warnings(tab: BrowserTab) -> List<Text> { tab.texts(css("dialog .alert")) }
+
+test "a cut tree that's made a habitat tree loses its cut, and only Undo brings that back" {
+  set_time_limit(120s)
+  tab = open_glade()
+  for control in ["Cut", "Cut"] { tab.click(control) }
+  before = stored_work(tab)
+  pick(tab, 2)
+  tab.click("Correct")
+  expect warnings(tab).is_empty()
+  tab.click(css("#habitat"))
+  expect warnings(tab) == ["This correction takes back 1 cut: 2."]
+  tab.click("Apply")
+  expect cut_tags(tab) == ["3"] and heading(tab) == "Red maple 2" and tab.is_disabled("Cut")
+  toggle_habitat(tab)
+  expect cut_tags(tab) == ["3"] and tab.is_enabled("Cut")
+  tab.click("Undo")
+  tab.click("Undo")
+  expect cut_tags(tab) == ["2", "3"] and stored_work(tab).is_same_as(before)
+}
+
+test "a correction that thins the plot, opens a gap or reaches the line names the cut that it costs" {
+  set_time_limit(120s)
+
+  // The three stems give a density of 55.8. The ash is 8.4 inches from the boundary.
+  (limits, tag, id, allowed, forbidden) = each(
+    ("37,200,25", 1, "diameter", "14", "13.9"),
+    ("0,10,25", 1, "crown-radius", "20", "5"),
+    ("0,200,25", 2, "diameter", "16.7", "16.8"),
+  )
+  trees = [
+    stem("1", "5,25", radius: 20),
+    stem("2", "0.7,25", species: "Ash", mark: "cut"),
+    stem("3", "45,25"),
+  ]
+  tab = open_lot(lot("0,0 50,50", trees, limits: limits))
+  pick(tab, tag)
+  tab.click("Correct")
+  tab.type(css("#{id}"), allowed)
+  expect warnings(tab).is_empty()
+  tab.type(css("#{id}"), forbidden)
+  expect warnings(tab) == ["This correction takes back 1 cut: 2."]
+  tab.click("Apply")
+  expect cut_tags(tab).is_empty() and stored_work(tab).marks.is_empty()
+  tab.click("Undo")
+  expect cut_tags(tab) == ["2"]
+}
+
+test "a stored cut that was taken back isn't made when its tree is corrected" {
+  tab = open_glade()
+  var work = stored_work(tab)
+  work.marks[3] = :cut
+  tab.store(:unsent, "thinning", json.encode(work))
+  pick(tab, 4)
+  toggle_habitat(tab)
+  expect cut_tags(tab).is_empty() and tab.is_enabled("Cut")
+  tab.click("Undo")
+  expect tab.count(css(".taken-back")) == 1
+}
+
+test "the form keeps to its tree when another tab's verdict brings up the next" {
+  set_time_limit(120s)
+  tab = open_glade()
+  tab.click("Correct")
+  tab.type(css("#height"), "70")
+  var work = stored_work(tab)
+  work.marks[1] = :leave
+  tab.store(:unsent, "thinning", json.encode(work), is_heard: each(true, false))
+  tab.click("Apply")
+  expect heading(tab) == "Red maple 2" and tab.is_visible("Clear the mark")
+  expect stored_work(tab).plot.trees.map(it => it.height / 10) == [60, 70, 60, 60, 60]
+}
+
+test "the form can't overwrite a tree that another tab has corrected, replaced or removed" {
+  set_time_limit(120s)
+  tab = open_glade()
+  tab.click("Correct")
+  tab.type(css("#height"), "70")
+  var plot = copy stored_work(tab).plot.value
+  (change, is_heard) =
+    each(("corrected", true), ("corrected", false), ("replaced", false), ("removed", true))
+  match change {
+    "corrected" => plot.trees[1].is_habitat = true
+    "replaced" => plot.trees.swap(1, 2)
+    else => plot.trees.truncate(1)
+  }
+
+  theirs = Work { ..stored_work(tab), plot: Frozen.of(plot) }
+  tab.store(:unsent, "thinning", json.encode(theirs), is_heard: is_heard)
+  if not is_heard { tab.click("Apply") }
+  expect warnings(tab) == ["Another tab has changed this tree. Cancel, and look at it again."]
+
+  // Apply may have had the focus when it was disabled.
+  tab.press("l")
+  expect tab.is_disabled("Apply") and stored_work(tab) == theirs
+}
+
+test "the form fits a small phone, with a long name and a cut to take back" {
+  tab = open_lot(lot("0,0 50,50", [
+    stem("1", "20,25"),
+    stem("NW-1000", "33,25", species: "Northern white-cedar", mark: "cut"),
+  ]))
+  tab.resize(320, 640)
+  pick(tab, 2)
+  expect not tab.overflows_horizontally(css("html, .docket"))
+  tab.click("Correct")
+  tab.click(css("#habitat"))
+  expect warnings(tab).size == 1 and not tab.overflows_horizontally(css("dialog"))
+  for box in tab.bounding_boxes(css("dialog :is(h2, input, select, button)")) {
+    expect 0.0 <= box.x and box.x + box.width <= 320.0
+    expect 0.0 <= box.y and box.y + box.height <= 640.0
+  }
 }
