@@ -111,7 +111,7 @@ test "trees over the line close a gap, if they're in the canopy" {
   expect_gap(open_strip(places, others: beyond), 3, whole_feet)
 }
 
-test "a thousand trees within 200 corners can be loaded and marked" {
+test "a thousand trees within 200 corners can be loaded, marked and corrected" {
   set_time_limit(120s)
 
   // The north side zigzags between the last two rows of trees, so the last row is over the line.
@@ -124,6 +124,10 @@ test "a thousand trees within 200 corners can be loaded and marked" {
   tab = open_lot(lot(corners, rows, limits: "80,30,25"))
   for _ in 0..5 { tab.press("c") }
   expect cut_tags(tab).size == 5 and tab.count(css(".crown.over-line")) == 40
+  tab.click("Correct")
+  tab.type(css("#diameter"), "18.4")
+  tab.click("Apply")
+  expect cut_tags(tab).size == 5 and tab.has_text(css(".facts"), "18.4 in")
 }
 
 test "the sample has neither kind of tree" {

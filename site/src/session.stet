@@ -3,7 +3,7 @@ import storage
 import extra/undo { History }
 import ./rules/forecast { Effect, conditions_in, effects_of_cutting, gap_from_cutting }
 import ./rules/geometry { Circle }
-import ./rules/plot { Correction, Limits, Tree }
+import ./rules/plot { Correction, Limits, Plot, Tree }
 import ./rules/plot_file { Survey }
 import ./rules/queue { case_against, queue_for }
 import ./rules/stand { Mark, Stand }
@@ -48,8 +48,13 @@ pub live tally = tally_all(@stand)
 
 live plot = @saved.value.plot
 live limits = @saved.value.limits
+
+// The trees are left out of these, so that correcting one doesn't measure the ground again.
+live land = Plot { ..@plot.value, trees: [] }
+live bare_ground = Stand(@land, @limits)
+
 pub live species = species_of(@unthinned)
-pub live unthinned = Stand(@plot.value, @limits)
+pub live unthinned = @bare_ground.with_trees(@plot.trees)
 pub live conditions_before = conditions_in(@unthinned)
 
 pub live queue = queue_for(@stand)

@@ -220,6 +220,17 @@ pub fn Stand.new(take plot: Plot, limits: Limits) -> Stand {
   Stand { plot, limits, marks: Map(), footings, ground, buffered }
 }
 
+// The same ground with these trees on it, and no marks. The ground isn't measured again.
+pub fn Stand.with_trees(self, take trees: List<Tree>) -> Stand {
+  claim result.plot == Plot { ..@plot, trees } and result.limits == @limits
+  claim result.marks.is_empty()
+
+  plot = Plot { ..@plot, trees }
+  buffered = plot.trees.map(tree => plot.is_in_buffer(tree, @limits.buffer_feet))
+  footings = plot.trees.map(tree => plot.footing_of(tree))
+  Stand { ..self, plot, marks: Map(), footings, buffered }
+}
+
 pub fn Stand.is_cut(self, index: Int) -> Bool { @marks.get(index) == Mark.cut }
 
 pub fn Stand.is_over_line(self, index: Int) -> Bool {
