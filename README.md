@@ -2,7 +2,7 @@
 
 A web page, with no server, for thinning a woodlot one tree at a time. It presents the tree that most crowds a good neighbor, and shows what a cut would do to the light and shelter around it. You answer **Cut**, **Leave** or **Favor** (or press C, L or F), and the crowns open on the plan. The owner's report has the marking list, the timber volume, and the species and sizes that remain.
 
-It opens on a sample acre. **Load a plot** takes your own CSV of up to 1,000 trees and 200 corners, shows its format, and saves the open plot with its marks and limits. **Limits** sets the density, the gap, the canopy diameter and the buffer. Pick any tree on the plan to change its mark. Your work is kept in the browser, even through a crash, and each change can be undone until you reload or work in another tab. If the browser won't store it, the page says so, offers that file, and asks before you leave. A verdict takes about half a second on the largest plot. The buffers are measured when a plot opens or their width changes, which adds about half a second for a stream of 5,000 points, or two seconds within 200 corners. A hundred streams that each cross the plot add two seconds, or twenty if each crosses all 200 sides.
+It opens on a sample acre. **Load a plot** takes your own CSV of up to 1,000 trees and 200 corners, shows its format, and saves the open plot with its marks and limits. **Limits** sets the density, the gap, the canopy diameter and the buffer. Pick any tree on the plan to change its mark. **Correct** mends a slip in the tally of the tree on show. Your work is kept in the browser, even through a crash, and each change can be undone until you reload or work in another tab. If the browser won't store it, the page says so, offers that file, and asks before you leave. A verdict takes about half a second on the largest plot, and a correction up to about a second. The buffers are measured when a plot opens or their width changes, which adds about half a second for a stream of 5,000 points, or two seconds within 200 corners. A hundred streams that each cross the plot add two seconds, or twenty if each crosses all 200 sides.
 
     stet run --watch                    # serves the page
     stet prove --thorough
@@ -12,7 +12,7 @@ It's written in Stet, whose pages are experimental. In site/src, rules/ has the 
 
 ## The rules that it keeps
 
-These are proved, for a plot of any shape and any order of verdicts. The claims are in rules/.
+These are proved, for a plot of any shape and any order of verdicts and corrections. The claims are in rules/.
 
 - No cut, suggested or picked by hand, takes the whole plot or the ground outside the buffers below the chosen density, or opens a gap beyond the limit. Nor do all the cuts together. That goes for a gap in the canopy too, whatever grows beneath it. Measuring the plot's area, and the part that's outside the buffers, is only tested.
 - No tree is suggested or cut if it's over the line, or if some place along the boundary is within half its diameter of its center. That reason is given before any other. The rule that says which side of the boundary a point is on is only tested.
@@ -22,6 +22,8 @@ These are proved, for a plot of any shape and any order of verdicts. The claims 
 - In the stand that the page shows, a verdict gives its tree that mark, and changes no other tree's.
 - Giving a tree the mark that it already has changes nothing in a stand, not even the order of its marks.
 - New limits, or a loaded plot, keep every mark but the cuts that are forbidden and the marks on trees over the line, and add none.
+- A correction gives its tree the new diameter, height, crown radius, quality and habitat. It never changes that tree's tag, species or position, any other tree, the boundary, the streams or the limits.
+- A correction gives no tree a new mark, and keeps every mark but the cuts that are then forbidden.
 - The list of cuts that were taken back has each such tree, and no other.
 - A tree that's marked for cutting takes no one's light, is never suggested, and has nothing suggested for its sake.
 - Of the unmarked trees that may be cut, none scores higher for crowding a good neighbor than the queue's first. The queue is empty only if none scores at all.
@@ -34,6 +36,7 @@ The proofs begin once a plot has been read, and stop at the values that the view
 The rest is only tested.
 
 - Reading and writing files, which includes finding the habitat trees, the streams, the corners and the limits in one, and that an estimated area stays an estimate. So are refusing a boundary that meets itself or a tree that's too far beyond it, and naming the marks that are dropped.
+- Reading the numbers in the Correct form, that it's applied to the tree that it opened on, and that one Undo puts back everything as it was.
 - Which points a boundary encloses, and its area, against a plain model.
 - The area outside the buffers, against areas worked out by hand and a plain model. The same goes for whether buffers cover none of the ground, or all of it.
 - The formulas for basal area, crowding, exposure and volume, and so that a cut tree gives no shelter.
@@ -59,7 +62,7 @@ The rest is only tested.
 - **A good neighbor** is a tree of good quality, or a favored one, which counts double. A good tree isn't suggested for the sake of a smaller one unless that's favored, or the queue would begin with the best trees.
 - **Tighter limits** take back the latest cuts that no longer fit, and the form names them first. Stored work and files lose their forbidden cuts in the same way. A file's preview names those trees, and for stored work the page does, until your next change. Looser limits don't make those cuts again. If the tab had missed another's save, Apply and Load show the new list and wait for a second press.
 - **A correction** changes a tree's diameter, height, crown radius, quality or habitat, and never its tag, species or position. Its numbers are rounded to a tenth and then held to their ranges, as a file's are, and none is estimated again. It's one step for Undo, and leaves that tree as your pick. With nothing altered it changes nothing, not even the pick.
-- **A correction can forbid a cut,** of that tree or another: by making it a habitat tree or a line tree, lowering the density or opening a gap. Those cuts are taken back as they are by tighter limits, and the form names them first. Correcting the tree back doesn't make them again, but Undo does. If another tab changes or replaces the tree while the form is open, the form says so and can't be applied.
+- **A correction can forbid a cut,** of that tree or another: by making it a habitat tree or a line tree, lowering the density or opening a gap. The limits still hold, so the latest cuts that no longer fit are taken back, as with tighter limits, and the form names them first. Correcting the tree back doesn't make them again, but Undo does. If another tab changes or replaces the tree while the form is open, the form says so and can't be applied.
 - **A file that the page saves** has the limits and the order of the marks, and loading it brings both back. A file with no limits is held to yours, and marks with no `mark_order` count as the latest, in the order of their rows. The preview names any column that isn't used.
 - **The report** shows every figure without sideways scrolling, on a screen of 320 pixels or more. On a phone, each row of its tables is a card.
 - **Light** falls as other crowns reach into a tree's growing space, and taller ones count for more. **Exposure** is how many of eight sides have no standing neighbor to shelter them, and a slender stem is at risk sooner. Both are indexes for comparing choices, and haven't been checked in the field.
