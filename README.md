@@ -14,35 +14,38 @@ It's written in Stet, whose pages are experimental. In site/src, rules/ has the 
 
 These are proved, for a plot of any shape and any order of verdicts and corrections. The claims are in rules/.
 
-- No cut, suggested or picked by hand, takes the whole plot or the ground outside the buffers below the chosen density, or opens a gap beyond the limit. Nor do all the cuts together. That goes for a gap in the canopy too, whatever grows beneath it. Measuring the plot's area, and the part that's outside the buffers, is only tested.
-- No tree is suggested or cut if it's over the line, or if some place along the boundary is within half its diameter of its center. That reason is given before any other. The rule that says which side of the boundary a point is on is only tested.
-- A tree over the line never pays for a cut's density, takes no mark, and has nothing suggested for its sake. So it's never on the marking list.
-- No habitat tree is suggested or cut, and nor is any tree in a buffer. A tree is in one just when some place along some stream is that close to its stem.
-- A cut is refused for those reasons alone, and the reason that's given is true. If both densities would fall short, it's the whole plot's.
-- In the stand that the page shows, a verdict gives its tree that mark, and changes no other tree's.
-- Giving a tree the mark that it already has changes nothing in a stand, not even the order of its marks.
-- New limits, or a loaded plot, keep every mark but the cuts that are forbidden and the marks on trees over the line, and add none.
+- No cut, suggested or picked by hand, takes the density below your limit, over the whole plot or outside the buffers. Nor do all the cuts together.
+- No cut opens a gap wider than your limit, and nor do all the cuts together. That goes for a gap in the canopy too, whatever grows beneath it. A gap is a circle, so an opening that's narrower than the limit may be any length.
+- No tree is suggested or cut if it's over the line, or if the boundary touches its stem. That reason is given before any other.
+- A tree over the line adds nothing to the density, takes no mark, and has nothing suggested for its sake. So it's never on the marking list.
+- No habitat tree is suggested or cut, and nor is any tree in a buffer. A tree is in one just when its center is within the buffer's width of any part of a stream.
+- A cut is refused for those reasons alone, and the reason that's given is true. If both densities would fall short, the whole plot's is named.
+- A verdict gives its tree that mark, and changes no other tree's.
+- Giving a tree the mark that it already has changes no mark, nor the order of the marks.
+- Setting new limits or loading a plot adds no mark. It drops only the cuts that are forbidden, and the marks on trees over the line.
 - A correction gives its tree the new diameter, height, crown radius, quality and habitat. It never changes that tree's tag, species or position, any other tree, the boundary, the streams or the limits.
 - A correction gives no tree a new mark, and keeps every mark but the cuts that are then forbidden.
 - The list of cuts that were taken back has each such tree, and no other.
 - A tree that's marked for cutting takes no one's light, is never suggested, and has nothing suggested for its sake.
 - Of the unmarked trees that may be cut, none scores higher for crowding a good neighbor than the queue's first. The queue is empty only if none scores at all.
-- The search for a cut's widest gap finds a real one that's centered on the plot, and there's none a foot wider, up to 200 feet.
+- The search for a cut's widest gap finds a real one that's centered on the plot, and misses none that's a foot wider, up to 200 feet.
 - The marking list has every cut or favored tree, with its own tag, species, diameter, position and mark, and has no other tree.
-- Corners are taken for a rectangle just when they stake one out, and then it's that rectangle.
+- A file's corners are taken for a rectangle just when they're its two opposite corners, or all four with any others on its sides.
 
-The proofs begin once a plot has been read, and stop at the values that the views are given. They cover the calls that return, so they don't rule out a panic. One thing is checked at run time: that a verdict is given on a stand with the saved plot and limits.
+Three cautions go for all of those rules.
 
-The rest is only tested.
+- **Measuring the plot is only tested.** That's joining its corners into sides, telling which side of the boundary a point is on, and finding its area and the part that's outside the buffers. Each is tested against a plain model or areas worked out by hand, and so is whether buffers cover none of the ground, or all of it.
+- **The page's use of the rules is only tested.** That's handing them your saved plot, limits and marks, choosing the tree on show, calling the right rule from each control, and drawing its answer. Each verdict checks, as it's given, that the plot and limits on show are the saved ones.
+- **The proofs don't rule out a panic,** which is an error that stops a change or blanks part of the page. They cover the calls that finish.
+
+The rest is only tested too.
 
 - Reading and writing files, which includes finding the habitat trees, the streams, the corners and the limits in one, and that an estimated area stays an estimate. So are refusing a boundary that meets itself or a tree that's too far beyond it, and naming the marks that are dropped.
 - Reading the numbers in the Correct form, that it's applied to the tree that it opened on, and that one Undo puts back everything as it was.
-- Which points a boundary encloses, and its area, against a plain model.
-- The area outside the buffers, against areas worked out by hand and a plain model. The same goes for whether buffers cover none of the ground, or all of it.
-- The formulas for basal area, crowding, exposure and volume, and so that a cut tree gives no shelter.
+- The formulas for basal area, crowding, exposure and volume, and that a cut tree gives no shelter.
 - The totals, the mix, the counts of the trees that have to stay, that trees over the line are left out of those and of the average light and the wind count, that the marking list has no row twice, and how a gap's width is rounded.
 - That it's the latest cuts which are taken back, and that the page shows their list in time.
-- Saving in the browser, undo, that each control calls the right rule, and all that the page draws. Recovery from a crash has only been tried by hand.
+- Saving in the browser, and Undo. Recovery from a crash has only been tried by hand.
 - Layout and printing, in Chromium alone. A list of 300 trees is whole in the print styles, but no test splits it into sheets.
 
 ## Where the brief was silent
