@@ -30,3 +30,51 @@ All of it was on the built page, in Chromium.
 - Files that were doubled, cut short, empty or in UTF-16, other separators and line endings, and tags such as `007`, `=A1` and `a,b` through a save and a load.
 - Printing to PDF. All 294 rows of a marking list were on its sheets, even after scrolling.
 - The largest trees on the largest and the smallest ground, and a stream of 20,000 points. On 1,000 trees a verdict took 0.4 seconds. The slowest was 3.3, where they stood as 500 twin stems within 200 corners.
+
+## 2027-01-09, second review, at 6d24b84
+
+I looked where the review above didn't, and found one bug. I saw no panic or lost work.
+
+### Bug: on a plot that bends inward, a cut is suggested that opens a gap beyond the limit
+
+**Input.** Load this U-shaped plot, and set the density to 0. Leave the gap at 30 feet.
+
+    tag,species,x,y,dbh,quality,habitat
+    1,Ash,45,60,15,poor,
+    2,Oak,35,48,15,good,
+    3,Oak,35,72,15,good,
+    ,corner,0,0,,,
+    ,corner,120,0,,,
+    ,corner,120,100,,,
+    ,corner,80,100,,,
+    ,corner,80,20,,,
+    ,corner,50,20,,,
+    ,corner,50,100,,,
+    ,corner,0,100,,,
+
+**Right answer.** Ash 1 is neither suggested nor cut. SPEC.md says that a cut is never suggested if it opens a gap beyond the limit, and README.md calls that proved "for a plot of any shape". A circle 140 feet across at (120, 60) is centered on the plot and touches only the ash's crown, so by README.md the cut opens that gap. If a circle across a notch isn't meant to count, then the forecast and the refusals below are wrong instead.
+
+**What it did.**
+
+- It suggested Ash 1, with "a gap of 172 ft" in its own forecast, and took the cut. The report then said that no cut "opens a gap over 30 ft".
+- A looser limit forbids what a tighter one allows. The cut stands at 30 and 45 feet, but at 46, 60 or 148 the form says "These limits take back 1 cut: 1."
+- The forecast can miss the gap too. Change both corners at x = 80 to 83, and add `4,Oak,119,60,8,good,`. At a limit of 30, the ash can be cut with "a gap of 15 ft". At 60, "Cutting it would open a gap more than 60 ft across" stands right above that same 15.
+
+It happens under the default limits too. I put about 100 random trees on a lot of 200 by 100 feet with a bare driveway, whose corners were (0, 0), (200, 0), (200, 220), (180, 220), (180, 100) and (0, 100), and cut all that was suggested. In 3 of 30 stands, one suggestion forecast "a gap of over 200 ft". Twenty stands on a U with a 60-foot notch forecast none over the limit.
+
+### For the owner to decide
+
+- **The queue suggests cutting a tree that it has just made room for.** On the sample, press C until the queue ends. Beech 110 and Hemlock 112 are cut for the sake of Hemlock 111, which is then suggested for Red oak 87. So is Red oak 22, after Red oak 24 was cut for it. Nothing says that earlier cuts were for that tree.
+- **An open Limits form undoes another tab's limits.** Open it in one tab, and set the buffer to 60 in another. The form still shows 25, so changing only the density puts the buffer back to 25. The Correct form warns in such a case, and this one doesn't.
+- **The Limits form doesn't give its ranges.** A density of 301 or 80.5 gets only "This isn't valid.", though plot.stet has a sentence with the range.
+- **Ditto marks in a hand-typed file drop a tree.** With a lone `"` in a notes column on two rows running, the second row is read as part of the first one's note. A file of four trees loaded as three, without its habitat tree, and only the preview's counts showed it. That is valid CSV.
+
+### What I tried
+
+All of it was on the built page, in Chromium.
+
+- The forecast's gap against the limit, on U-shaped plots and lots with a driveway.
+- The report on 40 random plots with 889 cuts, with diameters and heights at the edges of the size classes and of sawtimber. A model of my own agreed on each row's volume, the harvest, the species table and the sizes.
+- Sorting the marking list, and downloading it with negative coordinates. Printing to PDF in dark mode, and with 150 species.
+- Ctrl+C, Ctrl+F and Ctrl+L, a capital C, a held Enter on Cut, and C and Ctrl+Z over the Limits and Load dialogs. Finding a tree by its tag, and clicking stems on a zoomed plan.
+- Files with short and long rows, a repeated or blank heading, a blank first line, inch marks and decimal commas.
