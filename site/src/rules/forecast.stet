@@ -32,6 +32,11 @@ pub fn effects_of_cutting(stand: Stand, cut: Int) -> List<Effect> {
 }
 
 pub fn gap_from_cutting(stand: Stand, cut: Int) -> Circle? {
+  require 0 <= cut < stand.plot.trees.size
+
+  // The forecast's gap is as wide as the limit just when that forbids the cut.
+  claim ((result?.radius else 0) >= stand.limits.gap_radius()) == not stand.leaves_no_gap(cut)
+
   widest_gap(stand.plot, stand.plot.trees[cut], stand.stand_ins(cut), widest_gap_limit)
 }
 

@@ -4,6 +4,13 @@ import ./boundary { is_beyond }
 import ./geometry { Circle, Point, Rectangle, foot, square }
 import ./plot { Plot, Tree }
 
+// Whether the tree's crown touches the circle.
+pub spec fn touches(tree: Tree, circle: Circle) -> Bool {
+  (east, north) = (circle.center.x - tree.position.x, circle.center.y - tree.position.y)
+  reach = tree.crown_radius + circle.radius
+  east * east + north * north <= reach * reach
+}
+
 // Whether taking `tree` from among `others` leaves a gap of this radius around `center`.
 pub spec fn is_gap_at(center: Point, radius: Int, tree: Tree, others: [Tree]) -> Bool {
   tree.crown_with(radius).has(center)
@@ -52,15 +59,15 @@ fn find_gap_in(area: Rectangle, plot: Plot, radius: Size, tree: Tree, others: [T
 
 // Returns the widest gap that cutting `tree` would open, in whole feet across, up to `max_feet`.
 pub fn widest_gap(plot: Plot, tree: Tree, others: [Tree], max_feet: Size) -> Circle? {
-  // The gap is really there, and there's none that's a foot wider.
+  // The gap is really there, and there's none of the next whole foot or more.
   claim if result is some(gap) {
     plot.has(gap.center) and is_gap_at(gap.center, gap.radius, tree, others)
   }
 
-  claim every center: Point {
-    wider = (result?.radius else 0) + foot / 2
-    if wider <= max_feet * foot / 2 and plot.has(center) {
-      not is_gap_at(center, wider, tree, others)
+  claim every wider: Circle {
+    feet = (result?.radius else 0) * 2 / foot
+    if feet < max_feet and wider.radius >= (feet + 1) * foot / 2 and plot.has(wider.center) {
+      not is_gap_at(wider.center, wider.radius, tree, others)
     }
   }
 

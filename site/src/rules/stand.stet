@@ -1,10 +1,10 @@
 // A plot with the forester's verdicts. No Stand can hold a cut that breaks its limits.
 import json { Json }
 import ./density { basal_area_factor, density_of, stem_size }
-import ./gaps { find_gap }
-import ./geometry { Point, foot }
+import ./gaps { find_gap, touches }
+import ./geometry { Circle, foot }
 import ./ground { Ground, Share, measure_ground, whole_share }
-import ./plot { Correction, Footing, Limits, Plot, Tree }
+import ./plot { BufferFeet, Correction, Footing, Limits, Plot, Tree }
 
 part proofs/stand
 
@@ -56,20 +56,21 @@ pub type Stand {
   claim if any index in 0..@plot.trees.size { @is_cut(index) } {
     every zone: Zone { @is_dense_with(zone, @stems_left(zone)) }
   }
-  // A circle as wide as the gap limit that touched a crown before the thinning still touches one.
-  claim every center: Point {
+  // A circle at least as wide as the gap limit that touched a crown before the thinning still
+  // touches one.
+  claim every circle: Circle {
     every index in 0..@plot.trees.size {
-      if @plot.has(center) and @closes_gap(index, center) {
-        any other in 0..@plot.trees.size { not @is_cut(other) and @closes_gap(other, center) }
+      if @must_be_closed(circle) and @closes_gap(index, circle) {
+        any other in 0..@plot.trees.size { not @is_cut(other) and @closes_gap(other, circle) }
       }
     }
   }
   // If it touched a canopy tree's crown, it still touches one, whatever grows beneath.
-  claim every center: Point {
+  claim every circle: Circle {
     every index in 0..@plot.trees.size {
-      if @plot.has(center) and @is_canopy(index) and @closes_gap(index, center) {
+      if @must_be_closed(circle) and @is_canopy(index) and @closes_gap(index, circle) {
         any other in 0..@plot.trees.size {
-          not @is_cut(other) and @is_canopy(other) and @closes_gap(other, center)
+          not @is_cut(other) and @is_canopy(other) and @closes_gap(other, circle)
         }
       }
     }
@@ -88,26 +89,26 @@ pub spec fn Stand.is_protected(self, index: Int) -> Bool {
 }
 
 pub spec fn Stand.stems_left(self, zone: Zone) -> Int {
-  uncut_stems(@plot, @limits, zone, @marks, @plot.trees.size)
+  uncut_stems(@plot, @limits.buffer_feet, zone, @marks, @plot.trees.size)
 }
 
 // The sizes of the zone's stems that aren't cut, among the first `count` trees. A tree over the
 // line is in neither zone.
 spec fn uncut_stems(
   plot: Plot,
-  limits: Limits,
+  buffer: BufferFeet,
   zone: Zone,
   marks: Map<Int, Mark>,
   count: Int,
 ) -> Int {
   if not (0 < count <= plot.trees.size) { return 0 }
-  uncut_stems(plot, limits, zone, marks, count - 1)
-    + uncut_stem(plot, limits, zone, marks, count - 1)
+  uncut_stems(plot, buffer, zone, marks, count - 1)
+    + uncut_stem(plot, buffer, zone, marks, count - 1)
 }
 
 spec fn uncut_stem(
   plot: Plot,
-  limits: Limits,
+  buffer: BufferFeet,
   zone: Zone,
   marks: Map<Int, Mark>,
   index: Int,
@@ -115,15 +116,15 @@ spec fn uncut_stem(
   require 0 <= index < plot.trees.size
 
   tree = plot.trees[index]
-  is_in_zone = not plot.is_over_line(tree)
-    and (zone == :whole_plot or not plot.is_in_buffer(tree, limits.buffer_feet))
+  is_in_zone =
+    not plot.is_over_line(tree) and (zone == :whole_plot or not plot.is_in_buffer(tree, buffer))
   if is_in_zone and marks.get(index) != Mark.cut { tree.diameter * tree.diameter } else { 0 }
 }
 
 // Changing one tree's mark changes the sum by that tree's stem alone.
 proof fn one_stem_changes(
   plot: Plot,
-  limits: Limits,
+  buffer: BufferFeet,
   zone: Zone,
   before: Map<Int, Mark>,
   after: Map<Int, Mark>,
@@ -134,12 +135,12 @@ proof fn one_stem_changes(
   require every other: Int { other == index or after.get(other) == before.get(other) }
 
   spec change =
-    uncut_stem(plot, limits, zone, after, index) - uncut_stem(plot, limits, zone, before, index)
-  claim uncut_stems(plot, limits, zone, after, count)
-    == uncut_stems(plot, limits, zone, before, count) + (if index < count { change } else { 0 })
+    uncut_stem(plot, buffer, zone, after, index) - uncut_stem(plot, buffer, zone, before, index)
+  claim uncut_stems(plot, buffer, zone, after, count)
+    == uncut_stems(plot, buffer, zone, before, count) + (if index < count { change } else { 0 })
 
   if count > 0 {
-    one_stem_changes(plot, limits, zone, before, after, index, count - 1)
+    one_stem_changes(plot, buffer, zone, before, after, index, count - 1)
   }
 }
 
@@ -152,26 +153,27 @@ pub spec fn Stand.is_dense_with(self, zone: Zone, stems: Int) -> Bool {
 pub spec fn Stand.is_dense_without(self, zone: Zone, index: Int) -> Bool {
   require 0 <= index < @plot.trees.size
 
-  @is_dense_with(zone, @stems_left(zone) - uncut_stem(@plot, @limits, zone, @marks, index))
+  @is_dense_with(
+    zone,
+    @stems_left(zone) - uncut_stem(@plot, @limits.buffer_feet, zone, @marks, index),
+  )
 }
 
-// Whether this tree's crown touches the circle around `center` that's as wide as the gap limit.
-pub spec fn Stand.closes_gap(self, index: Int, center: Point) -> Bool {
+// Whether the circle is centered on the plot, and is at least as wide as the gap limit.
+pub spec fn Stand.must_be_closed(self, circle: Circle) -> Bool {
+  @plot.has(circle.center) and circle.radius >= @limits.gap_radius()
+}
+
+pub spec fn Stand.closes_gap(self, index: Int, circle: Circle) -> Bool {
   require 0 <= index < @plot.trees.size
 
-  @plot.trees[index].crown_with(@limits.gap_radius()).has(center)
+  touches(@plot.trees[index], circle)
 }
 
-// The code shares `crown_with`, `gap_radius` and `has` with its claims. So this says the same in
-// plain arithmetic, and a slip in one of them can't go unnoticed.
-pub proof fn gaps_are_measured_across(stand: Stand, index: Int, center: Point) {
-  require 0 <= index < stand.plot.trees.size
-
-  spec tree = stand.plot.trees[index]
-  spec east = center.x - tree.position.x
-  spec north = center.y - tree.position.y
-  spec reach = tree.crown_radius + 5 * stand.limits.max_gap_feet  // Half the limit, in tenths
-  claim stand.closes_gap(index, center) == (east * east + north * north <= reach * reach)
+// The code shares `gap_radius` with its claims. So this says the same in plain arithmetic, and a
+// slip in it can't go unnoticed.
+pub proof fn gaps_are_measured_across(limits: Limits) {
+  claim limits.gap_radius() == 5 * limits.max_gap_feet  // Half the limit, in tenths
 }
 
 // Whether the tree at `other` can close a gap that this one leaves. Only a canopy tree does that
@@ -186,10 +188,10 @@ pub spec fn Stand.stands_in_for(self, other: Int, index: Int) -> Bool {
 pub spec fn Stand.leaves_no_gap(self, index: Int) -> Bool {
   require 0 <= index < @plot.trees.size
 
-  every center: Point {
-    if @plot.has(center) and @closes_gap(index, center) {
+  every circle: Circle {
+    if @must_be_closed(circle) and @closes_gap(index, circle) {
       any other in 0..@plot.trees.size {
-        @stands_in_for(other, index) and @closes_gap(other, center)
+        @stands_in_for(other, index) and @closes_gap(other, circle)
       }
     }
   }
@@ -281,7 +283,7 @@ fn Stand.standing_stem(self, zone: Zone, index: Int) -> Int {
 fn Stand.standing_stems(self, zone: Zone) -> Int {
   claim result == @stems_left(zone)
   claim every index in 0..@plot.trees.size {
-    0 <= uncut_stem(@plot, @limits, zone, @marks, index) <= result
+    0 <= uncut_stem(@plot, @limits.buffer_feet, zone, @marks, index) <= result
   }
 
   var stems = 0
@@ -393,10 +395,18 @@ pub fn Stand.set_mark(edit self, index: Int, mark: Mark?) {
   // A changed verdict moves to the end, since it's now the latest.
   @marks.retain((other, _) => other != index)
   if mark is some(given) { @marks[index] = given }
-  proof one_stem_changes(@plot, @limits, :whole_plot, old @marks, @marks, index, @plot.trees.size)
   proof one_stem_changes(
     @plot,
-    @limits,
+    @limits.buffer_feet,
+    :whole_plot,
+    old @marks,
+    @marks,
+    index,
+    @plot.trees.size,
+  )
+  proof one_stem_changes(
+    @plot,
+    @limits.buffer_feet,
     :outside_buffers,
     old @marks,
     @marks,
@@ -492,5 +502,18 @@ pub proof fn marks_are_restored(saved: Stand, restored: Stand) {
   } by {
     fewer_cuts_allow_more(restored, saved, index)
     fewer_cuts_allow_more(saved, restored, index)
+  }
+}
+
+// Loosening the gap limit takes back no cut that's been made, and forbids none that could be.
+pub proof fn a_looser_gap_forbids_no_cut(tight: Stand, loose: Stand) {
+  require loose.plot == tight.plot and loose.limits.max_gap_feet >= tight.limits.max_gap_feet
+  require loose.limits == Limits { ..tight.limits, max_gap_feet: loose.limits.max_gap_feet }
+  require loose.keeps_what_it_can_of(tight.marks)
+  claim every index in 0..tight.plot.trees.size {
+    loose.marks.get(index) == tight.marks.get(index)
+      and (loose.may_cut(index) or not tight.may_cut(index))
+  } by {
+    fewer_cuts_allow_more(loose, tight, index)
   }
 }

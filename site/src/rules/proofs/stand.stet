@@ -1,11 +1,13 @@
-// Why a cut that the limits allow is still allowed when fewer other trees are cut.
+// Why a cut that the limits allow is still allowed when fewer other trees are cut, or the gap
+// limit is looser.
 part of stand
 
-// Whether `lighter` is the same plot under the same limits, and cuts no tree that `heavier`
-// doesn't.
+// Whether `lighter` is the same plot under the same limits, or a looser one for gaps, and cuts no
+// tree that `heavier` doesn't.
 spec fn is_lighter(lighter: Stand, heavier: Stand) -> Bool {
   lighter.plot == heavier.plot
-    and lighter.limits == heavier.limits
+    and lighter.limits == Limits { ..heavier.limits, max_gap_feet: lighter.limits.max_gap_feet }
+    and lighter.limits.max_gap_feet >= heavier.limits.max_gap_feet
     and every index in 0..lighter.plot.trees.size {
       if lighter.is_cut(index) { heavier.is_cut(index) }
     }
@@ -13,7 +15,7 @@ spec fn is_lighter(lighter: Stand, heavier: Stand) -> Bool {
 
 proof fn fewer_cuts_leave_more(
   plot: Plot,
-  limits: Limits,
+  buffer: BufferFeet,
   zone: Zone,
   few: Map<Int, Mark>,
   many: Map<Int, Mark>,
@@ -26,12 +28,12 @@ proof fn fewer_cuts_leave_more(
   }
 
   spec extra =
-    uncut_stem(plot, limits, zone, few, index) - uncut_stem(plot, limits, zone, many, index)
-  claim uncut_stems(plot, limits, zone, few, count)
-    >= uncut_stems(plot, limits, zone, many, count) + (if index < count { extra } else { 0 })
+    uncut_stem(plot, buffer, zone, few, index) - uncut_stem(plot, buffer, zone, many, index)
+  claim uncut_stems(plot, buffer, zone, few, count)
+    >= uncut_stems(plot, buffer, zone, many, count) + (if index < count { extra } else { 0 })
 
   if count > 0 {
-    fewer_cuts_leave_more(plot, limits, zone, few, many, index, count - 1)
+    fewer_cuts_leave_more(plot, buffer, zone, few, many, index, count - 1)
   }
 }
 
@@ -40,11 +42,8 @@ proof fn fewer_cuts_allow_more(lighter: Stand, heavier: Stand, index: Int) {
   claim if heavier.is_cut(index) or heavier.may_cut(index) { lighter.may_cut(index) }
 
   spec plot = lighter.plot
+  spec buffer = lighter.limits.buffer_feet
   spec count = plot.trees.size
-  fewer_cuts_leave_more(
-    plot, lighter.limits, :whole_plot, lighter.marks, heavier.marks, index, count,
-  )
-  fewer_cuts_leave_more(
-    plot, lighter.limits, :outside_buffers, lighter.marks, heavier.marks, index, count,
-  )
+  fewer_cuts_leave_more(plot, buffer, :whole_plot, lighter.marks, heavier.marks, index, count)
+  fewer_cuts_leave_more(plot, buffer, :outside_buffers, lighter.marks, heavier.marks, index, count)
 }
