@@ -15,7 +15,8 @@ It's written in Stet, whose pages are experimental. In site/src, rules/ has the 
 These are proved, for a plot of any shape and any order of verdicts and corrections. The claims are in rules/.
 
 - No cut, suggested or picked by hand, takes the density below your limit, over the whole plot or outside the buffers. Nor do all the cuts together.
-- No cut opens a gap wider than your limit, and nor do all the cuts together. That goes for a gap in the canopy too, whatever grows beneath it. A gap is a circle, so an opening that's narrower than the limit may be any length.
+- No cut opens a gap wider than your limit, however wide it is and wherever on the plot it's centered, and nor do all the cuts together. That goes for a gap in the canopy too, whatever grows beneath it. A gap is a circle, so an opening that's narrower than the limit may be any length. Its center and radius are in whole tenths of a foot.
+- Loosening the gap limit takes back no cut, and forbids none that could be made.
 - No tree is suggested or cut if it's over the line, or if the boundary touches its stem. That reason is given before any other.
 - A tree over the line adds nothing to the density, takes no mark, and has nothing suggested for its sake. So it's never on the marking list.
 - No habitat tree is suggested or cut, and nor is any tree in a buffer. A tree is in one just when its center is within the buffer's width of any part of a stream.
@@ -28,7 +29,7 @@ These are proved, for a plot of any shape and any order of verdicts and correcti
 - The list of cuts that were taken back has each such tree, and no other.
 - A tree that's marked for cutting takes no one's light, is never suggested, and has nothing suggested for its sake.
 - Of the unmarked trees that may be cut, none scores higher for crowding a good neighbor than the queue's first. The queue is empty only if none scores at all.
-- The search for a cut's widest gap finds a real one that's centered on the plot, and misses none that's a foot wider, up to 200 feet.
+- The search for a cut's widest gap finds a real one that's centered on the plot. Unless that's 200 feet or more across, there's none as wide as the next whole foot. The one that it finds reaches your limit just when a gap forbids the cut.
 - The marking list has every cut or favored tree, with its own tag, species, diameter, position and mark, and has no other tree.
 - A file's corners are taken for a rectangle just when they're its two opposite corners, or all four with any others on its sides.
 
@@ -60,7 +61,7 @@ The rest is only tested too.
 - **The area outside the buffers** is found by cutting the plot into strips from west to east, which end at its boundary. Only ground that a buffer covers across a strip's whole depth is taken off, so overlaps count once, land beyond the boundary doesn't count, and the area is never too small. Each strip is halved until at most 0.4% of it is in doubt, which keeps the area within half a percent of the plot's, however thin that is.
 - **Both densities are shown** where a buffer has some of the plot's ground or any of its own trees, and otherwise just one. Where buffers have all of both, the page says that there's no ground to thin. That may overlook a treeless sliver under a tenth of a foot wide.
 - **A canopy tree** is one of the least canopy diameter or more. That limit is in whole inches from 1 to 12, and is 5 by default, and in stored work or a file that has only the other three. It doesn't affect light, wind, volume or the size classes.
-- **A gap** is a circle that's centered on the plot and touches no crown that counts, to a tenth of a foot. When a canopy tree is cut, only standing canopy trees count. When a smaller one is, every standing crown does. The forecast's gap follows the same rule, and is rounded up to a whole foot. A long, narrow opening counts by its width alone. A clearing that's already over the limit can't be widened. Land beyond the boundary counts as open, for gaps and for wind, but for the trees that were entered there.
+- **A gap** is a circle that's centered on the plot and touches no crown that counts, to a tenth of a foot. A cut opens it if that tree's crown was the last to touch it, even from across a notch in the boundary. When a canopy tree is cut, only standing canopy trees count. When a smaller one is, every standing crown does. The forecast's gap follows the same rule, and is rounded up to a whole foot, or given as over 200 feet. A long, narrow opening counts by its width alone. A clearing that's already over the limit can't be widened. Land beyond the boundary counts as open, for gaps and for wind, but for the trees that were entered there.
 - **A buffer** is measured from the stream's line to the stem.
 - **A good neighbor** is a tree of good quality, or a favored one, which counts double. A good tree isn't suggested for the sake of a smaller one unless that's favored, or the queue would begin with the best trees.
 - **Tighter limits** take back the latest cuts that no longer fit, and the form names them first. Stored work and files lose their forbidden cuts in the same way. A file's preview names those trees, and for stored work the page does, until your next change. Looser limits don't make those cuts again. If the tab had missed another's save, Apply and Load show the new list and wait for a second press.

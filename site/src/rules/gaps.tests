@@ -34,22 +34,65 @@ test "a gap is centered on the plot, and not just in the box around it" {
   expect gap.radius * 2 / foot == 20 and strip.has(gap.center)
 }
 
-type Near = Int where -20 <= it <= 80
-type Crowns = List<(Near, Near)> where 1 <= it.size <= 6
+test "stems that stand together on a large bare plot are searched without trying each point" {
+  (east, north, crown_radius, feet) = each(
+    (0, 0, 100, 0),
+    (30, 40, 150, 0),  // The edges of the crowns meet.
+    (30, 40, 149, 200),
+    (1, 0, 100, 200),
+  )
+  other = Tree {
+    ..tree_at(0, 0),
+    position: Point { x: 5000 + east, y: 5000 + north },
+    crown_radius,
+  }
 
-test "the search agrees with a look at every point, within any boundary" (
+  gap = widest_gap(square_plot([], side: 2000), tree_at(500, 500), [other], 200)
+  expect min(200, (gap?.radius else 0) * 2 / foot) == feet
+}
+
+test "nor is each point tried for a stem that's hemmed in by four, though none overtops it" {
+  others = [(1, 0), (-1, 0), (0, 1), (0, -1)].map(((x, y)) => Tree {
+    ..tree_at(0, 0),
+    position: Point { x: 5000 + x, y: 5000 + y },
+  })
+
+  expect widest_gap(square_plot([], side: 2000), tree_at(500, 500), others, 200) is none
+}
+
+type Near = Int where -20 <= it <= 80
+type Spread = Int where 10 <= it <= 30
+type Crowns = List<(Near, Near, Spread)> where 1 <= it.size <= 6
+type Least = Int where 0 <= it <= 40
+
+test "the search agrees with a look at every point and radius, within any boundary" (
   sketch: Sketch,
   crowns: Crowns,
+  least: Least,
 ) {
   plot = plot_within(untangled(sketch, 5) else return, [])
-  trees = crowns.map(((x, y)) => Tree { ..tree_at(0, 0, radius: 2), position: Point { x, y } })
+  trees = crowns.map(((x, y, crown_radius)) => Tree {
+    ..tree_at(0, 0),
+    position: Point { x, y },
+    crown_radius,
+  })
+
   var has_gap = false
   for x in 0..=60 {
     for y in 0..=60 {
-      touched = trees.map(tree => square(tree.position.x - x) + square(tree.position.y - y) <= 900)
-      if touched[0] and not touched[1..].has(true) and plot.has(Point { x, y }) { has_gap = true }
+      if not plot.has(Point { x, y }) { continue }
+
+      // No point is more than 114 from a stem.
+      for radius in least..=114 {
+        touched = trees.map(
+          tree => square(tree.position.x - x) + square(tree.position.y - y)
+            <= square(tree.crown_radius + radius)
+        )
+        if touched[1..].has(true) { break }
+        if touched[0] { has_gap = true }
+      }
     }
   }
 
-  expect (find_gap(plot, 10, trees[0], trees[1..]) is not none) == has_gap
+  expect (find_gap(plot, least, trees[0], trees[1..]) is not none) == has_gap
 }

@@ -26,7 +26,8 @@ pub fn density(thousandths: Int) -> Text { "{thousandths / 1000}.{thousandths / 
 pub fn gap(widest: Circle?) -> Text {
   circle = widest else return "no gap"
   across = circle.radius * 2 / foot
-  if across >= widest_gap_limit { "a gap of over {across} ft" } else { "a gap of {across + 1} ft" }
+  if across >= widest_gap_limit { return "a gap of over {widest_gap_limit} ft" }
+  "a gap of {across + 1} ft"
 }
 
 pub fn volume(amount: Volume) -> Text {
