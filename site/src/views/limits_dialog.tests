@@ -1,4 +1,4 @@
-import test_tabs { css }
+import test_tabs { css, open_tab }
 import ../glade { open_glade, pick }
 
 with test_tabs
@@ -56,4 +56,22 @@ test "a limit that's blank or out of range isn't applied, and Cancel forgets it"
   expect tab.is_disabled("Undo")
   tab.click("Limits")
   expect tab.value(css("#widest-gap")) == "200"
+}
+
+const stale = "Another tab has changed the limits. Cancel, and look at them again."
+
+test "the form can't be applied once another tab has changed a limit" {
+  first = open_tab("/")
+  first.click("Limits")
+  second = open_tab("/")
+  second.click("Limits")
+  second.type(css("#stream-buffer"), "60")
+  second.click("Apply")
+
+  first.type(css("#least-density"), "70")
+  expect first.texts(css("dialog .alert")) == [stale] and first.is_disabled("Apply")
+  first.press("enter")
+  for control in ["Cancel", "Limits"] { first.click(control) }
+  expect first.value(css("#least-density")) == "80" and first.value(css("#stream-buffer")) == "60"
+  expect first.count(css("dialog .alert")) == 0 and first.is_enabled("Apply")
 }
