@@ -46,6 +46,7 @@ The rest is only tested too.
 - The formulas for basal area, crowding, exposure and volume, and that a cut tree gives no shelter.
 - The totals, the mix, the counts of the trees that have to stay, that trees over the line are left out of those and of the average light and the wind count, that the marking list has no row twice, and how a gap's width is rounded.
 - That it's the latest cuts which are taken back, and that the page shows their list in time.
+- That the Limits form never puts back a limit that another tab has changed.
 - Saving in the browser, and Undo. Recovery from a crash has only been tried by hand.
 - Layout and printing, in Chromium alone. A list of 300 trees is whole in the print styles, but no test splits it into sheets.
 
@@ -65,6 +66,7 @@ The rest is only tested too.
 - **A buffer** is measured from the stream's line to the stem.
 - **A good neighbor** is a tree of good quality, or a favored one, which counts double. A good tree isn't suggested for the sake of a smaller one unless that's favored, or the queue would begin with the best trees.
 - **Tighter limits** take back the latest cuts that no longer fit, and the form names them first. Stored work and files lose their forbidden cuts in the same way. A file's preview names those trees, and for stored work the page does, until your next change. Looser limits don't make those cuts again. If the tab had missed another's save, Apply and Load show the new list and wait for a second press.
+- **If another tab changes a limit** while the Limits form is open, the form says so and can't be applied. Opened again, it has the saved limits. If a file would put back limits whose change the tab had missed, Load says so and waits for a second press.
 - **A correction** changes a tree's diameter, height, crown radius, quality or habitat, and never its tag, species or position. Its numbers are rounded to a tenth and then held to their ranges, as a file's are, and none is estimated again. It's one step for Undo, and leaves that tree as your pick. With nothing altered it changes nothing, not even the pick.
 - **A correction can forbid a cut,** of that tree or another: by making it a habitat tree or a line tree, lowering the density or opening a gap. The limits still hold, so the latest cuts that no longer fit are taken back, as with tighter limits, and the form names them first. Correcting the tree back doesn't make them again, but Undo does. If another tab changes or replaces the tree while the form is open, the form says so and can't be applied.
 - **A file that the page saves** has the limits and the order of the marks, and loading it brings both back. A file with no limits is held to yours, and marks with no `mark_order` count as the latest, in the order of their rows. The preview names any column that isn't used.

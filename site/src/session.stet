@@ -96,10 +96,11 @@ pub fn give(mark: Mark?) {
   commit(next)
 }
 
-// Returns false, and changes nothing, if that would take back a cut that the form may not have
-// named.
-pub fn set_limits(limits: Limits) -> Bool {
+// Returns false, and changes nothing, if the saved limits are no longer those that the form opened
+// on, or if this would take back a cut that the form may not have named.
+pub fn set_limits(opened_on: Limits, limits: Limits) -> Bool {
   was_behind = catch_up()
+  if @limits != opened_on { return false }
   work = Work.within(limits, @plot, @stand.marks)
   if was_behind and work.marks != @saved.value.marks { return false }
   commit(work)
@@ -107,9 +108,11 @@ pub fn set_limits(limits: Limits) -> Bool {
 }
 
 // Returns false, and changes nothing, if that would take back a cut that the preview may not have
-// named.
+// named, or replace the limits when it hadn't said so.
 pub fn load(survey: Survey) -> Bool {
+  shown = copy @limits
   was_behind = catch_up()
+  if survey.limits == shown and @limits != shown { return false }
   work = survey.work(@stand.limits)
   if was_behind and work.marks != survey.marks { return false }
   commit(work)

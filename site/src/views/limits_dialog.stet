@@ -6,14 +6,16 @@ import ../session
 import ./words
 
 pub view LimitsDialog(on.close) {
+  var opened_on = session.stand.limits
   var density: MinDensity? = session.stand.limits.min_density
   var gap: GapFeet? = session.stand.limits.max_gap_feet
   var buffer: BufferFeet? = session.stand.limits.buffer_feet
   var canopy: CanopyInches? = session.stand.limits.min_canopy_inches
   live chosen = limits_from(@density, @gap, @buffer, @canopy)
+  live is_stale = session.stand.limits != @opened_on
 
   fn apply() {
-    if session.set_limits(@chosen else return) { on.close() }
+    if session.set_limits(@opened_on, @chosen else return) { on.close() }
   }
 
   <Dialog aria-label="Choose the limits" on.close={on.close()}>
@@ -42,10 +44,16 @@ pub view LimitsDialog(on.close) {
         <input id="stream-buffer" inputmode="numeric" required value={edit @buffer}/>
         <small>"No stem this close to a stream is cut."</small>
       </label>
-      if @chosen is some(limits) { <CutsTakenBack limits={limits}/> }
+      if @is_stale {
+        <p class="alert warning" role="alert">
+          "Another tab has changed the limits. Cancel, and look at them again."
+        </p>
+      } else if @chosen is some(limits) {
+        <CutsTakenBack limits={limits}/>
+      }
       <footer>
         <button type="button" on.click={on.close()}>"Cancel"</button>
-        <button class="primary">"Apply"</button>
+        <button class="primary" disabled={@is_stale}>"Apply"</button>
       </footer>
     </form>
   </Dialog>
