@@ -74,6 +74,29 @@ test "the preview names the columns that it won't use" {
   expect not tab.has_text(css(".preview"), "aren't used")
 }
 
+const dittos = """
+  tag,species,x,y,dbh,quality,habitat,notes
+  1,Oak,20,20,15,good,,forked
+  2,Ash,40,20,15,poor,,"
+  3,Beech,60,20,15,poor,yes,"
+  4,Oak,80,20,15,good,,sound
+  """
+
+test "the preview warns of the lines that ditto marks join, and the file still loads" {
+  tab = open_glade()
+  tab.click("Load a plot")
+  drop(tab, "Mended.csv", dittos.replace(`"`, ""))
+  expect tab.has_text(css(".preview"), "Mended has 4 trees")
+  expect tab.has_text(css(".preview"), "with 1 habitat tree") and tab.count(css(".joined")) == 0
+  drop(tab, "Tally.csv", dittos)
+  expect tab.has_text(css(".preview"), "Tally has 3 trees")
+  expect tab.texts(css(".joined")) == [
+    "Quote marks joined some lines, so a tree may be missing: lines 3 to 4 were read as one row. Check for ditto marks.",
+  ]
+  tab.click("Load")
+  expect tab.count(css(".plan .crown")) == 3
+}
+
 test "a plot that's saved to a file loads again, with its marks and all that protects its trees" {
   tab = open_glade()
   tab.click("Cut")
