@@ -18,6 +18,9 @@ pub const max_corners = 200
 // A tree that's farther than this over the line is probably mistyped.
 pub const max_feet_beyond = 100
 
+// The lines of a file that were read as one row, because quote marks had line breaks between them.
+pub data JoinedRow { first: Int, last: Int }
+
 // `unmarked` has the trees over the line whose marks were dropped.
 pub data Survey {
   plot: Plot,
@@ -25,6 +28,7 @@ pub data Survey {
   limits: Limits? = none,
   unused_columns: List<Text> = [],
   unmarked: List<Tree> = [],
+  joined_rows: List<JoinedRow> = [],
 }
 
 pub data Unreadable { problems: List<Text> }

@@ -308,3 +308,51 @@ test "a tree may be 100 feet beyond a side or a corner, and each that's farther 
       tag => "Tree {tag} is more than 100 feet beyond the boundary. Check its x and y."
     )
 }
+
+// A stretch of a hand-typed file. Dittos have this many other rows between them.
+type Stretch = tree | blank_line | quoted_note | dittos(between: Few) | blank_row_of_two_lines
+type Few = Int where 0 <= it <= 2
+type Stretches = List<Stretch> where it.size <= 8
+
+test "each tree that's typed is loaded, or is on the lines of a row that's said to be joined" (
+  stretches: Stretches,
+  has_long_heading: Bool,
+  starts_blank: Bool,
+) {
+  var lines = List<Text>(), joined = List<(Int, Int)>(), typed = List<Int>()
+  if starts_blank { lines.push("") }
+  if has_long_heading {
+    joined.push((lines.size + 1, lines.size + 2))
+    lines.extend([`tag,species,x,y,dbh,quality,habitat,"field`, `notes"`])
+  } else {
+    lines.push("tag,species,x,y,dbh,quality,habitat,notes")
+  }
+
+  for stretch in stretches + [Stretch.tree] {
+    first = lines.size + 1
+    notes: List<Text> = match stretch {
+      :tree => ["sound"]
+      :quoted_note => [`"forked, at 9"" up"`]
+      :dittos(between) => [Text(`"`)][..] + List.filled(between, Text("sound")) + [Text(`"`)]
+      else => []
+    }
+
+    // Each tree's tag is the number of its line.
+    for note in notes {
+      typed.push(lines.size + 1)
+      lines.push("{lines.size + 1},Oak,20,20,15,good,,{note}")
+    }
+
+    if stretch == :blank_line { lines.push("") }
+    if stretch == :blank_row_of_two_lines { lines.extend([`,,,,,,,"`, `"`]) }
+    if lines.size > first { joined.push((first, lines.size)) }
+  }
+
+  survey = read_survey("Lot", lines.join(each("\n", "\r\n", "\r", "\r\r\n")))
+  for line in typed {
+    is_loaded = survey.plot.trees.any(tree => tree.tag == "{line}")
+    expect is_loaded != survey.joined_rows.any(it => it.first < line <= it.last)
+  }
+
+  expect survey.joined_rows.map(it => (it.first, it.last)) == joined
+}
