@@ -41,7 +41,7 @@ Three cautions go for all of those rules.
 
 The rest is only tested too.
 
-- Reading and writing files, which includes finding the habitat trees, the streams, the corners and the limits in one, and that an estimated area stays an estimate. So are refusing a boundary that meets itself or a tree that's too far beyond it, and naming the marks that are dropped.
+- Reading and writing files, which includes finding the habitat trees, the streams, the corners and the limits in one, and that an estimated area stays an estimate. So are refusing a boundary that meets itself or a tree that's too far beyond it, and naming the marks that are dropped and the lines that quote marks join.
 - Reading the numbers in the Correct form, that it's applied to the tree that it opened on, and that one Undo puts back everything as it was.
 - The formulas for basal area, crowding, exposure and volume, and that a cut tree gives no shelter.
 - The totals, the mix, the counts of the trees that have to stay, that trees over the line are left out of those and of the average light and the wind count, that the marking list has no row twice, and how a gap's width is rounded.
@@ -70,6 +70,7 @@ The rest is only tested too.
 - **A correction** changes a tree's diameter, height, crown radius, quality or habitat, and never its tag, species or position. Its numbers are rounded to a tenth and then held to their ranges, as a file's are, and none is estimated again. It's one step for Undo, and leaves that tree as your pick. With nothing altered it changes nothing, not even the pick.
 - **A correction can forbid a cut,** of that tree or another: by making it a habitat tree or a line tree, lowering the density or opening a gap. The limits still hold, so the latest cuts that no longer fit are taken back, as with tighter limits, and the form names them first. Correcting the tree back doesn't make them again, but Undo does. If another tab changes or replaces the tree while the form is open, the form says so and can't be applied.
 - **A file that the page saves** has the limits and the order of the marks, and loading it brings both back. A file with no limits is held to yours, and marks with no `mark_order` count as the latest, in the order of their rows. The preview names any column that isn't used.
+- **Ditto marks** can't be told from a note of several lines. A lone `"` opens a cell that runs to the next one, so the trees on the lines that it takes in aren't loaded. Wherever a row runs over several lines, the preview warns that a tree may be missing, and gives that row's first and last line. The file's first line, its heading, is line 1.
 - **The report** shows every figure without sideways scrolling, on a screen of 320 pixels or more. On a phone, each row of its tables is a card.
 - **Light** falls as other crowns reach into a tree's growing space, and taller ones count for more. **Exposure** is how many of eight sides have no standing neighbor to shelter them, and a slender stem is at risk sooner. Both are indexes for comparing choices, and haven't been checked in the field.
 - **Volume** is an estimate for eastern North America: International ¼-inch board feet for sound sawtimber, and cords for other stems of 5 inches or more. A missing height or crown is estimated from the diameter. A conifer is known by a word of its English name, such as pine or fir, so a code or a Latin name counts as a hardwood.

@@ -39,8 +39,12 @@ type Verdict { index: Int, mark: Mark, order: Int }
 
 type Stake { position: Point, line: Int }
 
+// `uncounted_lines` is how many lines so far have ended in a lone CR between quote marks, which the
+// reader leaves out of its line numbers.
 type Draft {
-  unused_columns: List<Text>,
+  unused_columns: List<Text> = [],
+  joined_rows: List<JoinedRow> = [],
+  uncounted_lines: Int = 0,
   trees: List<Tree> = [],
   verdicts: List<Verdict> = [],
   limits: Limits? = none,
@@ -93,6 +97,7 @@ pub fn read_survey(name: Str, text: Str) -> Survey {
     limits: draft.limits,
     unused_columns: draft.unused_columns,
     unmarked,
+    joined_rows: draft.joined_rows,
   }
 }
 
@@ -113,15 +118,17 @@ fn read_rows(text: Str) -> Draft {
   separator = csv.guess_separator(text)
   repaired = csv.repair(text, separator)
   var row = csv.named_reader(repaired, separator)
+  var draft = Draft {}, problems = List<Text>()
+  draft.note_if_joined(row.line, row.names)
   row.rename_columns(name => tidied(name).lower_ascii())
   missing = required_columns.filter(name => not row.names.has(name))
   if not missing.is_empty() {
     fail unreadable("The first row needs these headings: {missing.join(", ")}.")
   }
 
-  unused_columns = row.names.filter(name => name != "" and not known_columns.has(name))
-  var draft = Draft { unused_columns }, problems = List<Text>()
+  draft.unused_columns = row.names.filter(name => name != "" and not known_columns.has(name))
   while row.next() {
+    draft.note_if_joined(row.line, row.row)
     if row.row.all(it => unicode.trim(it).is_empty()) { continue }
     draft.add(row) catch bad { problems.push("Line {row.line}: {bad.why}.") }
     if draft.trees.size > max_trees {
@@ -131,6 +138,15 @@ fn read_rows(text: Str) -> Draft {
 
   if not problems.is_empty() { fail Unreadable { problems } }
   draft
+}
+
+// Two ditto marks read just as a note of several lines does, and swallow the rows between them.
+fn Draft.note_if_joined(edit self, line: Int, cells: [Text]) {
+  text = cells.join(",").replace("\r\r\n", "\n").replace("\r\n", "\n")
+  breaks = text.bytes.count(it => it is '\n' | '\r')
+  first = line + @uncounted_lines
+  if breaks > 0 { @joined_rows.push(JoinedRow { first, last: first + breaks }) }
+  @uncounted_lines += text.bytes.count(it => it == '\r')
 }
 
 fn Draft.add(edit self, row: csv.Reader) {

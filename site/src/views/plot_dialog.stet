@@ -4,7 +4,7 @@ import uploads { DropZone, FileButton }
 import widgets/dialog { Dialog }
 import ../downloads { download, plot_csv }
 import ../rules/density { density_of, stem_size }
-import ../rules/plot_file { Survey, max_corners, max_feet_beyond, read_survey }
+import ../rules/plot_file { JoinedRow, Survey, max_corners, max_feet_beyond, read_survey }
 import ../rules/work { cuts_taken_back }
 import ../sample { sample_plot }
 import ../session
@@ -105,6 +105,7 @@ view Preview(survey: Survey) {
       {own.count(tree => tree.is_habitat).with_noun("habitat tree")}
       if plot.streams.is_empty() { " and no stream." } else { " and a stream buffer." }
     </p>
+    if not survey.joined_rows.is_empty() { <JoinedRows rows={survey.joined_rows}/> }
     <BoundaryTrees plot={plot}/>
     if not survey.unmarked.is_empty() {
       <p class="alert warning">
@@ -130,6 +131,16 @@ view Preview(survey: Survey) {
     }
     <p class="muted">"It takes the place of the open plot and its marks."</p>
   </div>
+}
+
+view JoinedRows(rows: List<JoinedRow>) {
+  lines = rows.map(row => "{row.first} to {row.last}").join(", ")
+
+  <p class="alert warning joined">
+    "Quote marks joined some lines, so a tree may be missing: lines {lines} "
+    if rows.size == 1 { "were read as one row. " } else { "were each read as one row. " }
+    "Check for ditto marks."
+  </p>
 }
 
 view FileFormat() {

@@ -88,6 +88,8 @@ test "the preview warns of the lines that ditto marks join, and the file still l
   drop(tab, "Mended.csv", dittos.replace(`"`, ""))
   expect tab.has_text(css(".preview"), "Mended has 4 trees")
   expect tab.has_text(css(".preview"), "with 1 habitat tree") and tab.count(css(".joined")) == 0
+  drop(tab, "Twice.csv", dittos + "\n5,Ash,9,9,15,poor,,\"one\ntwo\nthree\"")
+  expect tab.has_text(css(".joined"), "lines 3 to 4, 6 to 8 were each read as one row.")
   drop(tab, "Tally.csv", dittos)
   expect tab.has_text(css(".preview"), "Tally has 3 trees")
   expect tab.texts(css(".joined")) == [
