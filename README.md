@@ -29,6 +29,7 @@ These are proved, for a plot of any shape and any order of verdicts and correcti
 - The list of cuts that were taken back has each such tree, and no other.
 - A tree that's marked for cutting takes no one's light, is never suggested, and has nothing suggested for its sake.
 - Of the unmarked trees that may be cut, none scores higher for crowding a good neighbor than the queue's first. The queue is empty only if none scores at all.
+- The cuts that are said to have given a tree room are just those that would take some of its light if they stood. None is named unless the tree is good or favored, and is neither over the line nor marked for cutting.
 - The search for a cut's widest gap finds a real one that's centered on the plot. Unless that's 200 feet or more across, there's none as wide as the next whole foot. The one that it finds reaches your limit just when a gap forbids the cut.
 - The marking list has every cut or favored tree, with its own tag, species, diameter, position and mark, and has no other tree.
 - A file's corners are taken for a rectangle just when they're its two opposite corners, or all four with any others on its sides.
@@ -45,6 +46,7 @@ The rest is only tested too.
 - Reading the numbers in the Correct form, that it's applied to the tree that it opened on, and that one Undo puts back everything as it was.
 - The formulas for basal area, crowding, exposure and volume, and that a cut tree gives no shelter.
 - The totals, the mix, the counts of the trees that have to stay, that trees over the line are left out of those and of the average light and the wind count, that the marking list has no row twice, and how a gap's width is rounded.
+- That the cuts which gave a tree room are named once each, in the order that they were made.
 - That it's the latest cuts which are taken back, and that the page shows their list in time.
 - That the Limits form never puts back a limit that another tab has changed.
 - Saving in the browser, and Undo. Recovery from a crash has only been tried by hand.
@@ -65,6 +67,7 @@ The rest is only tested too.
 - **A gap** is a circle that's centered on the plot and touches no crown that counts, to a tenth of a foot. A cut opens it if that tree's crown was the last to touch it, even from across a notch in the boundary. When a canopy tree is cut, only standing canopy trees count. When a smaller one is, every standing crown does. The forecast's gap follows the same rule, and is rounded up to a whole foot, or given as over 200 feet. A long, narrow opening counts by its width alone. A clearing that's already over the limit can't be widened. Land beyond the boundary counts as open, for gaps and for wind, but for the trees that were entered there.
 - **A buffer** is measured from the stream's line to the stem.
 - **A good neighbor** is a tree of good quality, or a favored one, which counts double. A good tree isn't suggested for the sake of a smaller one unless that's favored, or the queue would begin with the best trees.
+- **A tree that's been given room** can still be suggested for the sake of another, in its usual place in the queue. Whenever a good or favored tree of the owner's is on show, and isn't marked for cutting, the page names the cuts that have given it room, if there are any.
 - **Tighter limits** take back the latest cuts that no longer fit, and the form names them first. Stored work and files lose their forbidden cuts in the same way. A file's preview names those trees, and for stored work the page does, until your next change. Looser limits don't make those cuts again. If the tab had missed another's save, Apply and Load show the new list and wait for a second press.
 - **If another tab changes a limit** while the Limits form is open, the form says so and can't be applied. Opened again, it has the saved limits. If a file would put back limits whose change the tab had missed, Load says so and waits for a second press.
 - **A correction** changes a tree's diameter, height, crown radius, quality or habitat, and never its tag, species or position. Its numbers are rounded to a tenth and then held to their ranges, as a file's are, and none is estimated again. It's one step for Undo, and leaves that tree as your pick. With nothing altered it changes nothing, not even the pick.

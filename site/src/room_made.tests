@@ -41,6 +41,7 @@ test "a good or favored tree of the owner's names the cuts that would take its l
     stem("2", "85,50"),
     stem("3", "95,60"),
     stem("4", "95,40", mark: "leave"),
+    stem("west", "20,50"),  // Without this, the gap limit would stop one of the cuts.
     stem("far", "95,79", mark: "cut"),
     "short,Oak,90,45,14,fair,,40,12,cut,,,",
   ]))

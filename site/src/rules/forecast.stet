@@ -2,10 +2,10 @@
 import ./exposure { can_shelter, open_sides, wind_risk }
 import ./gaps { widest_gap }
 import ./geometry { Circle }
-import ./light { competition, light_percent }
-import ./plot { widest_gap_limit }
+import ./light { competition, crowding, light_percent }
+import ./plot { Tree, widest_gap_limit }
 import ./queue { is_good }
-import ./stand { Stand }
+import ./stand { Mark, Stand }
 
 pub data Effect { key index: Int, light_now: Int, light_after: Int, open_now: Int, open_after: Int }
 
@@ -38,6 +38,39 @@ pub fn gap_from_cutting(stand: Stand, cut: Int) -> Circle? {
   claim ((result?.radius else 0) >= stand.limits.gap_radius()) == not stand.leaves_no_gap(cut)
 
   widest_gap(stand.plot, stand.plot.trees[cut], stand.stand_ins(cut), widest_gap_limit)
+}
+
+// The cut trees that would take some of this one's light if they stood, oldest cut first. Room is
+// only made for a good tree, so any other has none.
+pub fn cuts_that_made_room(stand: Stand, index: Int) -> List<Tree> {
+  require 0 <= index < stand.plot.trees.size
+
+  spec tree = stand.plot.trees[index]
+  spec is_worth_room = not stand.plot.is_over_line(tree)
+    and not stand.is_cut(index)
+    and (tree.quality == :good or stand.marks.get(index) == Mark.favored)
+  claim every cut, rival in stand.plot.trees {
+    if is_worth_room and stand.is_cut(cut) and crowding(rival, tree) > 0 { result.has(rival) }
+  }
+
+  claim every named in result {
+    is_worth_room
+      and crowding(named, tree) > 0
+      and any cut, rival in stand.plot.trees { named == rival and stand.is_cut(cut) }
+  }
+
+  var found = List<Tree>()
+  if not is_good(stand, index) { return found }
+  for other, mark in stand.marks {
+    invariant every cut, it in stand.plot.trees {
+      if stand.is_cut(cut) and crowding(it, tree) > 0 { _rest.has(cut) or found.has(it) }
+    }
+
+    rival = stand.plot.trees[other]
+    if mark == :cut and crowding(rival, stand.plot.trees[index]) > 0 { found.push(rival) }
+  }
+
+  found
 }
 
 // One tree's light and exposure. Only the plot's own standing trees count as at risk.

@@ -8,6 +8,7 @@ h2 { margin: 0.15rem 0; font-family: var(--font-heading); font-size: 1.7rem; lin
 .facts { color: var(--muted-foreground) }
 .reason { margin-top: 0.3rem; font-size: 1rem }
 .reason b { color: light-dark(var(--favored), #8db4ff) }
+.room-made { margin-top: 0.3rem; color: light-dark(var(--cut), #ff9a6b); font-size: 1rem; font-weight: 600; overflow-wrap: anywhere }
 
 .verdicts { display: grid; grid-template-columns: repeat(3, 1fr); gap: 0.5rem }
 .verdicts :global(button) { min-height: 3rem; padding-inline: 0.4rem; font-size: 1.05rem; font-weight: 600 }

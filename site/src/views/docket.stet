@@ -1,5 +1,6 @@
 // The tree that's up for a verdict, and the buttons that give one.
 import icons { Icon }
+import ../rules/forecast { cuts_that_made_room }
 import ../rules/plot { Tree }
 import ../rules/stand { Mark, Obstacle }
 import ../rules/timber { volume_of }
@@ -49,6 +50,7 @@ view Heading(index: Int, tree: Tree, on.correct) {
       if not session.stand.is_over_line(index) { " · {words.volume(volume_of(tree))}" }
     </p>
     <p class="reason"><Reason index={index}/></p>
+    <RoomMade index={index}/>
   </header>
 }
 
@@ -61,6 +63,14 @@ view Reason(index: Int) {
     "It's marked for cutting, so it competes with no one."
   } else {
     "No better tree is waiting for its room."
+  }
+}
+
+view RoomMade(index: Int) {
+  live cuts = cuts_that_made_room(session.stand, index)
+
+  if not @cuts.is_empty() {
+    <p class="room-made">"Cutting {words.tags(@cuts)} has given it room."</p>
   }
 }
 
