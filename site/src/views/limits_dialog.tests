@@ -1,4 +1,4 @@
-import test_tabs { css, open_tab }
+import test_tabs { BrowserTab, css, open_tab }
 import ../glade { open_glade, pick }
 
 with test_tabs
@@ -74,4 +74,26 @@ test "the form can't be applied once another tab has changed a limit" {
   for control in ["Cancel", "Limits"] { first.click(control) }
   expect first.value(css("#least-density")) == "80" and first.value(css("#stream-buffer")) == "60"
   expect first.count(css("dialog .alert")) == 0 and first.is_enabled("Apply")
+}
+
+fn refusals(tab: BrowserTab) -> List<Text> { tab.texts(css("dialog small.danger")) }
+
+test "a refused limit says that it takes a whole number, and gives its range" {
+  set_time_limit(120s)
+  tab = open_glade()
+  for (field, typed, range) in [
+    ("#least-density", "301", "0 to 300"),
+    ("#least-density", "80.5", "0 to 300"),
+    ("#widest-gap", "4", "5 to 200"),
+    ("#canopy-diameter", "13", "1 to 12"),
+    ("#stream-buffer", "301", "0 to 300"),
+  ] {
+    tab.click("Limits")
+    tab.type(css(field), typed)
+    tab.click("Apply")
+    expect refusals(tab) == ["Enter a whole number from {range}."]
+    tab.click("Cancel")
+  }
+
+  expect tab.is_disabled("Undo")
 }
