@@ -97,3 +97,29 @@ test "a refused limit says that it takes a whole number, and gives its range" {
 
   expect tab.is_disabled("Undo")
 }
+
+test "every field takes just the whole numbers that it says it does" {
+  set_time_limit(120s)
+  tab = open_glade()
+  tab.click("Limits")
+  for place in 1..=tab.count(css("dialog input")) {
+    field = css("dialog label:nth-of-type({place}) input")
+    tab.type(field, "")
+    said = refusals(tab)
+    range = said.join("").strip_prefix("Enter a whole number from ") else ""
+    ends = range.replace(".", "").words().list().filter_map(word => word.to_int())
+    expect ends.size == 2
+    for typed in [Text("{ends[0] - 1}"), "{ends[1] + 1}", "{ends[0]}.5", "many"] {
+      tab.type(field, typed)
+      expect refusals(tab) == said
+    }
+
+    for end in ends {
+      tab.type(field, "{end}")
+      expect refusals(tab).is_empty()
+    }
+  }
+
+  tab.click("Apply")
+  expect tab.count(css("dialog")) == 0
+}
