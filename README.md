@@ -48,7 +48,7 @@ The rest is only tested too.
 - The totals, the mix, the counts of the trees that have to stay, that trees over the line are left out of those and of the average light and the wind count, that the marking list has no row twice, and how a gap's width is rounded.
 - That the cuts which gave a tree room are named once each, in the order that they were made.
 - That it's the latest cuts which are taken back, and that the page shows their list in time.
-- That the Limits form never puts back a limit that another tab has changed.
+- That the Limits form gives each field's range, and never puts back a limit that another tab has changed.
 - Saving in the browser, and Undo. Recovery from a crash has only been tried by hand.
 - Layout and printing, in Chromium alone. A list of 300 trees is whole in the print styles, but no test splits it into sheets.
 
@@ -68,6 +68,7 @@ The rest is only tested too.
 - **A buffer** is measured from the stream's line to the stem.
 - **A good neighbor** is a tree of good quality, or a favored one, which counts double. A good tree isn't suggested for the sake of a smaller one unless that's favored, or the queue would begin with the best trees.
 - **A tree that's been given room** can still be suggested for the sake of another, in its usual place in the queue. Whenever a good or favored tree of the owner's is on show, and isn't marked for cutting, the page names the cuts that have given it room, if there are any.
+- **The limits** are whole numbers: a density from 0 to 300, a gap from 5 to 200, a canopy diameter from 1 to 12 and a buffer from 0 to 300. A field that holds anything else says so, with its range, and no limit changes.
 - **Tighter limits** take back the latest cuts that no longer fit, and the form names them first. Stored work and files lose their forbidden cuts in the same way. A file's preview names those trees, and for stored work the page does, until your next change. Looser limits don't make those cuts again. If the tab had missed another's save, Apply and Load show the new list and wait for a second press.
 - **If another tab changes a limit** while the Limits form is open, the form says so and can't be applied. Opened again, it has the saved limits. If a file would put back limits whose change the tab had missed, Load says so and waits for a second press.
 - **A correction** changes a tree's diameter, height, crown radius, quality or habitat, and never its tag, species or position. Its numbers are rounded to a tenth and then held to their ranges, as a file's are, and none is estimated again. It's one step for Undo, and leaves that tree as your pick. With nothing altered it changes nothing, not even the pick.

@@ -20,10 +20,12 @@ pub view LimitsDialog(on.close) {
 
   <Dialog aria-label="Choose the limits" on.close={on.close()}>
     <h2>"Choose the limits"</h2>
-    <form on.submit={apply()}>
+    // Each field says what it takes, and the browser's own check would only cover that up.
+    <form novalidate on.submit={apply()}>
       <label>
         "Least density, in sq ft/acre"
         <input id="least-density" inputmode="numeric" required value={edit @density}/>
+        if @density is none { <Refusal range="0 to 300"/> }
         <small>
           "The basal area to keep, over the whole plot and outside any buffers. "
           "The whole plot's was {words.density(session.unthinned.density(:whole_plot))} before thinning."
@@ -32,16 +34,19 @@ pub view LimitsDialog(on.close) {
       <label>
         "Widest gap, in feet"
         <input id="widest-gap" inputmode="numeric" required value={edit @gap}/>
+        if @gap is none { <Refusal range="5 to 200"/> }
         <small>"The widest circle of open sky that a cut may leave between crowns."</small>
       </label>
       <label>
         "Least canopy diameter, in inches"
         <input id="canopy-diameter" inputmode="numeric" required value={edit @canopy}/>
+        if @canopy is none { <Refusal range="1 to 12"/> }
         <small>"When a tree this large is cut, no smaller one closes its gap."</small>
       </label>
       <label>
         "Stream buffer, in feet"
         <input id="stream-buffer" inputmode="numeric" required value={edit @buffer}/>
+        if @buffer is none { <Refusal range="0 to 300"/> }
         <small>"No stem this close to a stream is cut."</small>
       </label>
       if @is_stale {
@@ -57,6 +62,10 @@ pub view LimitsDialog(on.close) {
       </footer>
     </form>
   </Dialog>
+}
+
+view Refusal(range: Str) {
+  <small class="danger" role="alert">"Enter a whole number from {range}."</small>
 }
 
 fn limits_from(
