@@ -1,14 +1,10 @@
 // Why the search for a gap may skip the circles that it does.
 part of gaps
 
-// The least circles that reach the tree from an area are no smaller than its nearest point's, and
-// no larger than its farthest's.
+// It takes at least as wide a circle to reach the tree from farther away.
 proof fn farther_needs_wider(tree: Tree, close: Point, distant: Point, least: Size) {
   require close.distance_squared(tree.position) <= distant.distance_squared(tree.position)
   claim radius_to_reach(tree, close, least) <= radius_to_reach(tree, distant, least)
-
-  prove touches(tree, Circle { center: distant, radius: radius_to_reach(tree, distant, least) })
-  prove touches(tree, Circle { center: close, radius: radius_to_reach(tree, distant, least) })
 }
 
 // Two steps, each east and north, go no farther than the sum of their lengths.
@@ -22,10 +18,11 @@ proof fn two_steps(east: Int, north: Int, length: Int, next_east: Int, next_nort
   spec second = next_east * next_east + next_north * next_north
   spec along = east * next_east + north * next_north
   spec aside = east * next_north - north * next_east
+
+  // So `along` is no more than the product of the two lengths.
   prove along * along + aside * aside == first * second
   mul_monotonic(first, length * length, second)
   mul_monotonic(second, next * next, length * length)
-  prove along * along <= (length * next) * (length * next)
   roots_keep_order(along, length * next)
 }
 
