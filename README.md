@@ -2,7 +2,7 @@
 
 A web page, with no server, for thinning a woodlot one tree at a time. It presents the tree that most crowds a good neighbor, and shows what a cut would do to the light and shelter around it. You answer **Cut**, **Leave** or **Favor** (or press C, L or F), and the crowns open on the plan. The owner's report has the marking list, the timber volume, and the species and sizes that remain.
 
-It opens on a sample acre. **Load a plot** takes your own CSV of up to 1,000 trees and 200 corners, shows its format, and saves the open plot with its marks and limits. **Limits** sets the density, the gap, the canopy diameter and the buffer. Pick any tree on the plan to change its mark. **Correct** mends a slip in the tally of the tree on show. Your work is kept in the browser, even through a crash, and Undo goes back 1,000 changes, until you reload or work in another tab. If the browser won't store it, the page says so, offers that file, and asks before you leave. A verdict takes about half a second on the largest plot, and a correction up to about a second. The buffers are measured when a plot opens or their width changes, which adds about half a second for a stream of 5,000 points, or two seconds within 200 corners. A hundred streams that each cross the plot add two seconds, or twenty if each crosses all 200 sides.
+It opens on a sample acre. **Load a plot** takes your own CSV of up to 1,000 trees and 200 corners, shows its format, and saves the open plot with its marks and limits. **Limits** sets the density, the gap, the canopy diameter and the buffer. Pick any tree on the plan to change its mark. **Correct** mends a slip in the tally of the tree on show. Your work is kept in the browser, even through a crash, and Undo goes back 1,000 changes, until you reload or work in another tab. If the browser won't store it, the page says so, offers that file, and asks before you leave. A verdict takes up to about half a second on the largest plot, and a correction up to about a second. Stems that stand an inch or two apart on a large bare plot can take longer: a second for five, or six for a hundred in a row. The buffers are measured when a plot opens or their width changes, which adds about half a second for a stream of 5,000 points, or two seconds within 200 corners. A hundred streams that each cross the plot add two seconds, or twenty if each crosses all 200 sides.
 
     stet run --watch                    # serves the page
     stet prove --thorough
