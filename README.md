@@ -75,7 +75,7 @@ The rest is only tested too.
 - **A correction can forbid a cut,** of that tree or another: by making it a habitat tree or a line tree, lowering the density or opening a gap. The limits still hold, so the latest cuts that no longer fit are taken back, as with tighter limits, and the form names them first. Correcting the tree back doesn't make them again, but Undo does. If another tab changes or replaces the tree while the form is open, the form says so and can't be applied.
 - **A file that the page saves** has the limits and the order of the marks, and loading it brings both back. A file with no limits is held to yours, and marks with no `mark_order` count as the latest, in the order of their rows. The preview names any column that isn't used.
 - **A row whose species is "corner" or "stream"** is never a tree, even if it has a diameter and a quality. A stream's rows are joined by their tag, so streams with blank tags are joined into one.
-- **Ditto marks** can't be told from a note of several lines. A lone `"` opens a cell that runs to the next one, so the trees on the lines that it takes in aren't loaded. Wherever a row runs over several lines, the preview warns that a tree may be missing, and gives that row's first and last line. The file's first line, its heading, is line 1.
+- **Ditto marks** can't be told from a note of several lines. A lone `"` opens a cell that runs to the next one, so the trees on the lines that it takes in aren't loaded. Wherever a row runs over several lines, the preview warns that a tree may be missing, and gives that row's first and last line. Line numbers are the file's own, so a blank line above the heading counts.
 - **The report** shows every figure without sideways scrolling, on a screen of 320 pixels or more. On a phone, each row of its tables is a card.
 - **Light** falls as other crowns reach into a tree's growing space, and taller ones count for more. **Exposure** is how many of eight sides have no standing neighbor to shelter them, and a slender stem is at risk sooner. Both are indexes for comparing choices, and haven't been checked in the field.
 - **Volume** is an estimate for eastern North America: International ¼-inch board feet for sound sawtimber, and cords for other stems of 5 inches or more. A missing height or crown is estimated from the diameter. A conifer is known by a word of its English name, such as pine or fir, so a code or a Latin name counts as a hardwood.
