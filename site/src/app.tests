@@ -1,9 +1,10 @@
 import json
 import test_tabs { BrowserTab, css, open_tab }
-import ./glade { heading, open_glade, open_work, pick }
 import ./rules/fixtures { loose, square_plot, tree_at }
 import ./rules/stand { Mark }
 import ./rules/work { Work }
+import ./tests/helpers/glade { open_glade }
+import ./tests/helpers/page { heading, open_work, pick }
 
 with test_tabs
 

@@ -1,9 +1,9 @@
 // An oak and an ash stand over a hundred small beeches.
 import test_tabs { BrowserTab, css, open_tab }
-import ./glade { drop, heading, open_work, pick }
-import ./rules/fixtures { square_plot, tree_at }
+import ./rules/fixtures { numbered, square_plot, tree_at }
 import ./rules/plot { Diameter, Limits }
 import ./rules/work { Work }
+import ./tests/helpers/page { drop, heading, open_work, pick }
 
 with test_tabs
 
@@ -22,8 +22,7 @@ fn open_wood(beech_diameter: Diameter) -> BrowserTab {
     beech
   })
 
-  var plot = square_plot(canopy[..] + beeches)
-  for index in 0..plot.trees.size { plot.trees[index].tag = "{index + 1}" }
+  plot = square_plot(numbered(canopy[..] + beeches))
   open_work(Work { plot: Frozen.of(plot), limits: Limits { min_density: 0, max_gap_feet: 30 } })
 }
 

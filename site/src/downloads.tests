@@ -1,5 +1,5 @@
 import json
-import ./rules/fixtures { Grove, at, ell, grown_plot, loose, plot_within, tree_at }
+import ./rules/fixtures { Grove, at, ell, grown_plot, loose, numbered, plot_within, tree_at }
 import ./rules/geometry { Segment }
 import ./rules/plot { Limits }
 import ./rules/plot_file { read_survey }
@@ -33,7 +33,7 @@ test "a file keeps all that the browser does, whatever limits it's loaded under"
 ) {
   if grove.is_empty() { return }
   var plot = grown_plot(grove)
-  for index in 0..grove.size { plot.trees[index].tag = "{index + 1}" }
+  plot.trees = numbered(plot.trees)
   if not has_corners {
     rows = plot_csv(Stand(plot, loose)).lines().filter(row => not row.contains("corner"))
     plot = read_survey(plot.name, rows.join("\n")).plot

@@ -1,5 +1,6 @@
 import test_tabs { BrowserTab, css, open_tab }
-import ./glade { drop, open_glade }
+import ./tests/helpers/glade { open_glade }
+import ./tests/helpers/page { drop }
 
 with test_tabs
 

@@ -1,9 +1,8 @@
 // A plot that's shaped like a U. The ash is all that stands between two oaks and the bare east arm.
 import json
 import test_tabs { BrowserTab, css, open_tab }
-import ./glade { drop, heading, pick }
-import ./lots { cut_tags }
 import ./rules/work { Work }
+import ./tests/helpers/page { cut_tags, drop, heading, pick }
 
 with test_tabs
 

@@ -1,8 +1,9 @@
 // Another tab changes a limit while this one has a dialog open.
 import json
 import test_tabs { BrowserTab, css }
-import ./glade { drop, open_glade }
 import ./rules/work { Work }
+import ./tests/helpers/glade { open_glade }
+import ./tests/helpers/page { drop }
 
 with test_tabs
 

@@ -1,6 +1,6 @@
 import test_tabs { css }
-import ./glade { heading, pick }
-import ./lots { density, diamond, lot, open_lot, preview, stem }
+import ./tests/helpers/lots { diamond, lot, open_lot, preview, stem }
+import ./tests/helpers/page { density, heading, pick }
 
 with test_tabs
 

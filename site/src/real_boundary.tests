@@ -1,6 +1,6 @@
 import test_tabs { BrowserTab, css, open_tab }
-import ./glade { heading, pick }
-import ./lots { cut_tags, density, diamond, lot, open_lot, preview, stem, strip }
+import ./tests/helpers/lots { diamond, lot, open_lot, preview, stem, strip }
+import ./tests/helpers/page { cut_tags, density, heading, pick }
 
 with test_tabs
 

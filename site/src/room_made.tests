@@ -1,7 +1,7 @@
 // The page says which cuts have already given room to the tree on show.
 import test_tabs { BrowserTab, css, open_tab }
-import ./glade { heading, pick }
-import ./lots { lot, open_lot, stem }
+import ./tests/helpers/lots { lot, open_lot, stem }
+import ./tests/helpers/page { heading, pick }
 
 with test_tabs
 

@@ -1,10 +1,10 @@
 // One acre of 20-inch oaks, whose western half is a stream's buffer. Each tree is 2.18 square feet.
 import test_tabs { BrowserTab, css }
-import ./glade { drop, open_work, pick }
 import ./rules/fixtures { at, tree_at }
 import ./rules/geometry { Rectangle, Segment }
 import ./rules/plot { Limits, Plot, Tree }
 import ./rules/work { Work }
+import ./tests/helpers/page { drop, open_work, pick }
 
 with test_tabs
 

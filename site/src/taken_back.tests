@@ -1,8 +1,9 @@
 import json
 import test_tabs { BrowserTab, css, open_tab }
-import ./glade { drop, open_glade, pick }
 import ./rules/stand { Mark }
 import ./rules/work { Work }
+import ./tests/helpers/glade { open_glade }
+import ./tests/helpers/page { drop, pick }
 
 with test_tabs
 

@@ -39,6 +39,11 @@ pub fn tree_at(
   }
 }
 
+// The same trees, with tags that count from 1.
+pub fn numbered(trees: [Tree]) -> List<Tree> {
+  List.filled_by(trees.size, index => Tree { ..trees[index], tag: "{index + 1}" })
+}
+
 pub fn square_plot(trees: [Tree], side: Int = 100, streams: [Segment] = []) -> Plot {
   bounds = Rectangle { west: 0, south: 0, east: side * foot, north: side * foot }
   Plot { name: "Test plot", bounds, trees, streams }

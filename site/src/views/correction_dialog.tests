@@ -1,8 +1,9 @@
 import json
 import test_tabs { BrowserTab, css, open_tab }
-import ../glade { heading, open_glade, pick }
-import ../lots { cut_tags, density, lot, open_lot, stem }
 import ../rules/work { Work }
+import ../tests/helpers/glade { open_glade }
+import ../tests/helpers/lots { lot, open_lot, stem }
+import ../tests/helpers/page { cut_tags, density, heading, pick }
 
 with test_tabs
 
@@ -218,7 +219,7 @@ test "a correction that thins the plot, opens a gap or reaches the line names th
   set_time_limit(120s)
 
   // The three stems give a density of 55.8. The ash is 8.4 inches from the boundary.
-  (limits, tag, id, allowed, forbidden) = each(
+  (limits, place, id, allowed, forbidden) = each(
     ("37,200,25", 1, "diameter", "14", "13.9"),
     ("0,10,25", 1, "crown-radius", "20", "5"),
     ("0,200,25", 2, "diameter", "16.7", "16.8"),
@@ -229,7 +230,7 @@ test "a correction that thins the plot, opens a gap or reaches the line names th
     stem("3", "45,25"),
   ]
   tab = open_lot(lot("0,0 50,50", trees, limits: limits))
-  pick(tab, tag)
+  pick(tab, place)
   tab.click("Correct")
   tab.type(css("#{id}"), allowed)
   expect warnings(tab).is_empty()

@@ -1,5 +1,6 @@
 import test_tabs { css }
-import ../glade { heading, open_glade, pick }
+import ../tests/helpers/glade { open_glade }
+import ../tests/helpers/page { heading, pick }
 
 with test_tabs
 
@@ -30,13 +31,13 @@ test "the queue stops at the density" {
 
 test "a picked tree can't be cut against a limit, and the page says why" {
   tab = open_glade(max_gap_feet: 30)
-  (tag, why) = each(
+  (place, why) = each(
     (2, "Cutting it would open a gap more than 30 ft across."),
     (4, "This is a habitat tree, so it can't be cut."),
     (5, "It's within 25 ft of a stream, so it can't be cut."),
   )
   expect heading(tab) == "Nothing more to suggest"
-  pick(tab, tag)
+  pick(tab, place)
   expect tab.is_disabled("Cut") and tab.is_visible(why)
 }
 

@@ -1,5 +1,6 @@
 import test_tabs { BrowserTab, css, open_tab }
-import ../glade { open_glade, pick }
+import ../tests/helpers/glade { open_glade }
+import ../tests/helpers/page { pick }
 
 with test_tabs
 

@@ -1,6 +1,7 @@
 import test_tabs { css, open_tab }
-import ../glade { open_glade, open_trees, pick }
 import ../rules/fixtures { loose, tree_at }
+import ../tests/helpers/glade { open_glade, open_trees }
+import ../tests/helpers/page { pick }
 
 with test_tabs
 

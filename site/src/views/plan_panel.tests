@@ -1,7 +1,8 @@
 import test_tabs { BoundingBox, becomes_true, css, open_tab }
-import ../glade { heading, open_glade, open_trees }
-import ../lots { diamond, lot, open_lot, stem }
 import ../rules/fixtures { loose, tree_at }
+import ../tests/helpers/glade { open_glade, open_trees }
+import ../tests/helpers/lots { diamond, lot, open_lot, stem }
+import ../tests/helpers/page { heading }
 
 with test_tabs
 

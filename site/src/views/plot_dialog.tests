@@ -1,5 +1,6 @@
 import test_tabs { css, open_tab }
-import ../glade { drop, heading, open_glade }
+import ../tests/helpers/glade { open_glade }
+import ../tests/helpers/page { drop, heading }
 
 with test_tabs
 

@@ -1,9 +1,10 @@
 import test_tabs { BoundingBox, BrowserTab, css, open_tab }
-import ../glade { open_glade, open_work, pick }
 import ../rules/fixtures { loose, square_plot, tree_at }
 import ../rules/geometry { Rectangle }
 import ../rules/stand { Mark }
 import ../rules/work { Work }
+import ../tests/helpers/glade { open_glade }
+import ../tests/helpers/page { open_work, pick }
 
 with test_tabs
 

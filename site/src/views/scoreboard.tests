@@ -1,6 +1,6 @@
 import test_tabs { css, open_tab }
-import ../glade { open_glade, open_trees }
 import ../rules/fixtures { loose, tree_at }
+import ../tests/helpers/glade { open_glade, open_trees }
 
 with test_tabs
 

@@ -1,5 +1,5 @@
 import test_tabs { css }
-import ../glade { open_glade }
+import ../tests/helpers/glade { open_glade }
 
 test "the side view has the crowded tree at its true distance, and no cut tree" with test_tabs {
   // The picture has 220 pixels for 52 feet, and the oak is 10 feet away and then 20.

@@ -1,5 +1,5 @@
 import test_tabs { css, open_tab }
-import ../glade { open_glade }
+import ../tests/helpers/glade { open_glade }
 
 with test_tabs
 

@@ -3,12 +3,12 @@
 // All are 60 feet tall, with crowns 20 feet across. The oak is the only good one, and the others
 // crowd it by 500, 166, 333 and 100. Their diameters squared add up to 1,008 square inches, and on
 // 10,000 square feet each of those is 0.02376 square feet to the acre.
-import json
-import test_tabs { BrowserTab, css, open_tab }
-import ./rules/fixtures { at, square_plot, tree_at }
-import ./rules/geometry { Segment }
-import ./rules/plot { Limits, Tree }
-import ./rules/work { Work }
+import test_tabs { BrowserTab }
+import ../../rules/fixtures { at, numbered, square_plot, tree_at }
+import ../../rules/geometry { Segment }
+import ../../rules/plot { Limits, Tree }
+import ../../rules/work { Work }
+import ./page { open_work }
 
 pub fn open_glade(min_density: Int = 10, max_gap_feet: Int = 200) -> BrowserTab {
   trees = [
@@ -23,24 +23,6 @@ pub fn open_glade(min_density: Int = 10, max_gap_feet: Int = 200) -> BrowserTab 
 
 // The trees are numbered from 1, and a stream runs 10 feet inside the plot's north edge.
 pub fn open_trees(trees: [Tree], limits: Limits) -> BrowserTab {
-  var plot = square_plot(trees, streams: [Segment { from: at(0, 90), to: at(100, 90) }])
-  for index in 0..trees.size { plot.trees[index].tag = "{index + 1}" }
+  plot = square_plot(numbered(trees), streams: [Segment { from: at(0, 90), to: at(100, 90) }])
   open_work(Work { plot: Frozen.of(plot), limits })
 }
-
-pub fn open_work(work: Work) -> BrowserTab {
-  tab = open_tab("/")
-  tab.store(:unsent, "thinning", json.encode(work))
-  tab.reload()
-  tab
-}
-
-pub fn heading(tab: BrowserTab) -> Text { tab.texts(css(".docket h2")).join("") }
-
-// The dialog that loads a plot has to be open.
-pub fn drop(tab: BrowserTab, name: Str, text: Str) {
-  tab.add_file(name, "text/csv", text.bytes)
-  tab.drop_files(css(".chooser"), [name])
-}
-
-pub fn pick(tab: BrowserTab, tag: Int) { tab.click(css(".stem[data-index=\"{tag - 1}\"]")) }

@@ -1,6 +1,6 @@
 // Plots with a real boundary, as the files that a forester would load.
-import test_tabs { BrowserTab, css, open_tab }
-import ./glade { drop }
+import test_tabs { BrowserTab, open_tab }
+import ./page { drop }
 
 pub const diamond = "100,0 200,100 100,200 0,100"
 pub const strip = "0,10 10,0 110,100 100,110"
@@ -37,7 +37,3 @@ pub fn open_lot(text: Str, browser: Str = "field") -> BrowserTab {
   tab.click("Load")
   tab
 }
-
-pub fn density(tab: BrowserTab) -> Text { tab.texts(css("#density b")).join("") }
-
-pub fn cut_tags(tab: BrowserTab) -> List<Text> { tab.texts(css(".plan .tag")) }
