@@ -1,10 +1,11 @@
-import json
 import test_tabs { BrowserTab, css, open_tab }
 import ./rules/fixtures { loose, square_plot, tree_at }
 import ./rules/stand { Mark }
 import ./rules/work { Work }
 import ./tests/helpers/glade { open_glade }
-import ./tests/helpers/page { heading, open_work, pick }
+import ./tests/helpers/page {
+  cut_tags, heading, open_work, pick, store_work, stored_json, stored_work,
+}
 
 with test_tabs
 
@@ -50,9 +51,9 @@ test "an undo can't erase another tab's work" {
 
 // A tab that's asleep can miss another's save.
 fn favor_the_oak_unheard(tab: BrowserTab) {
-  var work = json.decode<Work>(tab.stored(:unsent, "thinning") else panic("the glade is stored"))
+  var work = stored_work(tab)
   work.marks[0] = :favored
-  tab.store(:unsent, "thinning", json.encode(work), is_heard: false)
+  store_work(tab, work, is_heard: false)
 }
 
 test "a verdict in a tab that missed another's save shows that work, and judges no tree" {
@@ -87,7 +88,7 @@ test "no control that saves erases work that its tab hasn't heard of" {
 test "a verdict is stored where it outlasts a crash" {
   tab = open_glade()
   tab.click("Cut")
-  expect json.decode<Work>(tab.stored(:unsent, "thinning") else "").marks.keys() == [1]
+  expect stored_work(tab).marks.keys() == [1]
 }
 
 test "saved work that's damaged is reported" {
@@ -102,13 +103,13 @@ test "saved work that's damaged is reported" {
 test "work that an earlier version saved is carried on" {
   tab = open_glade()
   tab.click("Cut")
-  tab.store(:local, "thinning", tab.stored(:unsent, "thinning") else "")
+  tab.store(:local, "thinning", stored_json(tab))
   tab.store(:unsent, "thinning", none)
   tab.reload()
   expect heading(tab) == "Beech 3"
   tab.click("Cut")
   tab.reload()
-  expect tab.texts(css(".plan .tag")) == ["2", "3"]
+  expect cut_tags(tab) == ["2", "3"]
 }
 
 test "both screens fit a phone, and the report's tables fit a laptop" {

@@ -3,7 +3,9 @@ import test_tabs { BrowserTab, css, open_tab }
 import ./rules/fixtures { numbered, square_plot, tree_at }
 import ./rules/plot { Diameter, Limits }
 import ./rules/work { Work }
-import ./tests/helpers/page { drop, heading, open_work, pick }
+import ./tests/helpers/page {
+  cut_tags, forecast_gap, heading, open_work, pick, preview, reload_with_json, stored_json,
+}
 
 with test_tabs
 
@@ -26,8 +28,6 @@ fn open_wood(beech_diameter: Diameter) -> BrowserTab {
   open_work(Work { plot: Frozen.of(plot), limits: Limits { min_density: 0, max_gap_feet: 30 } })
 }
 
-fn forecast_gap(tab: BrowserTab) -> Text? { tab.texts(css(".forecast p b")).last() }
-
 test "saplings don't close the gap that a canopy tree would leave" {
   tab = open_wood(each(20, 49))
   expect heading(tab) != "Ash 2"
@@ -45,7 +45,7 @@ test "saplings do close the gap that another sapling would leave" {
   pick(tab, beech_at_25_25)
   expect forecast_gap(tab) == "a gap of 12 ft"
   tab.click("Cut")
-  expect tab.texts(css(".plan .tag")) == ["25"]
+  expect cut_tags(tab) == ["25"]
 }
 
 test "a tree of just the canopy diameter closes a gap" {
@@ -67,11 +67,10 @@ test "the canopy diameter is set, saved, previewed, reported and undone" {
   for control in ["Cut", "Load a plot", "Save the open plot"] { field.click(control) }
 
   office = open_tab("/", browser: "office")
-  office.click("Load a plot")
-  drop(office, "Wood.csv", field.downloads()[0].text())
+  preview(office, "Wood.csv", field.downloads()[0].text())
   expect office.has_text(css(".preview"), "a canopy diameter of 2 in.")
   office.click("Load")
-  expect office.texts(css(".plan .tag")) == ["2"]
+  expect cut_tags(office) == ["2"]
 
   type_canopy_diameter(office, "3")
   expect office.is_visible("These limits take back 1 cut: 2.")
@@ -79,7 +78,7 @@ test "the canopy diameter is set, saved, previewed, reported and undone" {
   expect office.count(css(".crown.felled")) == 0
   office.click("Undo")
   office.click("Owner's report")
-  expect office.texts(css(".plan .tag")) == ["2"]
+  expect cut_tags(office) == ["2"]
   expect office.has_text(css("#summary"), "Trees of 2 in or more are the canopy")
 }
 
@@ -99,13 +98,11 @@ test "the form refuses a canopy diameter that isn't a whole number from 1 to 12"
 
 test "work that was stored with only three limits takes 5 inches, and names the cut that loses" {
   tab = open_wood(20)
-  stored = tab.stored(:unsent, "thinning") else panic("the wood is stored")
-  older = stored.cut_text(`"limits"`).0
+  older = stored_json(tab).cut_text(`"limits"`).0
     + `"limits":{"min_density":0,"max_gap_feet":30,"buffer_feet":25},"marks":[[1,"cut"],[24,"cut"]]}`
-  tab.store(:unsent, "thinning", older)
-  tab.reload()
+  reload_with_json(tab, older)
   expect tab.has_text(css(".taken-back"), "taken back: 2.")
-  expect tab.texts(css(".plan .tag")) == ["25"]
+  expect cut_tags(tab) == ["25"]
   tab.click("Limits")
   expect tab.value(css("#canopy-diameter")) == "5"
 }

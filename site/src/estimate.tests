@@ -1,6 +1,6 @@
 import test_tabs { BrowserTab, css, open_tab }
 import ./tests/helpers/glade { open_glade }
-import ./tests/helpers/page { drop }
+import ./tests/helpers/page { load, preview, reload_with_json, saved_file, stored_json }
 
 with test_tabs
 
@@ -9,26 +9,15 @@ const two_trees =
 
 const corners = "\n,corner,5,5,,,\n,corner,105,105,,,"
 
-fn load(tab: BrowserTab, text: Str) {
-  tab.click("Load a plot")
-  drop(tab, "Lot.csv", text)
-  tab.click("Load")
-}
-
-fn saved_file(tab: BrowserTab) -> Text {
-  for control in ["Load a plot", "Save the open plot", "Cancel"] { tab.click(control) }
-  tab.downloads()[0].text()
-}
-
 test "a plot with no corners stays an estimate after a reload, and after it's saved and loaded" {
   field = open_glade(min_density: 10)
-  load(field, two_trees)
+  load(field, "Lot.csv", two_trees)
   expect field.is_visible("Lot · 0.23 acres (estimated) · 2 trees")
   field.reload()
   expect field.is_visible("Lot · 0.23 acres (estimated) · 2 trees")
 
   office = open_tab("/", browser: "office")
-  load(office, saved_file(field))
+  load(office, "Lot.csv", saved_file(field))
   expect office.is_visible("Lot · 0.23 acres (estimated) · 2 trees")
   expect office.is_visible("From 6.8. The limit is 10.")
   office.click("Owner's report")
@@ -49,12 +38,11 @@ test "wherever an area is shown, it's called an estimate just when the first fil
   set_time_limit(120s)
   is_estimated = each(true, false)
   tab = open_glade()
-  load(tab, if is_estimated { two_trees } else { two_trees + corners })
+  load(tab, "Lot.csv", if is_estimated { two_trees } else { two_trees + corners })
   expect_each_area(tab, is_estimated)
 
   file = saved_file(tab)
-  tab.click("Load a plot")
-  drop(tab, "Again.csv", file)
+  preview(tab, "Again.csv", file)
   expect_each_area(tab, is_estimated)
   expect tab.has_text(css(".preview"), "It has no corners") == is_estimated
   for control in ["Load", "Owner's report"] {
@@ -69,9 +57,7 @@ test "wherever an area is shown, it's called an estimate just when the first fil
 
 test "a plot that was stored before estimates were kept counts as measured" {
   tab = open_glade()
-  load(tab, two_trees)
-  stored = tab.stored(:unsent, "thinning") else panic("the plot is stored")
-  tab.store(:unsent, "thinning", stored.replace(`,"is_estimated":true`, ""))
-  tab.reload()
+  load(tab, "Lot.csv", two_trees)
+  reload_with_json(tab, stored_json(tab).replace(`,"is_estimated":true`, ""))
   expect tab.is_visible("Lot · 0.23 acres · 2 trees")
 }

@@ -1,6 +1,6 @@
 import test_tabs { css, open_tab }
-import ./tests/helpers/lots { diamond, lot, open_lot, preview, stem }
-import ./tests/helpers/page { cut_tags, density, heading, pick }
+import ./tests/helpers/lots { diamond, lot, open_lot, preview_lot, stem }
+import ./tests/helpers/page { cut_tags, density, heading, pick, reload_with_json }
 
 with test_tabs
 
@@ -42,7 +42,7 @@ test "a line tree is given room, and has to stay however it crowds another" {
 }
 
 test "a file's cut of a line tree is taken back and named" {
-  tab = preview(with_large_oak("50,50", mark: "cut"))
+  tab = preview_lot(with_large_oak("50,50", mark: "cut"))
   tags: List<Text> = ["Line trees, which belong to both owners and can't be cut: 2."]
   expect tab.is_visible("Its limits take back 1 of its cuts: 2.")
   expect tab.texts(css(".on-line-tags, .over-line-tags")) == tags
@@ -69,8 +69,7 @@ test "work that was stored before there were boundaries loses its cut of a line 
     + `"limits":{"min_density":0,"max_gap_feet":200,"buffer_feet":25,"min_canopy_inches":5},`
     + `"marks":[[1,"cut"],[2,"cut"]]}`
   tab = open_tab("/")
-  tab.store(:unsent, "thinning", stored)
-  tab.reload()
+  reload_with_json(tab, stored)
   expect cut_tags(tab) == ["2"]
   expect tab.has_text(css(".taken-back"), "taken back: 3. Check for paint on each. A line tree")
 }

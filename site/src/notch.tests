@@ -1,8 +1,8 @@
 // A plot that's shaped like a U. The ash is all that stands between two oaks and the bare east arm.
-import json
 import test_tabs { BrowserTab, css, open_tab }
-import ./rules/work { Work }
-import ./tests/helpers/page { cut_tags, drop, heading, pick }
+import ./tests/helpers/page {
+  cut_tags, forecast_gap, heading, load, pick, preview, store_work, stored_work,
+}
 
 with test_tabs
 
@@ -21,23 +21,22 @@ const u_plot = """
   ,corner,0,100,,,
   """
 
-fn preview(text: Str, gap_limit: Int) -> BrowserTab {
+fn open_with_gap_limit(gap_limit: Int) -> BrowserTab {
   tab = open_tab("/")
   tab.click("Limits")
   tab.type(css("#least-density"), "0")
   tab.type(css("#widest-gap"), "{gap_limit}")
-  for control in ["Apply", "Load a plot"] { tab.click(control) }
-  drop(tab, "U.csv", text)
+  tab.click("Apply")
   tab
 }
 
 // The first tree is suggested and cut, or else neither, and its forecast has this gap.
 fn expect_ash(text: Str, gap_limit: Int, forecast: Str, may_cut: Bool) {
-  tab = preview(text, gap_limit)
-  tab.click("Load")
+  tab = open_with_gap_limit(gap_limit)
+  load(tab, "U.csv", text)
   expect (heading(tab) == "Ash 1") == may_cut
   if not may_cut { pick(tab, 1) }
-  expect tab.texts(css(".forecast p b")).last() == forecast
+  expect forecast_gap(tab) == forecast
   expect tab.is_visible("Cutting it would open a gap more than {gap_limit} ft across.") != may_cut
   tab.press("c")
   expect cut_tags(tab).has("1") == may_cut
@@ -81,14 +80,15 @@ test "a file or stored work loses the cut that opens a gap across the notch, and
   marks: List<Text> = ["mark", "cut"]
   var text = ""
   for at, line in u_plot.lines() { text.add("{line},{marks.get(at) else ""}\n") }
-  tab = preview(text, 30)
+  tab = open_with_gap_limit(30)
+  preview(tab, "U.csv", text)
   expect tab.is_visible("Your limits take back 1 of its cuts: 1.")
   tab.click("Load")
   expect cut_tags(tab).is_empty()
 
-  var work = json.decode<Work>(tab.stored(:unsent, "thinning") else panic("the plot is stored"))
+  var work = stored_work(tab)
   work.marks[0] = :cut
-  tab.store(:unsent, "thinning", json.encode(work))
+  store_work(tab, work)
   tab.reload()
   expect cut_tags(tab).is_empty() and tab.has_text(css(".taken-back"), "taken back: 1.")
 }

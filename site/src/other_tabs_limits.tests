@@ -1,17 +1,12 @@
 // Another tab changes a limit while this one has a dialog open.
-import json
 import test_tabs { BrowserTab, css }
 import ./rules/work { Work }
 import ./tests/helpers/glade { open_glade }
-import ./tests/helpers/page { drop }
+import ./tests/helpers/page { drop, store_work, stored_work }
 
 with test_tabs
 
 type Limit = density | gap | buffer | canopy
-
-fn stored_work(tab: BrowserTab) -> Work {
-  json.decode<Work>(tab.stored(:unsent, "thinning") else panic("the glade is stored"))
-}
 
 // Returns the work as the other tab saved it.
 fn change(tab: BrowserTab, limit: Limit, is_heard: Bool) -> Work {
@@ -23,7 +18,7 @@ fn change(tab: BrowserTab, limit: Limit, is_heard: Bool) -> Work {
     :canopy => work.limits.min_canopy_inches = 6
   }
 
-  tab.store(:unsent, "thinning", json.encode(work), is_heard: is_heard)
+  store_work(tab, work, is_heard: is_heard)
   work
 }
 
@@ -45,7 +40,7 @@ test "the Limits form can still be applied after another tab's verdict" {
   tab.type(css("#least-density"), "12")
   var work = stored_work(tab)
   work.marks[0] = :favored
-  tab.store(:unsent, "thinning", json.encode(work), is_heard: each(true, false))
+  store_work(tab, work, is_heard: each(true, false))
   tab.click("Apply")
   expect stored_work(tab).limits.min_density == 12 and stored_work(tab).marks == work.marks
 }

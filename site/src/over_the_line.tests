@@ -1,5 +1,5 @@
 import test_tabs { css }
-import ./tests/helpers/lots { diamond, lot, open_lot, preview, stem }
+import ./tests/helpers/lots { diamond, lot, open_lot, preview_lot, stem }
 import ./tests/helpers/page { density, heading, pick }
 
 with test_tabs
@@ -36,7 +36,7 @@ test "a tree over the line takes no mark by a button or a key, and picking it sa
 }
 
 test "a file's mark on a tree over the line is dropped, and named once" {
-  tab = preview(lot("0,0 50,50", [
+  tab = preview_lot(lot("0,0 50,50", [
     oak_at("45,25"),
     ash_at("58,25", mark: each("cut", "leave", "favored")),
   ]))
@@ -56,8 +56,8 @@ test "nothing is suggested for a good tree over the line, but the forecast lists
 }
 
 test "a tree more than 100 feet over the line is refused by its tag" {
-  expect preview(lot("0,0 50,50", [oak_at("45,25"), ash_at("150,25")])).is_enabled("Load")
-  tab = preview(lot("0,0 50,50", [oak_at("45,25"), ash_at("150.1,25")]))
+  expect preview_lot(lot("0,0 50,50", [oak_at("45,25"), ash_at("150,25")])).is_enabled("Load")
+  tab = preview_lot(lot("0,0 50,50", [oak_at("45,25"), ash_at("150.1,25")]))
   expect tab.has_text(css(".problems"), "Tree 2 is more than 100 feet") and tab.is_disabled("Load")
 }
 

@@ -1,6 +1,6 @@
 import test_tabs { BrowserTab, css, open_tab }
-import ./tests/helpers/lots { diamond, lot, open_lot, preview, stem, strip }
-import ./tests/helpers/page { cut_tags, density, heading, pick }
+import ./tests/helpers/lots { diamond, lot, open_lot, preview_lot, stem, strip }
+import ./tests/helpers/page { cut, cut_tags, density, forecast_gap, heading, pick }
 
 with test_tabs
 
@@ -32,20 +32,15 @@ const in_notch = stem("N", "160,150", inches: "20", radius: 15)
 const notch_tags =
   "Trees over the line, which are the adjoining owner's, can't be cut and aren't counted: N."
 
-fn cut(tab: BrowserTab, number: Int) {
-  pick(tab, number)
-  tab.press("c")
-}
-
 test "an L's cuts stop at its own density, and a tree in its notch doesn't pay for another" {
   has_neighbor = each(false, true)
-  tab = preview(ell_with(if has_neighbor { [in_notch] } else { [] }))
+  tab = preview_lot(ell_with(if has_neighbor { [in_notch] } else { [] }))
   expect tab.has_text(css(".preview"), "Lot has 30 trees on 0.75 acres, at 87.2 sq ft/acre")
   expect tab.is_visible(notch_tags) == has_neighbor
   tab.click("Load")
   expect tab.is_visible("Lot · 0.75 acres · 30 trees") and density(tab) == "87.2"
   for index, expected in ["84.3", "81.4", "81.4"] {
-    cut(tab, index + 1)
+    cut(tab, [index + 1])
     expect density(tab) == expected
   }
 
@@ -72,7 +67,7 @@ fn expect_thinned_ell(tab: BrowserTab) {
 test "the boundary and every tree outlast Undo, a reload, and saving and loading" {
   set_time_limit(120s)
   field = open_lot(ell_with([in_notch]))
-  for number in [1, 2] { cut(field, number) }
+  cut(field, [1, 2])
   for control in ["Load a plot", "Save the open plot", "Use a fresh sample", "Load", "Undo"] {
     field.click(control)
   }
@@ -88,10 +83,10 @@ fn open_strip(places: [Int], others: [Text] = []) -> BrowserTab {
 }
 
 // The page rounds a gap's width up, so that it reads as over the limit just when it is.
-fn expect_gap(tab: BrowserTab, number: Int, whole_feet: Int) {
-  pick(tab, number)
+fn expect_gap(tab: BrowserTab, place: Int, whole_feet: Int) {
+  pick(tab, place)
   expect tab.attribute(css(".plan .gap"), "r") == "{5 * whole_feet}"
-  expect tab.texts(css(".forecast p b")).last() == "a gap of {whole_feet + 1} ft"
+  expect forecast_gap(tab) == "a gap of {whole_feet + 1} ft"
   expect tab.is_visible("Cutting it would open a gap more than 30 ft across.") == (whole_feet >= 30)
   expect tab.is_disabled("Cut") == (whole_feet >= 30)
 }

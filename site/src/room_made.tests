@@ -1,7 +1,7 @@
 // The page says which cuts have already given room to the tree on show.
 import test_tabs { BrowserTab, css, open_tab }
 import ./tests/helpers/lots { lot, open_lot, stem }
-import ./tests/helpers/page { heading, pick }
+import ./tests/helpers/page { cut, heading, pick }
 
 with test_tabs
 
@@ -47,11 +47,7 @@ test "a good or favored tree of the owner's names the cuts that would take its l
   ]))
   pick(tab, 1)
   expect notice(tab).is_empty()
-  for number in [3, 2] {
-    pick(tab, number)
-    tab.press("c")
-  }
-
+  cut(tab, [3, 2])
   tab.reload()
   pick(tab, 1)
   expect tab.count(css(".crown.felled")) == 4 + Int(mark == "cut")

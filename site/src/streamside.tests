@@ -4,7 +4,9 @@ import ./rules/fixtures { at, tree_at }
 import ./rules/geometry { Rectangle, Segment }
 import ./rules/plot { Limits, Plot, Tree }
 import ./rules/work { Work }
-import ./tests/helpers/page { drop, open_work, pick }
+import ./tests/helpers/page {
+  cut, cut_tags, open_work, pick, preview, reload_with_json, stored_json,
+}
 
 with test_tabs
 
@@ -25,13 +27,6 @@ fn open_acre(trees: [Tree], streams: [Segment] = [stream], buffer_feet: Int = 11
   bounds = Rectangle { west: 0, south: 0, east: 2200, north: 1980 }
   limits = Limits { min_density: 80, max_gap_feet: 200, buffer_feet }
   open_work(Work { plot: Frozen.of(Plot { name: "Acre", bounds, trees, streams }), limits })
-}
-
-fn cut(tab: BrowserTab, numbers: [Int]) {
-  for number in numbers {
-    pick(tab, number)
-    tab.press("c")
-  }
 }
 
 fn densities(tab: BrowserTab) -> List<Text> { tab.texts(css(":is(#density, #density-outside) b")) }
@@ -89,7 +84,7 @@ test "a plot with no buffer on it has one density" {
 test "the buffer's trees don't pay for cuts outside it" {
   tab = open_acre(with_a_wooded_buffer(), streams: List.filled(each(1, 2), stream))
   cut(tab, [1, 2, 11])
-  expect tab.texts(css(".plan .tag")) == ["200/25"]
+  expect cut_tags(tab) == ["200/25"]
   expect tab.is_disabled("Cut")
   expect tab.is_visible(
     "Cutting it would leave less than 80 sq ft to the acre outside the buffers."
@@ -98,13 +93,11 @@ test "the buffer's trees don't pay for cuts outside it" {
 
 test "cuts that were stored or saved before this rule are taken back, latest first, and named" {
   tab = open_acre(with_a_wooded_buffer())
-  stored = tab.stored(:unsent, "thinning") else panic("the acre is stored")
-  older = stored.cut_text(`,"limits"`).0
+  older = stored_json(tab).cut_text(`,"limits"`).0
     + `,"limits":{"min_density":80,"max_gap_feet":200,"buffer_feet":110},`
     + `"marks":[[0,"cut"],[1,"cut"],[2,"cut"],[3,"cut"]]}`
-  tab.store(:unsent, "thinning", older)
-  tab.reload()
-  expect tab.texts(css(".plan .tag")) == ["200/25"]
+  reload_with_json(tab, older)
+  expect cut_tags(tab) == ["200/25"]
   expect tab.has_text(css(".taken-back"), "taken back: 200/75, 200/125, 200/175.")
 
   var file = """
@@ -119,9 +112,8 @@ test "cuts that were stored or saved before this rule are taken back, latest fir
     file.add("\n{tree.tag},Oak,{tree.tag.replace("/", ",")},20,fair,,80,15,{mark},,,")
   }
 
-  tab.click("Load a plot")
-  drop(tab, "Older.csv", file)
+  preview(tab, "Older.csv", file)
   expect tab.is_visible("Its limits take back 3 of its cuts: 200/75, 200/125, 200/175.")
   tab.click("Load")
-  expect tab.texts(css(".plan .tag")) == ["200/25"] and tab.count(css(".taken-back")) == 0
+  expect cut_tags(tab) == ["200/25"] and tab.count(css(".taken-back")) == 0
 }

@@ -1,20 +1,14 @@
-import json
 import test_tabs { BrowserTab, css, open_tab }
 import ./rules/stand { Mark }
 import ./rules/work { Work }
 import ./tests/helpers/glade { open_glade }
-import ./tests/helpers/page { drop, pick }
+import ./tests/helpers/page { cut_tags, dialog_warnings, pick, preview, store_work, stored_work }
 
 with test_tabs
 
 // The open work with these trees cut, in this order, whether or not its limits allow that.
 fn work_cutting(tab: BrowserTab, tags: [Int]) -> Work {
-  work = json.decode<Work>(tab.stored(:unsent, "thinning") else panic("the glade is stored"))
-  Work { ..work, marks: Map.of(tags, tag => (tag - 1, Mark.cut)) }
-}
-
-fn store(tab: BrowserTab, work: Work, is_heard: Bool = true) {
-  tab.store(:unsent, "thinning", json.encode(work), is_heard: is_heard)
+  Work { ..stored_work(tab), marks: Map.of(tags, tag => (tag - 1, Mark.cut)) }
 }
 
 const notice = "Your limits no longer allow 2 cuts that you made, now taken back: 4, 2. "
@@ -23,10 +17,10 @@ const notice = "Your limits no longer allow 2 cuts that you made, now taken back
 test "stored cuts that the limits forbid are named until her next change" {
   set_time_limit(120s)
   tab = open_glade(min_density: 18)
-  store(tab, work_cutting(tab, [3, 4, 2]))
+  store_work(tab, work_cutting(tab, [3, 4, 2]))
   for _ in 0..2 {
     tab.reload()
-    expect tab.texts(css(".plan .tag")) == ["3"] and tab.is_visible(notice)
+    expect cut_tags(tab) == ["3"] and tab.is_visible(notice)
   }
 
   // None of these changes her work.
@@ -48,12 +42,12 @@ test "new limits wait until they've named the cuts of a save that the tab had mi
   tab = open_glade()
   tab.click("Limits")
   tab.type(css("#least-density"), "18")
-  store(tab, work_cutting(tab, [2, 3]), is_heard: false)
+  store_work(tab, work_cutting(tab, [2, 3]), is_heard: false)
   tab.click("Apply")
-  expect tab.texts(css("dialog .alert")) == ["These limits take back 1 cut: 3."]
-  expect tab.texts(css(".plan .tag")) == ["2", "3"]
+  expect dialog_warnings(tab) == ["These limits take back 1 cut: 3."]
+  expect cut_tags(tab) == ["2", "3"]
   tab.click("Apply")
-  expect tab.texts(css(".plan .tag")) == ["2"]
+  expect cut_tags(tab) == ["2"]
 }
 
 type Route =
@@ -78,17 +72,16 @@ fn confirm(tab: BrowserTab, button: Str) -> List<Text> {
 }
 
 // The file has the glade's trees and no limits, so it's held to the page's.
-fn preview(tab: BrowserTab, cut: [Int]) {
+fn glade_file(tab: BrowserTab, cut_in_order: [Int]) -> Text {
   var text = "tag,species,x,y,dbh,quality,habitat,mark,mark_order\n"
   text.add(",corner,0,0,,,,,\n,corner,100,100,,,,,\n")
   for tree in work_cutting(tab, []).plot.trees {
     place = "{tree.position.x / 10},{tree.position.y / 10}"
-    mark = cut.find_where(tag => "{tag}" == tree.tag).map(order => "cut,{order}") else ","
+    mark = cut_in_order.find_where(tag => "{tag}" == tree.tag).map(order => "cut,{order}") else ","
     text.add("{tree.tag},Ash,{place},{tree.diameter / 10},fair,{tree.is_habitat},{mark}\n")
   }
 
-  tab.click("Load a plot")
-  drop(tab, "Glade.csv", text)
+  text
 }
 
 test "however cuts reach the page, each is either kept or named" {
@@ -101,40 +94,40 @@ test "however cuts reach the page, each is either kept or named" {
 
   told = match each(Route.all) {
     :reload => {
-      store(tab, tight, is_heard: false)
+      store_work(tab, tight, is_heard: false)
       tab.reload()
       named(tab)
     }
     :other_tab => {
-      store(tab, tight)
+      store_work(tab, tight)
       named(tab)
     }
     :limits_after_missed_save => {
       tab.click("Limits")
       tab.type(css("#least-density"), "18")
-      store(tab, loose, is_heard: false)
+      store_work(tab, loose, is_heard: false)
       confirm(tab, "Apply")
     }
     :correction_after_missed_save => {
       pick(tab, 4)
       tab.click("Correct")
       tab.type(css("#diameter"), "8")
-      store(tab, loose, is_heard: false)
+      store_work(tab, loose, is_heard: false)
       confirm(tab, "Apply")
     }
     :file => {
-      preview(tab, tags)
-      store(tab, Work { ..tight, marks: Map() })
+      preview(tab, "Glade.csv", glade_file(tab, tags))
+      store_work(tab, Work { ..tight, marks: Map() })
       confirm(tab, "Load")
     }
     :file_after_missed_limits => {
-      preview(tab, tags)
-      store(tab, Work { ..tight, marks: Map() }, is_heard: false)
+      preview(tab, "Glade.csv", glade_file(tab, tags))
+      store_work(tab, Work { ..tight, marks: Map() }, is_heard: false)
       confirm(tab, "Load")
     }
   }
 
-  kept = tab.texts(css(".plan .tag"))
+  kept = cut_tags(tab)
   expect not (kept.has("2") and kept.has("3"))
   for tag in tags { expect kept.has("{tag}") != told.has("{tag}") }
 }

@@ -1,9 +1,10 @@
-import json
 import test_tabs { BrowserTab, css, open_tab }
 import ../rules/work { Work }
 import ../tests/helpers/glade { open_glade }
 import ../tests/helpers/lots { lot, open_lot, stem }
-import ../tests/helpers/page { cut_tags, density, heading, pick }
+import ../tests/helpers/page {
+  cut_tags, density, dialog_warnings, heading, pick, saved_file, store_work, stored_work,
+}
 
 with test_tabs
 
@@ -114,8 +115,7 @@ test "a cut tree's correction is in the harvest and the list, after a reload, an
   expect_fair_ash_cut(tab)
   tab.reload()
   expect_fair_ash_cut(tab)
-  for control in ["Load a plot", "Save the open plot"] { tab.click(control) }
-  expect_fair_ash_cut(open_lot(tab.downloads()[0].text(), browser: "office"))
+  expect_fair_ash_cut(open_lot(saved_file(tab), browser: "office"))
 }
 
 test "a number that a file would refuse can't be applied, and the form gives its range" {
@@ -190,12 +190,6 @@ test "a tree over the line can be corrected, and still isn't counted" {
   expect facts(tab) == "Poor stem · 20 in · 60 ft tall"
 }
 
-fn stored_work(tab: BrowserTab) -> Work {
-  json.decode<Work>(tab.stored(:unsent, "thinning") else panic("the plot is stored"))
-}
-
-fn warnings(tab: BrowserTab) -> List<Text> { tab.texts(css("dialog .alert")) }
-
 test "a cut tree that's made a habitat tree loses its cut, and only Undo brings that back" {
   set_time_limit(120s)
   tab = open_glade()
@@ -203,9 +197,9 @@ test "a cut tree that's made a habitat tree loses its cut, and only Undo brings 
   before = stored_work(tab)
   pick(tab, 2)
   tab.click("Correct")
-  expect warnings(tab).is_empty()
+  expect dialog_warnings(tab).is_empty()
   tab.click(css("#habitat"))
-  expect warnings(tab) == ["This correction takes back 1 cut: 2."]
+  expect dialog_warnings(tab) == ["This correction takes back 1 cut: 2."]
   tab.click("Apply")
   expect cut_tags(tab) == ["3"] and heading(tab) == "Red maple 2" and tab.is_disabled("Cut")
   toggle_habitat(tab)
@@ -233,9 +227,9 @@ test "a correction that thins the plot, opens a gap or reaches the line names th
   pick(tab, place)
   tab.click("Correct")
   tab.type(css("#{id}"), allowed)
-  expect warnings(tab).is_empty()
+  expect dialog_warnings(tab).is_empty()
   tab.type(css("#{id}"), forbidden)
-  expect warnings(tab) == ["This correction takes back 1 cut: 2."]
+  expect dialog_warnings(tab) == ["This correction takes back 1 cut: 2."]
   tab.click("Apply")
   expect cut_tags(tab).is_empty() and stored_work(tab).marks.is_empty()
   tab.click("Undo")
@@ -246,7 +240,7 @@ test "a stored cut that was taken back isn't made when its tree is corrected" {
   tab = open_glade()
   var work = stored_work(tab)
   work.marks[3] = :cut
-  tab.store(:unsent, "thinning", json.encode(work))
+  store_work(tab, work)
   pick(tab, 4)
   toggle_habitat(tab)
   expect cut_tags(tab).is_empty() and tab.is_enabled("Cut")
@@ -261,7 +255,7 @@ test "the form keeps to its tree when another tab's verdict brings up the next" 
   tab.type(css("#height"), "70")
   var work = stored_work(tab)
   work.marks[1] = :leave
-  tab.store(:unsent, "thinning", json.encode(work), is_heard: each(true, false))
+  store_work(tab, work, is_heard: each(true, false))
   tab.click("Apply")
   expect heading(tab) == "Red maple 2" and tab.is_visible("Clear the mark")
   expect stored_work(tab).plot.trees.map(it => it.height / 10) == [60, 70, 60, 60, 60]
@@ -282,9 +276,10 @@ test "the form can't overwrite a tree that another tab has corrected, replaced o
   }
 
   theirs = Work { ..stored_work(tab), plot: Frozen.of(plot) }
-  tab.store(:unsent, "thinning", json.encode(theirs), is_heard: is_heard)
+  store_work(tab, theirs, is_heard: is_heard)
   if not is_heard { tab.click("Apply") }
-  expect warnings(tab) == ["Another tab has changed this tree. Cancel, and look at it again."]
+  expect dialog_warnings(tab)
+    == ["Another tab has changed this tree. Cancel, and look at it again."]
 
   // Apply may have had the focus when it was disabled.
   tab.press("l")
@@ -301,7 +296,7 @@ test "the form fits a small phone, with a long name and a cut to take back" {
   expect not tab.overflows_horizontally(css("html, .docket"))
   tab.click("Correct")
   tab.click(css("#habitat"))
-  expect warnings(tab).size == 1 and not tab.overflows_horizontally(css("dialog"))
+  expect dialog_warnings(tab).size == 1 and not tab.overflows_horizontally(css("dialog"))
   for box in tab.bounding_boxes(css("dialog :is(h2, input, select, button)")) {
     expect 0.0 <= box.x and box.x + box.width <= 320.0
     expect 0.0 <= box.y and box.y + box.height <= 640.0

@@ -1,6 +1,6 @@
 import test_tabs { BrowserTab, css, open_tab }
 import ../tests/helpers/glade { open_glade }
-import ../tests/helpers/page { pick }
+import ../tests/helpers/page { cut_tags, dialog_warnings, pick }
 
 with test_tabs
 
@@ -33,7 +33,7 @@ test "the latest cut is taken back even after a reload, and looser limits don't 
     tab.click("Limits")
     tab.type(css("#least-density"), density)
     tab.click("Apply")
-    expect tab.texts(css(".plan .tag")) == ["3"]
+    expect cut_tags(tab) == ["3"]
   }
 }
 
@@ -45,7 +45,7 @@ test "pressing C on a tree that's already cut doesn't make it the latest cut" {
   tab.press("c")
   tab.click("Limits")
   tab.type(css("#least-density"), "18")
-  expect tab.texts(css("dialog .alert")) == ["These limits take back 1 cut: 3."]
+  expect dialog_warnings(tab) == ["These limits take back 1 cut: 3."]
 }
 
 test "a limit that's blank or out of range isn't applied, and Cancel forgets it" {
@@ -70,7 +70,7 @@ test "the form can't be applied once another tab has changed a limit" {
   second.click("Apply")
 
   first.type(css("#least-density"), "70")
-  expect first.texts(css("dialog .alert")) == [stale] and first.is_disabled("Apply")
+  expect dialog_warnings(first) == [stale] and first.is_disabled("Apply")
   first.press("enter")
   for control in ["Cancel", "Limits"] { first.click(control) }
   expect first.value(css("#least-density")) == "80" and first.value(css("#stream-buffer")) == "60"

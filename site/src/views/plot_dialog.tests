@@ -1,6 +1,6 @@
 import test_tabs { css, open_tab }
 import ../tests/helpers/glade { open_glade }
-import ../tests/helpers/page { drop, heading }
+import ../tests/helpers/page { cut_tags, drop, heading, preview }
 
 with test_tabs
 
@@ -9,8 +9,7 @@ const back_lot = "tag,species,x,y,dbh,quality,habitat,mark\nA,Ash,5,5,12,good,,\
 test "a file is previewed, loaded without its forbidden cut, and undone" {
   tab = open_glade()
   tab.click("Cut")
-  tab.click("Load a plot")
-  drop(tab, "Back lot.csv", back_lot)
+  preview(tab, "Back lot.csv", back_lot)
   expect tab.texts(css(".preview p"))[0]
     == "Back lot has 3 trees on 0.23 acres (estimated), at 20.5 sq ft/acre, with 1 habitat tree and no stream."
   expect tab.is_visible("Your limits take back 1 of its cuts: C.")
@@ -22,8 +21,7 @@ test "a file is previewed, loaded without its forbidden cut, and undone" {
 
 test "a bad file after a good one can't be loaded" {
   tab = open_glade()
-  tab.click("Load a plot")
-  drop(tab, "good.csv", back_lot)
+  preview(tab, "good.csv", back_lot)
   drop(tab, "bad.csv", back_lot.replace("good", "great"))
   expect tab.is_visible("Line 2: quality must be good, fair or poor.") and tab.is_disabled("Load")
   tab.click("Cancel")
@@ -32,8 +30,7 @@ test "a bad file after a good one can't be loaded" {
 
 test "the area is the one that the corners give, or else the page says why not" {
   tab = open_glade()
-  tab.click("Load a plot")
-  drop(tab, "Lot.csv", back_lot)
+  preview(tab, "Lot.csv", back_lot)
   expect tab.has_text(css(".preview"), "It has no corners")
   drop(tab, "Staked.csv", back_lot + "\n,corner,0,0,,,,\n,corner,200,100,,,,")
   expect tab.has_text(css(".preview"), "on 0.46 acres, at 10.2 sq ft/acre")
@@ -85,8 +82,7 @@ const dittos = """
 
 test "the preview warns of the lines that ditto marks join, and the file still loads" {
   tab = open_glade()
-  tab.click("Load a plot")
-  drop(tab, "Mended.csv", dittos.replace(`"`, ""))
+  preview(tab, "Mended.csv", dittos.replace(`"`, ""))
   expect tab.has_text(css(".preview"), "Mended has 4 trees")
   expect tab.has_text(css(".preview"), "with 1 habitat tree") and tab.count(css(".joined")) == 0
   drop(tab, "Twice.csv", dittos + "\n5,Ash,9,9,15,poor,,\"one\ntwo\nthree\"")
@@ -114,7 +110,7 @@ test "a plot that's saved to a file loads again, with its marks and all that pro
   tab.add_file("Glade.csv", "text/csv", tab.downloads()[0].body)
   tab.drop_files(css(".chooser"), ["Glade.csv"])
   tab.click("Load")
-  expect tab.is_visible("Glade · 0.23 acres · 5 trees") and tab.texts(css(".plan .tag")) == ["2"]
+  expect tab.is_visible("Glade · 0.23 acres · 5 trees") and cut_tags(tab) == ["2"]
   expect tab.texts(css(".finished li")) == ["1 kept for habitat", "1 in a stream buffer"]
 }
 
@@ -126,13 +122,12 @@ test "a saved file brings its cuts and its limits to a browser that has other li
   field.click("Save the open plot")
 
   office = open_tab("/", browser: "office")
-  office.click("Load a plot")
-  drop(office, "Glade.csv", field.downloads()[0].text())
+  preview(office, "Glade.csv", field.downloads()[0].text())
   expect office.texts(css(".preview .alert")) == [
     "Its limits take the place of yours: a density of 10 sq ft/acre, a gap of 200 ft, a buffer of 25 ft and a canopy diameter of 5 in.",
   ]
   office.click("Load")
-  expect office.texts(css(".plan .tag")) == ["2", "3"]
+  expect cut_tags(office) == ["2", "3"]
   expect office.is_visible("From 23.9. The limit is 10.")
 }
 
@@ -157,8 +152,7 @@ test "the largest plot can be loaded and marked" {
   })
 
   tab = open_glade(min_density: 80, max_gap_feet: 30)
-  tab.click("Load a plot")
-  drop(tab, "big.csv", "tag,species,x,y,dbh,quality,habitat,mark\n" + rows.join(""))
+  preview(tab, "big.csv", "tag,species,x,y,dbh,quality,habitat,mark\n" + rows.join(""))
   tab.click("Load")
   for _ in 0..5 { tab.press("c") }
   expect tab.count(css(".crown.felled")) == 143 + 5

@@ -1,6 +1,6 @@
 // Plots with a real boundary, as the files that a forester would load.
 import test_tabs { BrowserTab, open_tab }
-import ./page { drop }
+import ./page { preview }
 
 pub const diamond = "100,0 200,100 100,200 0,100"
 pub const strip = "0,10 10,0 110,100 100,110"
@@ -25,15 +25,14 @@ pub fn stem(
   "{tag},{species},{place},{inches},{quality},{habitat},80,{radius},{mark},,,"
 }
 
-pub fn preview(text: Str, browser: Str = "field") -> BrowserTab {
+pub fn preview_lot(text: Str, browser: Str = "field") -> BrowserTab {
   tab = open_tab("/", browser: browser)
-  tab.click("Load a plot")
-  drop(tab, "Lot.csv", text)
+  preview(tab, "Lot.csv", text)
   tab
 }
 
 pub fn open_lot(text: Str, browser: Str = "field") -> BrowserTab {
-  tab = preview(text, browser: browser)
+  tab = preview_lot(text, browser: browser)
   tab.click("Load")
   tab
 }
