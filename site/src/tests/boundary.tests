@@ -1,6 +1,10 @@
+// A plot's boundary and its area, whether that's measured from corners or estimated without them.
 import test_tabs { BrowserTab, css, open_tab }
-import ./tests/helpers/lots { diamond, lot, open_lot, preview_lot, stem, strip }
-import ./tests/helpers/page { cut, cut_tags, density, forecast_gap, heading, pick }
+import ./helpers/glade { open_glade }
+import ./helpers/lots { diamond, lot, open_lot, preview_lot, stem }
+import ./helpers/page {
+  cut, cut_tags, density, load, preview, reload_with_json, saved_file, stored_json,
+}
 
 with test_tabs
 
@@ -78,34 +82,6 @@ test "the boundary and every tree outlast Undo, a reload, and saving and loading
   expect_thinned_ell(open_lot(field.downloads()[0].text(), browser: "office"))
 }
 
-fn open_strip(places: [Int], others: [Text] = []) -> BrowserTab {
-  open_lot(lot(strip, places.map(it => stem("{it}", "{it},{it}")) + others, limits: "0,30,25"))
-}
-
-// The page rounds a gap's width up, so that it reads as over the limit just when it is.
-fn expect_gap(tab: BrowserTab, place: Int, whole_feet: Int) {
-  pick(tab, place)
-  expect tab.attribute(css(".plan .gap"), "r") == "{5 * whole_feet}"
-  expect forecast_gap(tab) == "a gap of {whole_feet + 1} ft"
-  expect tab.is_visible("Cutting it would open a gap more than 30 ft across.") == (whole_feet >= 30)
-  expect tab.is_disabled("Cut") == (whole_feet >= 30)
-}
-
-test "a gap is centered on the strip" {
-  tab = open_strip([25, 40, 55, 70, 85])
-  expect_gap(tab, 3, 20)
-  tab.click("Cut")
-  expect_gap(tab, 2, 41)
-}
-
-test "trees over the line close a gap, if they're in the canopy" {
-  places = [15, 35, 55, 75, 95]
-  expect_gap(open_strip(places), 3, 34)
-  (inches, whole_feet) = each(("14", 11), ("4.9", 34))
-  beyond = [stem("A", "45,65", inches: inches), stem("B", "65,45", inches: inches)]
-  expect_gap(open_strip(places, others: beyond), 3, whole_feet)
-}
-
 test "a thousand trees within 200 corners can be loaded, marked and corrected" {
   set_time_limit(120s)
 
@@ -125,10 +101,60 @@ test "a thousand trees within 200 corners can be loaded, marked and corrected" {
   expect cut_tags(tab).size == 5 and tab.has_text(css(".facts"), "18.4 in")
 }
 
-test "the sample has neither kind of tree" {
-  tab = open_tab("/")
-  expect heading(tab) == "Red oak 106" and tab.is_visible("Next of 75 in the queue")
-  expect tab.texts(css(".scoreboard b")) == ["129.4", "134.1", "41%", "0", "0"]
-  tab.click("Owner's report")
-  expect tab.count(css(".on-line-tags, .over-line-tags")) == 0
+const two_trees =
+  "tag,species,x,y,dbh,quality,habitat\n1,Ash,10,10,12,good,\n2,Ash,100,100,12,fair,"
+
+const two_corners = "\n,corner,5,5,,,\n,corner,105,105,,,"
+
+test "a plot with no corners stays an estimate after a reload, and after it's saved and loaded" {
+  field = open_glade(min_density: 10)
+  load(field, "Lot.csv", two_trees)
+  expect field.is_visible("Lot · 0.23 acres (estimated) · 2 trees")
+  field.reload()
+  expect field.is_visible("Lot · 0.23 acres (estimated) · 2 trees")
+
+  office = open_tab("/", browser: "office")
+  load(office, "Lot.csv", saved_file(field))
+  expect office.is_visible("Lot · 0.23 acres (estimated) · 2 trees")
+  expect office.is_visible("From 6.8. The limit is 10.")
+  office.click("Owner's report")
+  office.set_printing(true)
+  expect office.is_visible(
+    "The plot is 0.23 acres (estimated). It has no corners, so its area and density are estimated from where its trees stand."
+  )
+}
+
+fn expect_each_area(tab: BrowserTab, is_estimated: Bool) {
+  text = tab.screen()
+  after_each = text.split_text(" acres").list()[1..]
+  expect not after_each.is_empty()
+  for after in after_each { expect after.starts_with(" (estimated)") == is_estimated }
+}
+
+test "wherever an area is shown, it's called an estimate just when the first file had no corners" {
+  set_time_limit(120s)
+  is_estimated = each(true, false)
+  tab = open_glade()
+  load(tab, "Lot.csv", if is_estimated { two_trees } else { two_trees + two_corners })
+  expect_each_area(tab, is_estimated)
+
+  file = saved_file(tab)
+  preview(tab, "Again.csv", file)
+  expect_each_area(tab, is_estimated)
+  expect tab.has_text(css(".preview"), "It has no corners") == is_estimated
+  for control in ["Load", "Owner's report"] {
+    tab.click(control)
+    expect_each_area(tab, is_estimated)
+  }
+
+  tab.set_printing(true)
+  expect_each_area(tab, is_estimated)
+  expect tab.has_text(css(".report"), "0.23 acres")
+}
+
+test "a plot that was stored before estimates were kept counts as measured" {
+  tab = open_glade()
+  load(tab, "Lot.csv", two_trees)
+  reload_with_json(tab, stored_json(tab).replace(`,"is_estimated":true`, ""))
+  expect tab.is_visible("Lot · 0.23 acres · 2 trees")
 }

@@ -1,8 +1,9 @@
+// A cut that the limits no longer allow is taken back, and the page names it.
 import test_tabs { BrowserTab, css, open_tab }
-import ./rules/stand { Mark }
-import ./rules/work { Work }
-import ./tests/helpers/glade { open_glade }
-import ./tests/helpers/page { cut_tags, dialog_warnings, pick, preview, store_work, stored_work }
+import ../rules/stand { Mark }
+import ../rules/work { Work }
+import ./helpers/glade { open_glade }
+import ./helpers/page { cut_tags, dialog_warnings, pick, preview, store_work, stored_work }
 
 with test_tabs
 

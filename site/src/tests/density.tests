@@ -1,12 +1,13 @@
-// One acre of 20-inch oaks, whose western half is a stream's buffer. Each tree is 2.18 square feet.
+// The density limit, over the whole plot and outside the buffers.
+//
+// The plot is one acre of 20-inch oaks, whose western half is a stream's buffer. Each tree is 2.18
+// square feet.
 import test_tabs { BrowserTab, css }
-import ./rules/fixtures { at, tree_at }
-import ./rules/geometry { Rectangle, Segment }
-import ./rules/plot { Limits, Plot, Tree }
-import ./rules/work { Work }
-import ./tests/helpers/page {
-  cut, cut_tags, open_work, pick, preview, reload_with_json, stored_json,
-}
+import ../rules/fixtures { at, tree_at }
+import ../rules/geometry { Rectangle, Segment }
+import ../rules/plot { Limits, Plot, Tree }
+import ../rules/work { Work }
+import ./helpers/page { cut, cut_tags, open_work, pick, preview, reload_with_json, stored_json }
 
 with test_tabs
 

@@ -1,8 +1,8 @@
 // Another tab changes a limit while this one has a dialog open.
 import test_tabs { BrowserTab, css }
-import ./rules/work { Work }
-import ./tests/helpers/glade { open_glade }
-import ./tests/helpers/page { drop, store_work, stored_work }
+import ../rules/work { Work }
+import ./helpers/glade { open_glade }
+import ./helpers/page { drop, store_work, stored_work }
 
 with test_tabs
 
