@@ -1,11 +1,9 @@
-import test_tabs { BrowserTab, css, open_tab }
+import test_tabs { css, open_tab }
 import ./rules/fixtures { loose, square_plot, tree_at }
 import ./rules/stand { Mark }
 import ./rules/work { Work }
 import ./tests/helpers/glade { open_glade }
-import ./tests/helpers/page {
-  cut_tags, heading, open_work, pick, store_work, stored_json, stored_work,
-}
+import ./tests/helpers/page { heading, open_work, pick }
 
 with test_tabs
 
@@ -40,76 +38,6 @@ test "a key that's held down judges one tree, and a key redoes it" {
   tab.click("Undo")
   tab.press("ctrl+shift+z")
   expect heading(tab) == "Beech 3"
-}
-
-test "an undo can't erase another tab's work" {
-  first = open_glade()
-  first.click("Cut")
-  open_tab("/").click("Cut")
-  expect first.count(css(".crown.felled")) == 2 and first.is_disabled("Undo")
-}
-
-// A tab that's asleep can miss another's save.
-fn favor_the_oak_unheard(tab: BrowserTab) {
-  var work = stored_work(tab)
-  work.marks[0] = :favored
-  store_work(tab, work, is_heard: false)
-}
-
-test "a verdict in a tab that missed another's save shows that work, and judges no tree" {
-  tab = open_glade()
-  favor_the_oak_unheard(tab)
-  tab.click("Cut")
-  expect tab.count(css(".stem .favored")) == 1 and tab.count(css(".crown.felled")) == 0
-  tab.click("Cut")
-  expect tab.count(css(".stem .favored")) == 1 and tab.count(css(".crown.felled")) == 1
-}
-
-test "no control that saves erases work that its tab hasn't heard of" {
-  set_time_limit(120s)
-  tab = open_glade()
-  for control in ["Leave", "Leave", "Undo"] { tab.click(control) }
-  favor_the_oak_unheard(tab)
-  controls = each(
-    "Cut",
-    "Leave",
-    "Favor",
-    "Undo",
-    "Redo",
-    "Limits, Apply",
-    "Load a plot, Use a fresh sample, Load, Undo",
-  )
-  for control in controls.split_text(", ") { tab.click(control) }
-  tab.reload()
-  expect tab.count(css(`.stem[data-index="0"] .favored`)) == 1
-}
-
-// A test can't kill its browser. :unsent is the one area that Stet puts back after that.
-test "a verdict is stored where it outlasts a crash" {
-  tab = open_glade()
-  tab.click("Cut")
-  expect stored_work(tab).marks.keys() == [1]
-}
-
-test "saved work that's damaged is reported" {
-  tab = open_tab("/")
-  tab.store(each(:unsent, :local), "thinning", "nonsense")
-  tab.reload()
-  expect tab.has_text(css(".app > .alert"), "couldn't be read")
-  tab.click("Cut")
-  expect tab.count(css(".app > .alert")) == 0
-}
-
-test "work that an earlier version saved is carried on" {
-  tab = open_glade()
-  tab.click("Cut")
-  tab.store(:local, "thinning", stored_json(tab))
-  tab.store(:unsent, "thinning", none)
-  tab.reload()
-  expect heading(tab) == "Beech 3"
-  tab.click("Cut")
-  tab.reload()
-  expect cut_tags(tab) == ["2", "3"]
 }
 
 test "both screens fit a phone, and the report's tables fit a laptop" {

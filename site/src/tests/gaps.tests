@@ -85,20 +85,6 @@ test "the canopy diameter is set, saved, previewed, reported and undone" {
   expect office.has_text(css("#summary"), "Trees of 2 in or more are the canopy")
 }
 
-test "the form refuses a canopy diameter that isn't a whole number from 1 to 12" {
-  tab = open_wood(20)
-  tab.click("Limits")
-  expect tab.value(css("#canopy-diameter")) == "5"
-  for typed in ["0", "13", "2.5", ""] {
-    tab.type(css("#canopy-diameter"), typed)
-    tab.click("Apply")
-    expect tab.count(css("dialog")) == 1
-  }
-
-  tab.click("Cancel")
-  expect tab.is_disabled("Undo")
-}
-
 test "work that was stored with only three limits takes 5 inches, and names the cut that loses" {
   tab = open_wood(20)
   older = stored_json(tab).cut_text(`"limits"`).0

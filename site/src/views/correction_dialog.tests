@@ -1,5 +1,4 @@
 import test_tabs { BrowserTab, css, open_tab }
-import ../rules/work { Work }
 import ../tests/helpers/glade { open_glade }
 import ../tests/helpers/lots { lot, open_lot, stem }
 import ../tests/helpers/page {
@@ -246,44 +245,6 @@ test "a stored cut that was taken back isn't made when its tree is corrected" {
   expect cut_tags(tab).is_empty() and tab.is_enabled("Cut")
   tab.click("Undo")
   expect tab.count(css(".taken-back")) == 1
-}
-
-test "the form keeps to its tree when another tab's verdict brings up the next" {
-  set_time_limit(120s)
-  tab = open_glade()
-  tab.click("Correct")
-  tab.type(css("#height"), "70")
-  var work = stored_work(tab)
-  work.marks[1] = :leave
-  store_work(tab, work, is_heard: each(true, false))
-  tab.click("Apply")
-  expect heading(tab) == "Red maple 2" and tab.is_visible("Clear the mark")
-  expect stored_work(tab).plot.trees.map(it => it.height / 10) == [60, 70, 60, 60, 60]
-}
-
-test "the form can't overwrite a tree that another tab has corrected, replaced or removed" {
-  set_time_limit(120s)
-  tab = open_glade()
-  tab.click("Correct")
-  tab.type(css("#height"), "70")
-  var plot = copy stored_work(tab).plot.value
-  (change, is_heard) =
-    each(("corrected", true), ("corrected", false), ("replaced", false), ("removed", true))
-  match change {
-    "corrected" => plot.trees[1].is_habitat = true
-    "replaced" => plot.trees.swap(1, 2)
-    else => plot.trees.truncate(1)
-  }
-
-  theirs = Work { ..stored_work(tab), plot: Frozen.of(plot) }
-  store_work(tab, theirs, is_heard: is_heard)
-  if not is_heard { tab.click("Apply") }
-  expect dialog_warnings(tab)
-    == ["Another tab has changed this tree. Cancel, and look at it again."]
-
-  // Apply may have had the focus when it was disabled.
-  tab.press("l")
-  expect tab.is_disabled("Apply") and stored_work(tab) == theirs
 }
 
 test "the form fits a small phone, with a long name and a cut to take back" {

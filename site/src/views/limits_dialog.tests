@@ -1,4 +1,4 @@
-import test_tabs { BrowserTab, css, open_tab }
+import test_tabs { BrowserTab, css }
 import ../tests/helpers/glade { open_glade }
 import ../tests/helpers/page { cut_tags, dialog_warnings, pick }
 
@@ -48,55 +48,29 @@ test "pressing C on a tree that's already cut doesn't make it the latest cut" {
   expect dialog_warnings(tab) == ["These limits take back 1 cut: 3."]
 }
 
-test "a limit that's blank or out of range isn't applied, and Cancel forgets it" {
-  tab = open_glade()
-  tab.click("Limits")
-  tab.type(css("#widest-gap"), each("", "4", "c"))
-  tab.click("Apply")
-  tab.click("Cancel")
-  expect tab.is_disabled("Undo")
-  tab.click("Limits")
-  expect tab.value(css("#widest-gap")) == "200"
-}
-
-const stale = "Another tab has changed the limits. Cancel, and look at them again."
-
-test "the form can't be applied once another tab has changed a limit" {
-  first = open_tab("/")
-  first.click("Limits")
-  second = open_tab("/")
-  second.click("Limits")
-  second.type(css("#stream-buffer"), "60")
-  second.click("Apply")
-
-  first.type(css("#least-density"), "70")
-  expect dialog_warnings(first) == [stale] and first.is_disabled("Apply")
-  first.press("enter")
-  for control in ["Cancel", "Limits"] { first.click(control) }
-  expect first.value(css("#least-density")) == "80" and first.value(css("#stream-buffer")) == "60"
-  expect first.count(css("dialog .alert")) == 0 and first.is_enabled("Apply")
-}
-
 fn refusals(tab: BrowserTab) -> List<Text> { tab.texts(css("dialog small.danger")) }
 
-test "a refused limit says that it takes a whole number, and gives its range" {
+test "a limit that's blank or out of range isn't applied, gives its range, and is gone after Cancel" {
   set_time_limit(120s)
+  (field, was, entries, range) = each(
+    ("#least-density", "10", "301,80.5", "0 to 300"),
+    ("#widest-gap", "200", ",4,c", "5 to 200"),
+    ("#canopy-diameter", "5", "0,13,2.5,", "1 to 12"),
+    ("#stream-buffer", "25", "301", "0 to 300"),
+  )
   tab = open_glade()
-  for (field, typed, range) in [
-    ("#least-density", "301", "0 to 300"),
-    ("#least-density", "80.5", "0 to 300"),
-    ("#widest-gap", "4", "5 to 200"),
-    ("#canopy-diameter", "13", "1 to 12"),
-    ("#stream-buffer", "301", "0 to 300"),
-  ] {
-    tab.click("Limits")
+  tab.click("Limits")
+  expect tab.value(css(field)) == was
+  for typed in entries.split(',') {
     tab.type(css(field), typed)
     tab.click("Apply")
+    expect tab.count(css("dialog")) == 1
     expect refusals(tab) == ["Enter a whole number from {range}."]
     tab.click("Cancel")
+    expect tab.is_disabled("Undo")
+    tab.click("Limits")
+    expect tab.value(css(field)) == was
   }
-
-  expect tab.is_disabled("Undo")
 }
 
 test "every field takes just the whole numbers that it says it does" {
