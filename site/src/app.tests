@@ -13,6 +13,19 @@ test "the first visit shows the sample plot" {
   expect tab.count(css(".plan .crown")) == 150
 }
 
+test "cutting every suggestion on the sample gives its harvest, and stops at the density" {
+  set_time_limit(120s)
+  tab = open_tab("/")
+  while heading(tab) != "Nothing more to suggest" { tab.press("c") }
+  expect tab.texts(css("#harvest dd")) == ["3,566 bd ft", "and 5.65 cords, from 49 trees"]
+  expect tab.texts(css(".scoreboard b")) == ["84.1", "80.2", "74%", "1", "3,566"]
+  expect tab.texts(css(".finished li")) == [
+    "4 kept for habitat",
+    "8 in a stream buffer",
+    "25 needed to keep the density outside the buffers",
+  ]
+}
+
 test "the keys give verdicts and undo them, but can't cut a habitat tree" {
   tab = open_glade()
   tab.press("c")

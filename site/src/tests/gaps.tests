@@ -5,8 +5,8 @@ import ../rules/plot { Diameter, Limits }
 import ../rules/work { Work }
 import ./helpers/lots { lot, open_lot, stem, strip }
 import ./helpers/page {
-  cut_tags, forecast_gap, heading, load, open_work, pick, preview, reload_with_json, store_work,
-  stored_json, stored_work,
+  cut_tags, forecast_gap, heading, load, open_with_gap_limit, open_work, pick, preview,
+  reload_with_json, store_work, stored_json, stored_work,
 }
 
 with test_tabs
@@ -112,15 +112,6 @@ const u_plot = """
   ,corner,0,100,,,
   """
 
-fn open_with_gap_limit(gap_limit: Int) -> BrowserTab {
-  tab = open_tab("/")
-  tab.click("Limits")
-  tab.type(css("#least-density"), "0")
-  tab.type(css("#widest-gap"), "{gap_limit}")
-  tab.click("Apply")
-  tab
-}
-
 // The first tree is suggested and cut, or else neither, and its forecast has this gap.
 fn expect_ash(text: Str, gap_limit: Int, forecast: Str, may_cut: Bool) {
   tab = open_with_gap_limit(gap_limit)
@@ -210,4 +201,27 @@ test "trees over the line close a gap, if they're in the canopy" {
   (inches, whole_feet) = each(("14", 11), ("4.9", 34))
   beyond = [stem("A", "45,65", inches: inches), stem("B", "65,45", inches: inches)]
   expect_gap(open_strip(places, others: beyond), 3, whole_feet)
+}
+
+test "a long opening counts by its width, so all of a row can be cut but its ends" {
+  set_time_limit(120s)
+  var rows = List<Text>()
+  for y in [40, 20, 60] {
+    for x in 20..=400 by 20 { rows.push(stem("{rows.size + 1}", "{x},{y}", inches: "16")) }
+  }
+
+  tab = open_lot(lot("0,0 420,80", rows, limits: "0,30,25"))
+  for place in 1..=20 {
+    pick(tab, place)
+    (feet, is_refused) = match place {
+      1 | 20 => (33, true)
+      2 => (16, false)
+      else => (21, false)
+    }
+
+    expect forecast_gap(tab) == "a gap of {feet} ft" and tab.is_visible(refusal) == is_refused
+    tab.press("c")
+  }
+
+  expect cut_tags(tab) == List.filled_by(18, n => "{n + 2}")
 }

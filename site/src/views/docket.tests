@@ -123,3 +123,12 @@ test "a good or favored tree of the owner's names the cuts that would take its l
   expect tab.count(css(".crown.felled")) == 4 + Int(mark == "cut")
   expect room_notice(tab).join("") == if is_told { "Cutting 3, 2 has given it room." } else { "" }
 }
+
+test "a conifer is known by its English name, so under a code or a Latin name it's cordwood" {
+  (species, volume) =
+    each(("White pine", "69 bd ft"), ("WP", "0.23 cords"), ("Pinus strobus", "0.23 cords"))
+  pine = stem("1", "50,50", inches: "10", quality: "good", species: species)
+  tab = open_lot(lot("0,0 100,100", [pine]))
+  pick(tab, 1)
+  expect tab.texts(css(".facts")) == ["Good stem · 10 in · 80 ft tall · {volume}"]
+}

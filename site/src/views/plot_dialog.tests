@@ -1,6 +1,9 @@
-import test_tabs { css, open_tab }
+import test_tabs { BrowserTab, css, open_tab }
 import ../tests/helpers/glade { open_glade }
-import ../tests/helpers/page { cut_tags, drop, heading, preview }
+import ../tests/helpers/lots { preview_lot }
+import ../tests/helpers/page {
+  cut, cut_tags, drop, heading, load, open_with_gap_limit, pick, preview, saved_file,
+}
 
 with test_tabs
 
@@ -26,6 +29,73 @@ test "a bad file after a good one can't be loaded" {
   expect tab.is_visible("Line 2: quality must be good, fair or poor.") and tab.is_disabled("Load")
   tab.click("Cancel")
   expect heading(tab) == "Red maple 2"
+}
+
+const headings = "tag,species,x,y,dbh,quality,habitat\n"
+const square = headings + ",corner,0,0,,,\n,corner,100,100,,,\n"
+
+fn problems(tab: BrowserTab) -> List<Text> { tab.texts(css(".problems span")) }
+
+test "a refused file names its first five bad lines, by the file's own numbers, and counts the rest" {
+  (above, lines) = each(("", [2, 3, 4, 5, 6]), ("\n", [3, 4, 5, 6, 7]))
+  rows = List.filled_by(7, n => "{n + 1},Oak,{10 * n},50,15,great,\n")
+  tab = preview_lot(above + headings + rows.join(""))
+  named = lines.map(line => "Line {line}: quality must be good, fair or poor.").list()
+  expect problems(tab) == named + [Text("…and 2 more.")] and tab.is_disabled("Load")
+}
+
+test "a file can have 5,000,000 bytes, and no more" {
+  set_time_limit(120s)
+  oak = headings + "1,Oak,50,50,15,good,"
+  largest = oak + "\n".repeat(5_000_000 - oak.size)
+  tab = preview_lot(largest + "\n")
+  expect problems(tab) == ["It's too large to be a list of trees."] and tab.is_disabled("Load")
+  drop(tab, "Largest.csv", largest)
+  tab.click("Load")
+  expect tab.is_visible("Largest · 0.00 acres (estimated) · 1 tree")
+}
+
+test "a file in Latin-1 is refused" {
+  tab = open_tab("/")
+  tab.click("Load a plot")
+  capital_e_acute: [u8] = [0xC9]
+  tab.add_file("Lot.csv", "text/csv", concat([
+    headings,
+    "1,",
+    capital_e_acute,
+    "rable,5,5,15,good,",
+  ]))
+  tab.drop_files(css(".chooser"), ["Lot.csv"])
+  expect problems(tab) == ["It isn't text. Save it from your spreadsheet as CSV UTF-8."]
+  expect tab.is_disabled("Load")
+}
+
+test "streams with blank tags are joined into one" {
+  (west, east, is_joined) = each(("A", "B", false), ("", "", true))
+  rows = """
+    1,Oak,50,50,15,good,
+    2,Ash,50,60,15,poor,
+    {west},stream,0,0,,,
+    {west},stream,0,100,,,
+    {east},stream,100,0,,,
+    {east},stream,100,100,,,
+    """
+  tab = open_with_gap_limit(200)
+  load(tab, "Lot.csv", square + rows)
+  expect heading(tab) == if is_joined { "Nothing more to suggest" } else { "Ash 2" }
+  expect tab.texts(css(".finished li")).join("")
+    == if is_joined { "1 in a stream buffer" } else { "" }
+}
+
+test "a row whose species is Corner is a stake, even if it has a diameter and a quality" {
+  oak = square + "1,Oak,60,20,15,good,\n"
+  tab = open_with_gap_limit(200)
+  preview(tab, "Square.csv", oak)
+  expect tab.texts(css(".preview p"))[0]
+    == "Square has 1 tree on 0.23 acres, at 5.3 sq ft/acre, with 0 habitat trees and no stream."
+  drop(tab, "Triangle.csv", oak + "2,Corner,100,0,20,good,yes")
+  expect tab.texts(css(".preview p"))[0]
+    == "Triangle has 1 tree on 0.11 acres, at 10.6 sq ft/acre, with 0 habitat trees and no stream."
 }
 
 test "the area is the one that the corners give, or else the page says why not" {
@@ -63,11 +133,11 @@ test "the dialog explains the boundary, and the trees on it and over it" {
 test "the preview names the columns that it won't use" {
   tab = open_glade()
   tab.click("Load a plot")
-  headings = "tag,species,x,y,dbh,quality,habitat,height,crown_radius"
+  with_sizes = "tag,species,x,y,dbh,quality,habitat,height,crown_radius"
   row = "\n1,Ash,5,5,12,good,,90,4"
-  drop(tab, "Lot.csv", headings.replace("height,crown_radius", "Height (ft),Crown radius") + row)
+  drop(tab, "Lot.csv", with_sizes.replace("height,crown_radius", "Height (ft),Crown radius") + row)
   expect tab.is_visible("These columns aren't used: height (ft), crown radius.")
-  drop(tab, "Mended.csv", headings + row)
+  drop(tab, "Mended.csv", with_sizes + row)
   expect tab.has_text(css(".preview"), "Mended has 1 tree")
   expect not tab.has_text(css(".preview"), "aren't used")
 }
@@ -94,6 +164,32 @@ test "the preview warns of the lines that ditto marks join, and the file still l
   ]
   tab.click("Load")
   expect tab.count(css(".plan .crown")) == 3
+}
+
+test "a saved file has the corners and the limits, then the streams, and then the trees" {
+  rows = """
+    1,Oak,20,25,16,good,
+    2,Ash,33,25,14,poor,
+    ,corner,50,0,,,
+    ,corner,0,50,,,
+    Brook,stream,0,90,,,
+    Brook,stream,50,90,,,
+    """
+  tab = open_with_gap_limit(200)
+  load(tab, "Lot.csv", headings + rows)
+  pick(tab, 1)
+  tab.click("Favor")
+  cut(tab, [2])
+  lines = """
+    tag,species,x,y,dbh,quality,habitat,height,crown_radius,mark,mark_order,min_density,max_gap_feet,buffer_feet,min_canopy_inches
+    ,corner,0,0,,,,,,,,0,200,25,5
+    ,corner,50,50,,,,,,,,,,,
+    S1,stream,0,90,,,,,,,,,,,
+    S1,stream,50,90,,,,,,,,,,,
+    1,Oak,20,25,16,good,,76,12.6,favored,1,,,,
+    2,Ash,33,25,14,poor,,72,11.4,cut,2,,,,
+    """
+  expect saved_file(tab) == "\u{feff}{lines}\n".replace("\n", "\r\n")
 }
 
 test "a plot that's saved to a file loads again, with its marks and all that protects its trees" {

@@ -1,5 +1,6 @@
 import test_tabs { css, open_tab }
 import ../tests/helpers/glade { open_glade }
+import ../tests/helpers/page { stored_work }
 
 with test_tabs
 
@@ -27,6 +28,15 @@ test "once the browser has room, the next verdict saves the earlier ones too" {
   expect not tab.is_visible(rescue)
   tab.reload()
   expect tab.count(css(".crown.felled")) == 2 and tab.browser_messages().is_empty()
+}
+
+test "once the browser has room, even a form that changes nothing saves the earlier verdicts" {
+  tab = open_glade()
+  tab.set_storage_full(true)
+  tab.click("Cut")
+  tab.set_storage_full(false)
+  for control in ["Limits", "Apply"] { tab.click(control) }
+  expect not tab.is_visible(rescue) and stored_work(tab).marks.keys() == [1]
 }
 
 test "unsaved work and its warning outlast a look at another tab" {

@@ -25,6 +25,16 @@ pub fn open_work(work: Work) -> BrowserTab {
   tab
 }
 
+// The sample plot, with a least density of 0. A file that has no limits is held to these.
+pub fn open_with_gap_limit(gap_limit: Int) -> BrowserTab {
+  tab = open_tab("/")
+  tab.click("Limits")
+  tab.type(css("#least-density"), "0")
+  tab.type(css("#widest-gap"), "{gap_limit}")
+  tab.click("Apply")
+  tab
+}
+
 // `place` is where the tree comes in the plot's list, counting from 1, whatever its tag is.
 pub fn pick(tab: BrowserTab, place: Int) { tab.click(css(".stem[data-index=\"{place - 1}\"]")) }
 
