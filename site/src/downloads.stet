@@ -1,54 +1,46 @@
 // The files that the page gives out.
 import browser
 import csv
+import ./rules/columns { Column, Landmark }
 import ./rules/geometry { Point }
-import ./rules/plot { Limits, Plot }
+import ./rules/plot { Limits, Plot, Tree }
 import ./rules/stand { Stand }
 import ./views/words { tenths }
+
+// The cells of a row that's being written. Those that aren't filled in stay blank.
+type Row { cells: List<Text> = List.filled(Column.all.size, Text("")) }
 
 // Writes the plot, its marks and its limits as rules/plot_file reads them.
 pub fn plot_csv(stand: Stand) -> Text {
   var out = csv.Writer.for_people(',')
-  out.write_row([
-    "tag", "species", "x", "y", "dbh", "quality", "habitat", "height", "crown_radius", "mark",
-    "mark_order", "min_density", "max_gap_feet", "buffer_feet", "min_canopy_inches",
-  ])
+  out.write_row(Column.all.map(it => Text(it.name)))
 
-  // An estimated plot is written with no corners, so the same trees give the same estimate. Each of
-  // them then has the limits, so that deleting a tree's row can't lose those.
-  limits_by_trees = if stand.plot.is_estimated { some(stand.limits) } else { none }
   for at, corner in corners_to_write(stand.plot) {
-    out.write_row(
-      point_row("", "corner", corner, limits: if at == 0 { stand.limits } else { none })
-    )
+    var row = landmark_row(:corner, "", corner)
+    if at == 0 { row.put_limits(stand.limits) }
+    out.write_row(row.cells)
   }
 
   var stream = 0
   for at, segment in stand.plot.streams {
     if at == 0 or stand.plot.streams[at - 1].to != segment.from {
       stream += 1
-      out.write_row(point_row("S{stream}", "stream", segment.from))
+      out.write_row(landmark_row(:stream, "S{stream}", segment.from).cells)
     }
 
-    out.write_row(point_row("S{stream}", "stream", segment.to))
+    out.write_row(landmark_row(:stream, "S{stream}", segment.to).cells)
   }
 
   oldest_first = stand.marks.keys()
   for index, tree in stand.plot.trees {
-    cells: List<Text> = [
-      tree.tag,
-      tree.species,
-      tenths(tree.position.x),
-      tenths(tree.position.y),
-      tenths(tree.diameter),
-      tree.quality.name,
-      if tree.is_habitat { "yes" } else { "" },
-      tenths(tree.height),
-      tenths(tree.crown_radius),
-      stand.marks.get(index)?.name else "",
-      oldest_first.find(index).map(at => "{at + 1}") else "",
-    ]
-    out.write_row(cells + limit_cells(limits_by_trees))
+    var row = tree_row(tree)
+    if stand.marks.get(index) is some(mark) { row.put(:mark, mark.name) }
+    if oldest_first.find(index) is some(at) { row.put(:mark_order, "{at + 1}") }
+
+    // An estimated plot is written with no corners, so the same trees give the same estimate. Each
+    // of them then has the limits, so that deleting a tree's row can't lose those.
+    if stand.plot.is_estimated { row.put_limits(stand.limits) }
+    out.write_row(row.cells)
   }
 
   out.take_text()
@@ -63,19 +55,36 @@ fn corners_to_write(plot: Plot) -> List<Point> {
   ]
 }
 
-fn point_row(tag: Str, kind: Str, point: Point, limits: Limits? = none) -> List<Text> {
-  place: List<Text> = [tag, kind, tenths(point.x), tenths(point.y), "", "", "", "", "", "", ""]
-  place + limit_cells(limits)
+fn landmark_row(landmark: Landmark, tag: Str, position: Point) -> Row {
+  row_at(position, tag, landmark.name)
 }
 
-fn limit_cells(limits: Limits?) -> List<Text> {
-  given = limits else return ["", "", "", ""]
-  [
-    "{given.min_density}",
-    "{given.max_gap_feet}",
-    "{given.buffer_feet}",
-    "{given.min_canopy_inches}",
-  ]
+fn tree_row(tree: Tree) -> Row {
+  var row = row_at(tree.position, tree.tag, tree.species)
+  row.put(:dbh, tenths(tree.diameter))
+  row.put(:quality, tree.quality.name)
+  if tree.is_habitat { row.put(:habitat, "yes") }
+  row.put(:height, tenths(tree.height))
+  row.put(:crown_radius, tenths(tree.crown_radius))
+  row
+}
+
+fn row_at(position: Point, tag: Str, species: Str) -> Row {
+  var row = Row {}
+  row.put(:tag, tag)
+  row.put(:species, species)
+  row.put(:x, tenths(position.x))
+  row.put(:y, tenths(position.y))
+  row
+}
+
+fn Row.put(edit self, column: Column, take text: Text) { @cells[Int(column)] = text }
+
+fn Row.put_limits(edit self, limits: Limits) {
+  @put(:min_density, "{limits.min_density}")
+  @put(:max_gap_feet, "{limits.max_gap_feet}")
+  @put(:buffer_feet, "{limits.buffer_feet}")
+  @put(:min_canopy_inches, "{limits.min_canopy_inches}")
 }
 
 // Excel needs the byte-order mark to read the file as UTF-8.

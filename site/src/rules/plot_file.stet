@@ -4,6 +4,7 @@
 import csv
 import unicode
 import ./boundary { are_in_line, sides_that_meet }
+import ./columns { Column, Landmark, columns_with }
 import ./geometry { Coordinate, Point, Rectangle, Segment, foot, max_coordinate }
 import ./measure { Span, crown_radii, diameters, heights }
 import ./plot { BufferFeet, CanopyInches, GapFeet, Limits, MinDensity, Plot, Quality, Tree }
@@ -52,15 +53,7 @@ type Draft {
   streams: Map<Text, List<Point>> = Map(),
 }
 
-// The habitat column has to be there, or a misspelled heading would leave those trees unprotected.
-const required_columns: List<Text> = ["tag", "species", "x", "y", "dbh", "quality", "habitat"]
-
-const limit_columns: List<Text> = [
-  "min_density", "max_gap_feet", "buffer_feet", "min_canopy_inches",
-]
-
-const known_columns =
-  required_columns + ["height", "crown_radius", "mark", "mark_order"] + limit_columns
+const limit_columns = columns_with(:limit)
 
 const no_area = "The corners enclose no area. "
   + "Give three or more in order round the boundary, or two opposite corners of a rectangle."
@@ -121,12 +114,12 @@ fn read_rows(text: Str) -> Draft {
   var draft = Draft {}, problems = List<Text>()
   draft.note_if_joined(row.line, row.names)
   row.rename_columns(name => tidied(name).lower_ascii())
-  missing = required_columns.filter(name => not row.names.has(name))
+  missing = columns_with(:required).map(it => Text(it.name)).filter(name => not row.names.has(name))
   if not missing.is_empty() {
     fail unreadable("The first row needs these headings: {missing.join(", ")}.")
   }
 
-  draft.unused_columns = row.names.filter(name => name != "" and not known_columns.has(name))
+  draft.unused_columns = row.names.filter(name => name != "" and Column.from_name(name) is none)
   while row.next() {
     draft.note_if_joined(row.line, row.row)
     if row.row.all(it => unicode.trim(it).is_empty()) { continue }
@@ -142,6 +135,8 @@ fn read_rows(text: Str) -> Draft {
 
 // Two ditto marks read just as a note of several lines does, and swallow the rows between them.
 fn Draft.note_if_joined(edit self, line: Int, cells: [Text]) {
+  // The reader takes CR CR LF for one line break, as it does CR LF. A file has those when Windows
+  // has added a CR to lines that had one already.
   text = cells.join(",").replace("\r\r\n", "\n").replace("\r\n", "\n")
   breaks = text.bytes.count(it => it is '\n' | '\r')
   first = line + @uncounted_lines
@@ -151,7 +146,7 @@ fn Draft.note_if_joined(edit self, line: Int, cells: [Text]) {
 
 fn Draft.add(edit self, row: csv.Reader) {
   places = Span { least: -max_coordinate / foot, most: max_coordinate / foot }
-  position = Point { x: tenths(row, "x", places), y: tenths(row, "y", places) }
+  position = Point { x: tenths(row, :x, places), y: tenths(row, :y, places) }
 
   if read_limits(row) is some(limits) {
     if @limits is some(earlier) and earlier != limits {
@@ -161,10 +156,10 @@ fn Draft.add(edit self, row: csv.Reader) {
     @limits = limits
   }
 
-  match cell(row, "species").lower_ascii() {
-    "corner" => @stakes.push(Stake { position, line: row.line })
-    "stream" => @streams.get_or_insert(unicode.name_key(cell(row, "tag")), []).push(position)
-    else => {
+  match Landmark.from_name(cell(row, :species).lower_ascii()) {
+    some(:corner) => @stakes.push(Stake { position, line: row.line })
+    some(:stream) => @streams.get_or_insert(unicode.name_key(cell(row, :tag)), []).push(position)
+    none => {
       tree = read_tree(row, position)
       if @trees.any(other => other.tag == tree.tag) {
         fail BadRow { why: "tag {tree.tag} is used twice" }
@@ -180,27 +175,27 @@ fn Draft.add(edit self, row: csv.Reader) {
 }
 
 fn read_tree(row: csv.Reader, position: Point) -> Tree {
-  (tag, species) = (cell(row, "tag"), capitalized(cell(row, "species")))
+  (tag, species) = (cell(row, :tag), capitalized(cell(row, :species)))
   if tag.is_empty() or species.is_empty() {
     fail BadRow { why: "a tree needs a tag and a species" }
   }
 
-  diameter = tenths(row, "dbh", diameters)
-  height = if cell(row, "height").is_empty() {
+  diameter = tenths(row, :dbh, diameters)
+  height = if cell(row, :height).is_empty() {
     usual_height(diameter)
   } else {
-    tenths(row, "height", heights)
+    tenths(row, :height, heights)
   }
 
-  crown_radius = if cell(row, "crown_radius").is_empty() {
+  crown_radius = if cell(row, :crown_radius).is_empty() {
     usual_crown_radius(species, diameter)
   } else {
-    tenths(row, "crown_radius", crown_radii)
+    tenths(row, :crown_radius, crown_radii)
   }
 
-  quality = Quality.from_name(cell(row, "quality").lower_ascii())
+  quality = Quality.from_name(cell(row, :quality).lower_ascii())
     else fail BadRow { why: "quality must be good, fair or poor" }
-  is_habitat = match cell(row, "habitat").lower_ascii() {
+  is_habitat = match cell(row, :habitat).lower_ascii() {
     "yes" | "y" | "x" | "true" | "1" => true
     "no" | "n" | "" | "false" | "0" => false
     else => fail BadRow { why: "habitat must be yes, no or blank" }
@@ -210,7 +205,7 @@ fn read_tree(row: csv.Reader, position: Point) -> Tree {
 }
 
 fn read_mark(row: csv.Reader) -> Mark? {
-  word = cell(row, "mark").lower_ascii()
+  word = cell(row, :mark).lower_ascii()
   mark = Mark.from_name(word)
   if mark is none and word != "" {
     fail BadRow { why: "mark must be cut, leave, favored or blank" }
@@ -221,43 +216,42 @@ fn read_mark(row: csv.Reader) -> Mark? {
 
 // A mark with no number, such as one that she added in a spreadsheet, counts as the latest.
 fn read_order(row: csv.Reader) -> Int {
-  number = cell(row, "mark_order")
+  number = cell(row, :mark_order)
   if number.is_empty() { return Int.max_value() }
   number.to_int() else fail BadRow { why: "mark_order must be a whole number or blank" }
 }
 
 fn read_limits(row: csv.Reader) -> Limits? {
-  cells = limit_columns.map(column => cell(row, column))
-  if cells.all(it => it.is_empty()) { return none }
-  limits = limits_in(cells[0], cells[1], cells[2], cells[3]) else fail BadRow {
-    why: "{limit_columns.join(", ")} must all be whole numbers that the Limits form accepts",
-  }
-
-  limits
+  if limit_columns.all(column => cell(row, column).is_empty()) { return none }
+  if limits_in(row) is some(limits) { return limits }
+  names = limit_columns.map(it => Text(it.name)).join(", ")
+  fail BadRow { why: "{names} must all be whole numbers that the Limits form accepts" }
 }
 
-fn limits_in(density: Str, gap: Str, buffer: Str, canopy: Str) -> Limits? {
+fn limits_in(row: csv.Reader) -> Limits? {
   limits = Limits {
-    min_density: try MinDensity.of(try density.to_int()),
-    max_gap_feet: try GapFeet.of(try gap.to_int()),
-    buffer_feet: try BufferFeet.of(try buffer.to_int()),
+    min_density: try MinDensity.of(try cell(row, :min_density).to_int()),
+    max_gap_feet: try GapFeet.of(try cell(row, :max_gap_feet).to_int()),
+    buffer_feet: try BufferFeet.of(try cell(row, :buffer_feet).to_int()),
   }
 
   // A file that an earlier version saved has only those three.
+  canopy = cell(row, :min_canopy_inches)
   if canopy.is_empty() { return limits }
   Limits { ..limits, min_canopy_inches: try CanopyInches.of(try canopy.to_int()) }
 }
 
-fn cell(row: csv.Reader, column: Str) -> Text {
-  tidied(csv.unescape_formula(unicode.trim(row.get(column) else "")))
+fn cell(row: csv.Reader, column: Column) -> Text {
+  tidied(csv.unescape_formula(unicode.trim(row.get(column.name) else "")))
 }
 
 // Cells that look the same on the page have to be equal, whatever spaces and accents they were
 // typed with.
 fn tidied(text: Str) -> Text { unicode.nfc(unicode.words(unicode.trim(text)).join(" ")) }
 
-fn tenths(row: csv.Reader, column: Str, span: Span) -> Int {
-  span.tenths_in(cell(row, column)) else fail BadRow { why: "{column} must be {span.wanted()}" }
+fn tenths(row: csv.Reader, column: Column, span: Span) -> Int {
+  span.tenths_in(cell(row, column))
+    else fail BadRow { why: "{column.name} must be {span.wanted()}" }
 }
 
 // "RED OAK" and "red oak" are one species.
