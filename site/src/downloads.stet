@@ -4,6 +4,7 @@ import csv
 import ./rules/columns { Column, Landmark }
 import ./rules/geometry { Point }
 import ./rules/plot { Limits, Plot, Tree }
+import ./rules/stakes { places_to_stake }
 import ./rules/stand { Stand }
 import ./views/words { tenths }
 
@@ -15,7 +16,7 @@ pub fn plot_csv(stand: Stand) -> Text {
   var out = csv.Writer.for_people(',')
   out.write_row(Column.all.map(it => Text(it.name)))
 
-  for at, corner in corners_to_write(stand.plot) {
+  for at, corner in places_to_stake(stand.plot.outline()) {
     var row = landmark_row(:corner, "", corner)
     if at == 0 { row.put_limits(stand.limits) }
     out.write_row(row.cells)
@@ -37,22 +38,13 @@ pub fn plot_csv(stand: Stand) -> Text {
     if stand.marks.get(index) is some(mark) { row.put(:mark, mark.name) }
     if oldest_first.find(index) is some(at) { row.put(:mark_order, "{at + 1}") }
 
-    // An estimated plot is written with no corners, so the same trees give the same estimate. Each
-    // of them then has the limits, so that deleting a tree's row can't lose those.
+    // An estimated plot has no corner to carry the limits. So each tree has them, and deleting a
+    // tree's row can't lose those.
     if stand.plot.is_estimated { row.put_limits(stand.limits) }
     out.write_row(row.cells)
   }
 
   out.take_text()
-}
-
-fn corners_to_write(plot: Plot) -> List<Point> {
-  if plot.is_estimated { return [] }
-  if not plot.corners.is_empty() { return plot.corners }
-  [
-    Point { x: plot.bounds.west, y: plot.bounds.south },
-    Point { x: plot.bounds.east, y: plot.bounds.north },
-  ]
 }
 
 fn landmark_row(landmark: Landmark, tag: Str, position: Point) -> Row {

@@ -50,9 +50,7 @@ pub fn square_plot(trees: [Tree], side: Int = 100, streams: [Segment] = []) -> P
 }
 
 pub fn plot_within(corners: [Point], trees: [Tree], streams: [Segment] = []) -> Plot {
-  (xs, ys) = (corners.map(it => it.x).sorted(), corners.map(it => it.y).sorted())
-  bounds = Rectangle { west: xs[0], south: ys[0], east: xs[xs.size - 1], north: ys[ys.size - 1] }
-  Plot { name: "Test plot", bounds, trees, streams, corners }
+  Plot("Test plot", :polygon(corners), trees, streams)
 }
 
 // These limits stop no cut but the last tree's, so a test can tighten just the one that it's about.

@@ -1,6 +1,5 @@
 // A gap is an open circle: its center is in the plot, and it touches none of the crowns that count.
 // Cutting a tree opens such a circle if that tree's crown was the only one to touch it.
-import ./boundary { is_beyond }
 import ./geometry { Circle, Point, Rectangle, foot, square }
 import ./plot { Plot, Tree }
 
@@ -73,7 +72,7 @@ fn find_gap_in(area: Rectangle, plot: Plot, least: Size, tree: Tree, others: [Tr
 
   if others.any(other => touches_all(other, area, near)) { return none }
   if others.any(other => screens(other, tree, area, near, far)) { return none }
-  if is_off_plot(area, plot) { return none }
+  if plot.surely_misses(area) { return none }
   if area.width() == 0 and area.depth() == 0 {
     center = Point { x: area.west, y: area.south }
     return if plot.has(center) { Circle { center, radius: near } } else { none }
@@ -208,14 +207,6 @@ fn screens(other: Tree, tree: Tree, area: Rectangle, near: Size, far: Size) -> B
 // This is above zero just when the tree's crown doesn't touch the circle.
 fn clearance(tree: Tree, center: Point, radius: Size) -> Int {
   center.distance_squared(tree.position) - square(tree.crown_radius + radius)
-}
-
-fn is_off_plot(area: Rectangle, plot: Plot) -> Bool {
-  claim if result {
-    every point: Point { not (area.has(point) and plot.has(point)) }
-  }
-
-  not plot.corners.is_empty() and is_beyond(area, plot.corners)
 }
 
 // Whether the tree's crown touches any circle of this radius that's centered in the area.

@@ -52,6 +52,19 @@ pub fn Rectangle.has(self, point: Point) -> Bool {
   @west <= point.x <= @east and @south <= point.y <= @north
 }
 
+// The least rectangle that has all the points, with a margin as far as there are coordinates for
+// it.
+pub fn box_around(points: [Point], margin: Int = 0) -> Rectangle {
+  (west, east) = ends_of(points.map(point => Int(point.x)), margin)
+  (south, north) = ends_of(points.map(point => Int(point.y)), margin)
+  Rectangle { west, south, east, north }
+}
+
+fn ends_of(values: [Int], margin: Int) -> (Coordinate, Coordinate) {
+  (some(low), some(high)) = (values.min(), values.max()) else panic("there's always a point")
+  (max(low - margin, -max_coordinate), min(high + margin, max_coordinate))
+}
+
 pub fn Circle.has(self, point: Point) -> Bool { point.distance_squared(@center) <= square(@radius) }
 
 // How far the point is to the left of the segment's line, times the segment's length.

@@ -1,7 +1,7 @@
 // What the forester measured, and the limits that she chose.
 import json { Json }
-import ./boundary { encloses, sides_of, twice_area_within }
-import ./geometry { Circle, Fraction, Point, Rectangle, Segment, foot }
+import ./boundary { encloses, is_beyond, sides_of, twice_area_within }
+import ./geometry { Circle, Fraction, Point, Rectangle, Segment, box_around, foot }
 
 pub table Quality | label: Str {
   good            | "Good"
@@ -40,11 +40,15 @@ pub data Correction {
   is_habitat: Bool,
 }
 
+// The shape of a plot. One whose file had no corners is estimated from where its trees stand.
+pub type Outline = estimated(Rectangle) | rectangle(Rectangle) | polygon(List<Point>)
+
 pub type Corners = List<Point> where it.is_empty() or twice_area_within(it) > 0
 
-// The rules know a tree by its index in `trees`. If its file had no corners, `bounds` is estimated
-// from where they stand. `corners` is empty if the plot fills `bounds`, and otherwise has the
-// boundary that `bounds` is the box around.
+// The rules know a tree by its index in `trees`. `bounds` is the box around the plot.
+//
+// These fields are what browsers have stored, so the Outline is spread over three of them, and
+// `corners` is empty if the plot fills `bounds`. Only this module reads `corners`.
 pub data Plot {
   name: Text,
   bounds: Rectangle,
@@ -87,6 +91,24 @@ pub fn Tree.crown_with(self, margin: Int) -> Circle {
   Circle { center: @position, radius: @crown_radius + margin }
 }
 
+pub fn Plot.new(
+  take name: Text,
+  outline: Outline,
+  take trees: List<Tree>,
+  take streams: List<Segment>,
+) -> Plot {
+  match outline {
+    :estimated(bounds) => Plot { name, bounds, trees, streams, is_estimated: true }
+    :rectangle(bounds) => Plot { name, bounds, trees, streams }
+    :polygon(corners) => Plot { name, bounds: box_around(corners), trees, streams, corners }
+  }
+}
+
+pub fn Plot.outline(self) -> Outline {
+  if @is_estimated { return :estimated(@bounds) }
+  if @corners.is_empty() { :rectangle(@bounds) } else { :polygon(@corners) }
+}
+
 pub fn Plot.boundary(self) -> List<Point> {
   if @corners.is_empty() { @bounds.corners() } else { @corners }
 }
@@ -98,6 +120,15 @@ pub fn Plot.twice_area(self) -> Int {
 // Whether the point is inside the boundary or on it.
 pub fn Plot.has(self, point: Point) -> Bool {
   @bounds.has(point) and (@corners.is_empty() or encloses(@corners, point))
+}
+
+// Whether the plot has no point of the area. This is quick, and may be false though it has none.
+pub fn Plot.surely_misses(self, area: Rectangle) -> Bool {
+  claim if result {
+    every point: Point { not (area.has(point) and @has(point)) }
+  }
+
+  not @corners.is_empty() and is_beyond(area, @corners)
 }
 
 // Whether some place along the boundary is within `reach / per` of the point.

@@ -3,18 +3,17 @@
 // A file that the page saved also has the limits, and the order in which the marks were given.
 import csv
 import unicode
-import ./boundary { are_in_line, sides_that_meet }
 import ./columns { Column, Landmark, columns_with }
 import ./geometry { Coordinate, Point, Rectangle, Segment, foot, max_coordinate }
 import ./measure { Span, crown_radii, diameters, heights }
 import ./plot { BufferFeet, CanopyInches, GapFeet, Limits, MinDensity, Plot, Quality, Tree }
+import ./stakes { Stake, outline_around, outline_from }
 import ./stand { Mark }
 import ./timber { usual_crown_radius, usual_height }
 import ./work { Work }
 
 // Each verdict compares every pair of trees, so a larger plot would be slow to mark.
 pub const max_trees = 1000
-pub const max_corners = 200
 
 // A tree that's farther than this over the line is probably mistyped.
 pub const max_feet_beyond = 100
@@ -38,8 +37,6 @@ type BadRow { why: Text }
 
 type Verdict { index: Int, mark: Mark, order: Int }
 
-type Stake { position: Point, line: Int }
-
 // `uncounted_lines` is how many lines so far have ended in a lone CR between quote marks, which the
 // reader leaves out of its line numbers.
 type Draft {
@@ -55,9 +52,6 @@ type Draft {
 
 const limit_columns = columns_with(:limit)
 
-const no_area = "The corners enclose no area. "
-  + "Give three or more in order round the boundary, or two opposite corners of a rectangle."
-
 fn unreadable(problem: Str) -> Unreadable { Unreadable { problems: [problem] } }
 
 // The work that loading this survey gives, on a page whose limits are now `current`.
@@ -70,15 +64,14 @@ pub fn read_survey(name: Str, text: Str) -> Survey {
   draft = read_rows(text) catch csv.ParseError(e) { fail unreadable("This isn't valid CSV: {e}.") }
   if draft.trees.is_empty() { fail unreadable("There are no trees in it.") }
 
-  is_estimated = draft.stakes.is_empty()
-  (bounds, corners) = if is_estimated {
-    (bounds_of(draft.trees.map(tree => tree.position), 5 * foot), List<Point>())
+  outline = if draft.stakes.is_empty() {
+    outline_around(draft.trees)
   } else {
-    ground_within(draft.stakes)
+    outline_from(draft.stakes) catch bad { fail unreadable(bad.why) }
   }
 
   streams = draft.streams.values().flat_map(points => segments_through(points))
-  plot = Plot { name, bounds, trees: draft.trees, streams, is_estimated, corners }
+  plot = Plot(name, outline, draft.trees, streams)
   check_trees_beyond(plot)
 
   is_own = plot.trees.map(tree => plot.footing_of(tree) != :over_line)
@@ -262,97 +255,6 @@ fn capitalized(name: Str) -> Text {
   }
 
   text
-}
-
-// Returns a plot's `bounds` and `corners`.
-fn ground_within(stakes: [Stake]) -> (Rectangle, List<Point>) {
-  if rectangle_from(stakes.map(it => it.position)) is some(bounds) { return (bounds, []) }
-
-  kept = without_repeats(stakes)
-  corners = kept.map(it => it.position)
-  if corners.size > max_corners {
-    fail unreadable(
-      "It has {corners.size.with_commas()} corners, and a boundary can have {max_corners}."
-    )
-  }
-
-  if are_in_line(corners) { fail unreadable(no_area) }
-  if sides_that_meet(corners) is some((first, second)) {
-    fail unreadable(
-      "The boundary crosses or touches itself: {side_name(kept, first)} meets {side_name(kept, second)}."
-    )
-  }
-
-  (bounds_of(corners, 0), corners)
-}
-
-fn without_repeats(stakes: [Stake]) -> List<Stake> {
-  var kept = List<Stake>()
-  for stake in stakes {
-    if kept.last()?.position != stake.position { kept.push(stake) }
-  }
-
-  if kept.size > 1 and kept[kept.size - 1].position == kept[0].position { _ = kept.pop() }
-  kept
-}
-
-fn side_name(stakes: [Stake], at: Int) -> Text {
-  "the side from line {stakes[at].line} to line {stakes[(at + 1) % stakes.size].line}"
-}
-
-// These are the only corners whose order doesn't matter.
-fn rectangle_from(stakes: [Point]) -> Rectangle? {
-  require not stakes.is_empty()
-  claim every bounds: Rectangle { (result == bounds) == stake_out(stakes, bounds) }
-
-  around = bounds_of(stakes, 0)
-  if around.west == around.east or around.south == around.north { return none }
-  (southwest, southeast) =
-    (Point { x: around.west, y: around.south }, Point { x: around.east, y: around.south })
-  (northwest, northeast) =
-    (Point { x: around.west, y: around.north }, Point { x: around.east, y: around.north })
-  is_diagonal = stakes.all(it => it == southwest or it == northeast)
-    or stakes.all(it => it == northwest or it == southeast)
-  is_outline = [southwest, southeast, northwest, northeast].all(it => stakes.has(it))
-    and not stakes.any(
-      it => around.west < it.x < around.east and around.south < it.y < around.north
-    )
-  if is_diagonal or is_outline { around } else { none }
-}
-
-// Whether the stakes are at just two opposite corners, or at all four with any others on the sides.
-spec fn stake_out(stakes: [Point], bounds: Rectangle) -> Bool {
-  Rectangle { west, south, east, north } = bounds
-  are_all_round = is_staked(stakes, west, south)
-    and is_staked(stakes, east, south)
-    and is_staked(stakes, west, north)
-    and is_staked(stakes, east, north)
-    and every it in stakes {
-      bounds.has(it) and (it.x == west or it.x == east or it.y == south or it.y == north)
-    }
-
-  are_opposite = are_just(stakes, Point { x: west, y: south }, Point { x: east, y: north })
-    or are_just(stakes, Point { x: west, y: north }, Point { x: east, y: south })
-  west < east and south < north and (are_all_round or are_opposite)
-}
-
-spec fn is_staked(stakes: [Point], x: Coordinate, y: Coordinate) -> Bool {
-  stakes.has(Point { x, y })
-}
-
-spec fn are_just(stakes: [Point], one: Point, other: Point) -> Bool {
-  stakes.has(one) and stakes.has(other) and every it in stakes { it == one or it == other }
-}
-
-fn bounds_of(points: [Point], margin: Int) -> Rectangle {
-  (west, east) = span_of(points.map(point => Int(point.x)), margin)
-  (south, north) = span_of(points.map(point => Int(point.y)), margin)
-  Rectangle { west, south, east, north }
-}
-
-fn span_of(values: [Int], margin: Int) -> (Coordinate, Coordinate) {
-  (some(low), some(high)) = (values.min(), values.max()) else panic("there's always a point")
-  (max(low - margin, -max_coordinate), min(high + margin, max_coordinate))
 }
 
 // If each point of a stream had a tag of its own, the banks between them would have no buffer.

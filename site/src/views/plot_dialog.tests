@@ -1,4 +1,5 @@
 import test_tabs { BrowserTab, css, open_tab }
+import ../rules/file_fixtures { headings }
 import ../tests/helpers/glade { open_glade }
 import ../tests/helpers/lots { preview_lot }
 import ../tests/helpers/page {
@@ -31,7 +32,6 @@ test "a bad file after a good one can't be loaded" {
   expect heading(tab) == "Red maple 2"
 }
 
-const headings = "tag,species,x,y,dbh,quality,habitat\n"
 const square = headings + ",corner,0,0,,,\n,corner,100,100,,,\n"
 
 fn problems(tab: BrowserTab) -> List<Text> { tab.texts(css(".problems span")) }
