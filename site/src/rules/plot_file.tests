@@ -1,5 +1,8 @@
+// These read whole files, so they test rows.stet too. Those of the corners are in stakes.tests.
+import unicode
 import ./file_fixtures { headings, problems_in, staked_at }
 import ./fixtures { at }
+import ./geometry { Rectangle }
 
 test "a file has trees, corners and streams, however it's capitalized and separated" {
   rows = """

@@ -4,7 +4,8 @@ import uploads { DropZone, FileButton }
 import widgets/dialog { Dialog }
 import ../downloads { download, plot_csv }
 import ../rules/density { density_of, stem_size }
-import ../rules/plot_file { JoinedRow, Survey, max_feet_beyond, read_survey }
+import ../rules/plot_file { Survey, max_feet_beyond, read_survey }
+import ../rules/rows { JoinedRow }
 import ../rules/stakes { max_corners }
 import ../rules/work { cuts_taken_back }
 import ../sample { sample_plot }
