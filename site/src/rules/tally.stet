@@ -1,6 +1,6 @@
 // What the thinning takes and what it leaves, of the plot's own trees.
-import ./density { stem_size }
-import ./plot { Tree, inch }
+import ./density { density_of, stem_size }
+import ./plot { Plot, Tree, inch }
 import ./stand { Stand }
 import ./timber { Cords, volume_of }
 
@@ -15,6 +15,19 @@ pub data Tally {
 
 pub fn Tally.trees_left(self) -> Int { @trees_before - @trees_cut }
 pub fn Tally.stems_left(self) -> Int { @stems_before - @stems_cut }
+
+// What the owner has on a plot before any thinning.
+pub data Stock { trees: Int, habitat_trees: Int, density: Int }
+
+// This takes a Plot, since a Stand can take seconds to measure its buffers.
+pub fn stock_on(plot: Plot) -> Stock {
+  own = plot.trees.filter(tree => plot.footing_of(tree) != :over_line)
+  Stock {
+    trees: own.size,
+    habitat_trees: own.count(tree => tree.is_habitat),
+    density: density_of(own.sum(stem_size), plot),
+  }
+}
 
 pub table SizeClass | label: Str      | range: Str {
   sapling           | "Saplings"      | "under 5 in"

@@ -1,4 +1,4 @@
-import ./fixtures { Grove, grown_plot, loose, stand_of, tree_at }
+import ./fixtures { Grove, grown_plot, loose, square_plot, stand_of, tree_at }
 
 test "only the cut trees are harvested, and each is counted by its species and its size" {
   var stand = stand_of([
@@ -37,4 +37,10 @@ test "the sizes add up to the whole stand" (grove: Grove) {
   sizes = SizeClass.all.map(size => tally_size(stand, size))
   expect sizes.sum(it => it.trees_left()) == grove.size - stand.marks.size
   expect sizes.sum(it => it.board_feet) == tally_all(stand).board_feet
+}
+
+test "a plot's stock leaves out the trees over the line, and has those on it" {
+  // Each 12-inch stem adds 3.42 square feet to the acre.
+  trees = [tree_at(50, 50), tree_at(100, 50, is_habitat: true), tree_at(101, 50, is_habitat: true)]
+  expect stock_on(square_plot(trees)) == Stock { trees: 2, habitat_trees: 1, density: 6842 }
 }

@@ -3,10 +3,10 @@ import icons { Icon }
 import uploads { DropZone, FileButton }
 import widgets/dialog { Dialog }
 import ../downloads { download, plot_csv }
-import ../rules/density { density_of, stem_size }
 import ../rules/plot_file { Survey, max_feet_beyond, read_survey }
 import ../rules/rows { JoinedRow }
 import ../rules/stakes { max_corners }
+import ../rules/tally { stock_on }
 import ../rules/work { cuts_taken_back }
 import ../sample { sample_plot }
 import ../session
@@ -94,7 +94,7 @@ view Problems(problems: List<Text>) {
 
 view Preview(survey: Survey) {
   plot = survey.plot
-  own = plot.trees.filter(tree => plot.footing_of(tree) != :over_line)
+  stock = stock_on(plot)
   work = survey.work(session.stand.limits)
   limits = work.limits
   dropped = cuts_taken_back(plot.trees, survey.marks, work.marks)
@@ -102,9 +102,9 @@ view Preview(survey: Survey) {
   <div class="preview stack" role="status">
     <p>
       <b>{plot.name}</b>
-      " has {own.size.with_noun("tree")} on {words.acres(plot)}, at "
-      "{words.density(density_of(own.sum(stem_size), plot))} sq ft/acre, with "
-      {own.count(tree => tree.is_habitat).with_noun("habitat tree")}
+      " has {stock.trees.with_noun("tree")} on {words.acres(plot)}, at "
+      "{words.density(stock.density)} sq ft/acre, with "
+      {stock.habitat_trees.with_noun("habitat tree")}
       if plot.streams.is_empty() { " and no stream." } else { " and a stream buffer." }
     </p>
     if not survey.joined_rows.is_empty() { <JoinedRows rows={survey.joined_rows}/> }
