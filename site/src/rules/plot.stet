@@ -2,6 +2,7 @@
 import json { Json }
 import ./boundary { encloses, is_beyond, sides_of, twice_area_within }
 import ./geometry { Circle, Fraction, Point, Rectangle, Segment, box_around, foot }
+import ./range { Range }
 
 pub table Quality | label: Str {
   good            | "Good"
@@ -14,9 +15,13 @@ pub Quality is Json
 // A stem's diameter at breast height is in tenths of an inch.
 pub const inch = 10
 
-pub type Diameter = Int where 1 * inch <= it <= 120 * inch
-pub type Height = Int where 5 * foot <= it <= 350 * foot
-pub type CrownRadius = Int where 1 * foot <= it <= 75 * foot
+pub const diameters = Range { least: 1, most: 120 }
+pub const heights = Range { least: 5, most: 350 }
+pub const crown_radii = Range { least: 1, most: 75 }
+
+pub type Diameter = Int where diameters.least * inch <= it <= diameters.most * inch
+pub type Height = Int where heights.least * foot <= it <= heights.most * foot
+pub type CrownRadius = Int where crown_radii.least * foot <= it <= crown_radii.most * foot
 
 pub data Tree {
   tag: Text,
@@ -66,11 +71,16 @@ pub type Footing = inside | on_line | over_line
 
 pub const widest_gap_limit = 200
 
+pub const densities = Range { least: 0, most: 300 }
+pub const gap_widths = Range { least: 5, most: widest_gap_limit }
+pub const buffer_widths = Range { least: 0, most: 300 }
+pub const canopy_diameters = Range { least: 1, most: 12 }
+
 // Density is basal area, in square feet to the acre.
-pub type MinDensity = Int where 0 <= it <= 300, "Enter a whole number from 0 to 300."
-pub type GapFeet = Int where 5 <= it <= widest_gap_limit, "Enter a whole number from 5 to 200."
-pub type BufferFeet = Int where 0 <= it <= 300, "Enter a whole number from 0 to 300."
-pub type CanopyInches = Int where 1 <= it <= 12, "Enter a whole number from 1 to 12."
+pub type MinDensity = Int where densities.least <= it <= densities.most
+pub type GapFeet = Int where gap_widths.least <= it <= gap_widths.most
+pub type BufferFeet = Int where buffer_widths.least <= it <= buffer_widths.most
+pub type CanopyInches = Int where canopy_diameters.least <= it <= canopy_diameters.most
 
 pub data Limits {
   min_density: MinDensity = 80,

@@ -5,8 +5,11 @@ import csv
 import unicode
 import ./columns { Column, Landmark, columns_with }
 import ./geometry { Point, foot, max_coordinate }
-import ./measure { Span, crown_radii, diameters, heights }
-import ./plot { BufferFeet, CanopyInches, GapFeet, Limits, MinDensity, Quality, Tree }
+import ./plot {
+  BufferFeet, CanopyInches, GapFeet, Limits, MinDensity, Quality, Tree, crown_radii, diameters,
+  heights,
+}
+import ./range { Range }
 import ./stakes { Stake }
 import ./stand { Mark }
 import ./timber { usual_crown_radius, usual_height }
@@ -82,7 +85,7 @@ fn Rows.note_if_joined(edit self, line: Int, cells: [Text]) {
 }
 
 fn Rows.add(edit self, row: csv.Reader) {
-  places = Span { least: -max_coordinate / foot, most: max_coordinate / foot }
+  places = Range { least: -max_coordinate / foot, most: max_coordinate / foot }
   position = Point { x: tenths(row, :x, places), y: tenths(row, :y, places) }
 
   if read_limits(row) is some(limits) {
@@ -186,9 +189,9 @@ fn cell(row: csv.Reader, column: Column) -> Text {
 // typed with.
 fn tidied(text: Str) -> Text { unicode.nfc(unicode.words(unicode.trim(text)).join(" ")) }
 
-fn tenths(row: csv.Reader, column: Column, span: Span) -> Int {
-  span.tenths_in(cell(row, column))
-    else fail BadRow { why: "{column.name} must be {span.wanted()}" }
+fn tenths(row: csv.Reader, column: Column, range: Range) -> Int {
+  range.tenths_in(cell(row, column))
+    else fail BadRow { why: "{column.name} must be a number {range.in_words()}" }
 }
 
 // "RED OAK" and "red oak" are one species.

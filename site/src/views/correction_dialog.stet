@@ -1,7 +1,7 @@
 // The form in which the forester mends a slip in one tree's tally.
 import widgets/dialog { Dialog }
-import ../rules/measure { Span, crown_radii, diameters, heights }
-import ../rules/plot { Correction, Quality, Tree }
+import ../rules/plot { Correction, Quality, Tree, crown_radii, diameters, heights }
+import ../rules/range { Range }
 import ../rules/work { cuts_taken_back }
 import ../session
 import ./words
@@ -23,12 +23,12 @@ pub view CorrectionDialog(index: Int, tree: Tree, on.close) {
   <Dialog aria-label="Correct {words.tree_name(tree)}" on.close={on.close()}>
     <h2>"Correct {words.tree_name(tree)}"</h2>
     <form on.submit={apply()}>
-      <Measure id="diameter" label="Diameter, in inches" span={diameters} text={edit @diameter}/>
-      <Measure id="height" label="Height, in feet" span={heights} text={edit @height}/>
+      <Measure id="diameter" label="Diameter, in inches" range={diameters} text={edit @diameter}/>
+      <Measure id="height" label="Height, in feet" range={heights} text={edit @height}/>
       <Measure
         id="crown-radius"
         label="Crown radius, in feet"
-        span={crown_radii}
+        range={crown_radii}
         text={edit @crown_radius}
       />
       <label>
@@ -69,8 +69,8 @@ fn correction_from(
   }
 }
 
-view Measure(id: Literal, label: Str, span: Span, edit text: Text) {
-  live is_wrong = span.tenths_in(@text) is none
+view Measure(id: Literal, label: Str, range: Range, edit text: Text) {
+  live is_wrong = range.tenths_in(@text) is none
 
   <label>
     {label}
@@ -82,7 +82,7 @@ view Measure(id: Literal, label: Str, span: Span, edit text: Text) {
       value={edit @text}
     />
     if @is_wrong {
-      <small class="danger" role="alert">"Enter {span.wanted()}."</small>
+      <small class="danger" role="alert">"Enter a number {range.in_words()}."</small>
     }
   </label>
 }

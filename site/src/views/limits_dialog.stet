@@ -1,6 +1,10 @@
 // The form in which the forester chooses her limits.
 import widgets/dialog { Dialog }
-import ../rules/plot { BufferFeet, CanopyInches, GapFeet, Limits, MinDensity }
+import ../rules/plot {
+  BufferFeet, CanopyInches, GapFeet, Limits, MinDensity, buffer_widths, canopy_diameters, densities,
+  gap_widths,
+}
+import ../rules/range { Range }
 import ../rules/work { cuts_taken_back }
 import ../session
 import ./words
@@ -25,7 +29,7 @@ pub view LimitsDialog(on.close) {
       <label>
         "Least density, in sq ft/acre"
         <input id="least-density" inputmode="numeric" required value={edit @density}/>
-        if @density is none { <Refusal range="0 to 300"/> }
+        if @density is none { <Refusal range={densities}/> }
         <small>
           "The basal area to keep, over the whole plot and outside any buffers. "
           "The whole plot's was {words.density(session.unthinned.density(:whole_plot))} before thinning."
@@ -34,19 +38,19 @@ pub view LimitsDialog(on.close) {
       <label>
         "Widest gap, in feet"
         <input id="widest-gap" inputmode="numeric" required value={edit @gap}/>
-        if @gap is none { <Refusal range="5 to 200"/> }
+        if @gap is none { <Refusal range={gap_widths}/> }
         <small>"The widest circle of open sky that a cut may leave between crowns."</small>
       </label>
       <label>
         "Least canopy diameter, in inches"
         <input id="canopy-diameter" inputmode="numeric" required value={edit @canopy}/>
-        if @canopy is none { <Refusal range="1 to 12"/> }
+        if @canopy is none { <Refusal range={canopy_diameters}/> }
         <small>"When a tree this large is cut, no smaller one closes its gap."</small>
       </label>
       <label>
         "Stream buffer, in feet"
         <input id="stream-buffer" inputmode="numeric" required value={edit @buffer}/>
-        if @buffer is none { <Refusal range="0 to 300"/> }
+        if @buffer is none { <Refusal range={buffer_widths}/> }
         <small>"No stem this close to a stream is cut."</small>
       </label>
       if @is_stale {
@@ -64,8 +68,8 @@ pub view LimitsDialog(on.close) {
   </Dialog>
 }
 
-view Refusal(range: Str) {
-  <small class="danger" role="alert">"Enter a whole number from {range}."</small>
+view Refusal(range: Range) {
+  <small class="danger" role="alert">"Enter a whole number {range.in_words()}."</small>
 }
 
 fn limits_from(
