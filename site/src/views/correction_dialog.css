@@ -1,2 +1,2 @@
 form { gap: 0.75rem }
-h2, .alert { overflow-wrap: anywhere }
+h2, form :global(.alert) { overflow-wrap: anywhere }

@@ -2,8 +2,8 @@
 import widgets/dialog { Dialog }
 import ../rules/plot { Correction, Quality, Tree, crown_radii, diameters, heights }
 import ../rules/range { Range }
-import ../rules/work { cuts_taken_back }
 import ../session
+import ./form_parts { ChangedElsewhere, CutsTakenBack, FormButtons, Refusal }
 import ./words
 
 // `tree` is the one at `index` as it was when the form opened.
@@ -14,6 +14,7 @@ pub view CorrectionDialog(index: Int, tree: Tree, on.close) {
   var quality = tree.quality
   var is_habitat = tree.is_habitat
   live correction = correction_from(@diameter, @height, @crown_radius, @quality, @is_habitat)
+  live after = @correction.map(it => session.stand.corrected(index, it))
   live is_stale = not session.has_tree(index, tree)
 
   fn apply() {
@@ -39,16 +40,11 @@ pub view CorrectionDialog(index: Int, tree: Tree, on.close) {
       </label>
       <label><input id="habitat" type="checkbox" checked={edit @is_habitat}/>"Habitat tree"</label>
       if @is_stale {
-        <p class="alert warning" role="alert">
-          "Another tab has changed this tree. Cancel, and look at it again."
-        </p>
-      } else if @correction is some(correction) {
-        <CutsTakenBack index={index} correction={correction}/>
+        <ChangedElsewhere subject="this tree" pronoun="it"/>
+      } else if @after is some(after) {
+        <CutsTakenBack lead="This correction takes back" after={after}/>
       }
-      <footer>
-        <button type="button" on.click={on.close()}>"Cancel"</button>
-        <button class="primary" disabled={@is_stale or @correction is none}>"Apply"</button>
-      </footer>
+      <FormButtons can_apply={not @is_stale and @correction is not none} on.cancel={on.close()}/>
     </form>
   </Dialog>
 }
@@ -81,19 +77,6 @@ view Measure(id: Literal, label: Str, range: Range, edit text: Text) {
       aria-invalid={@is_wrong}
       value={edit @text}
     />
-    if @is_wrong {
-      <small class="danger" role="alert">"Enter a number {range.in_words()}."</small>
-    }
+    if @is_wrong { <Refusal kind="a number" range={range}/> }
   </label>
-}
-
-view CutsTakenBack(index: Int, correction: Correction) {
-  live after = session.stand.corrected(index, correction)
-  live trees = cuts_taken_back(@after.plot.trees, session.stand.marks, @after.marks)
-
-  if not @trees.is_empty() {
-    <p class="alert warning" role="status">
-      "This correction takes back {@trees.size.with_noun("cut")}: {words.tags(@trees)}."
-    </p>
-  }
 }

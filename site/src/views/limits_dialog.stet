@@ -5,8 +5,8 @@ import ../rules/plot {
   gap_widths,
 }
 import ../rules/range { Range }
-import ../rules/work { cuts_taken_back }
 import ../session
+import ./form_parts { ChangedElsewhere, CutsTakenBack, FormButtons, Refusal }
 import ./words
 
 pub view LimitsDialog(on.close) {
@@ -16,6 +16,7 @@ pub view LimitsDialog(on.close) {
   var buffer: BufferFeet? = session.stand.limits.buffer_feet
   var canopy: CanopyInches? = session.stand.limits.min_canopy_inches
   live chosen = limits_from(@density, @gap, @buffer, @canopy)
+  live after = @chosen.map(limits => session.stand.remarked(limits, session.stand.marks))
   live is_stale = session.stand.limits != @opened_on
 
   fn apply() {
@@ -26,50 +27,61 @@ pub view LimitsDialog(on.close) {
     <h2>"Choose the limits"</h2>
     // Each field says what it takes, and the browser's own check would only cover that up.
     <form novalidate on.submit={apply()}>
-      <label>
-        "Least density, in sq ft/acre"
-        <input id="least-density" inputmode="numeric" required value={edit @density}/>
-        if @density is none { <Refusal range={densities}/> }
-        <small>
-          "The basal area to keep, over the whole plot and outside any buffers. "
-          "The whole plot's was {words.density(session.unthinned.density(:whole_plot))} before thinning."
-        </small>
-      </label>
-      <label>
-        "Widest gap, in feet"
-        <input id="widest-gap" inputmode="numeric" required value={edit @gap}/>
-        if @gap is none { <Refusal range={gap_widths}/> }
-        <small>"The widest circle of open sky that a cut may leave between crowns."</small>
-      </label>
-      <label>
-        "Least canopy diameter, in inches"
-        <input id="canopy-diameter" inputmode="numeric" required value={edit @canopy}/>
-        if @canopy is none { <Refusal range={canopy_diameters}/> }
-        <small>"When a tree this large is cut, no smaller one closes its gap."</small>
-      </label>
-      <label>
-        "Stream buffer, in feet"
-        <input id="stream-buffer" inputmode="numeric" required value={edit @buffer}/>
-        if @buffer is none { <Refusal range={buffer_widths}/> }
-        <small>"No stem this close to a stream is cut."</small>
-      </label>
+      <Limit
+        id="least-density"
+        label="Least density, in sq ft/acre"
+        range={densities}
+        value={edit @density}
+        is_refused={@density is none}
+      >
+        "The basal area to keep, over the whole plot and outside any buffers. "
+        "The whole plot's was {words.density(session.unthinned.density(:whole_plot))} before thinning."
+      </Limit>
+      <Limit
+        id="widest-gap"
+        label="Widest gap, in feet"
+        range={gap_widths}
+        value={edit @gap}
+        is_refused={@gap is none}
+      >
+        "The widest circle of open sky that a cut may leave between crowns."
+      </Limit>
+      <Limit
+        id="canopy-diameter"
+        label="Least canopy diameter, in inches"
+        range={canopy_diameters}
+        value={edit @canopy}
+        is_refused={@canopy is none}
+      >
+        "When a tree this large is cut, no smaller one closes its gap."
+      </Limit>
+      <Limit
+        id="stream-buffer"
+        label="Stream buffer, in feet"
+        range={buffer_widths}
+        value={edit @buffer}
+        is_refused={@buffer is none}
+      >
+        "No stem this close to a stream is cut."
+      </Limit>
       if @is_stale {
-        <p class="alert warning" role="alert">
-          "Another tab has changed the limits. Cancel, and look at them again."
-        </p>
-      } else if @chosen is some(limits) {
-        <CutsTakenBack limits={limits}/>
+        <ChangedElsewhere subject="the limits" pronoun="them"/>
+      } else if @after is some(after) {
+        <CutsTakenBack lead="These limits take back" after={after}/>
       }
-      <footer>
-        <button type="button" on.click={on.close()}>"Cancel"</button>
-        <button class="primary" disabled={@is_stale}>"Apply"</button>
-      </footer>
+      <FormButtons can_apply={not @is_stale} on.cancel={on.close()}/>
     </form>
   </Dialog>
 }
 
-view Refusal(range: Range) {
-  <small class="danger" role="alert">"Enter a whole number {range.in_words()}."</small>
+// The caller ties the input to a var of the limit's own type, which refuses what's out of range.
+view Limit(label: Str, range: Range, is_refused: Bool, children: view(), ...input) {
+  <label>
+    {label}
+    <input inputmode="numeric" required .../>
+    if is_refused { <Refusal kind="a whole number" range={range}/> }
+    <small>children()</small>
+  </label>
 }
 
 fn limits_from(
@@ -83,16 +95,5 @@ fn limits_from(
     max_gap_feet: try gap,
     buffer_feet: try buffer,
     min_canopy_inches: try canopy,
-  }
-}
-
-view CutsTakenBack(limits: Limits) {
-  live after = session.stand.remarked(limits, session.stand.marks)
-  live trees = cuts_taken_back(@after.plot.trees, session.stand.marks, @after.marks)
-
-  if not @trees.is_empty() {
-    <p class="alert warning" role="status">
-      "These limits take back {@trees.size.with_noun("cut")}: {words.tags(@trees)}."
-    </p>
   }
 }
