@@ -36,26 +36,24 @@ pub live is_unsaved = @saved.has_failed
 // A tree that she chose herself, in place of the queue's.
 pub var picked: Int? = none
 
-// This is `@saved.value.stand()`, without measuring the buffers again at each verdict.
+live plot = @saved.value.plot
+live limits = @saved.value.limits
+
+// These build up to `@saved.value.stand()` in stages, so that a change redoes only what it has to.
+// The ground is slow to measure, and neither a correction nor a verdict measures it again.
+live land = Plot { ..@plot.value, trees: [] }
+live bare_ground = Stand(@land, @limits)
+pub live unthinned = @bare_ground.with_trees(@plot.trees)
 pub live stand = @unthinned.remarked(@limits, @saved.value.marks)
 
 // Stored cuts that the limits forbid. They stay stored until her next change, and are named till
 // then.
 pub live taken_back = cuts_taken_back(@stand.plot.trees, @saved.value.marks, @stand.marks)
 
+pub live species = species_of(@unthinned)
+pub live conditions_before = conditions_in(@unthinned)
 pub live conditions = conditions_in(@stand)
 pub live tally = tally_all(@stand)
-
-live plot = @saved.value.plot
-live limits = @saved.value.limits
-
-// The trees are left out of these, so that correcting one doesn't measure the ground again.
-live land = Plot { ..@plot.value, trees: [] }
-live bare_ground = Stand(@land, @limits)
-
-pub live species = species_of(@unthinned)
-pub live unthinned = @bare_ground.with_trees(@plot.trees)
-pub live conditions_before = conditions_in(@unthinned)
 
 pub live queue = queue_for(@stand)
 
@@ -96,56 +94,79 @@ pub fn give(mark: Mark?) {
   commit(next)
 }
 
-// Returns false, and changes nothing, if the saved limits are no longer those that the form opened
-// on, or if this would take back a cut that the form may not have named.
-pub fn set_limits(opened_on: Limits, limits: Limits) -> Bool {
+// What came of a dialog's Apply or Load. Unless it's `done`, nothing was saved, and the dialog
+// stays open to show her why.
+pub type Outcome = done | would_undo_other_tab | would_take_back_unnamed_cuts
+
+// The work that a dialog would save, and the marks that it would have if none were taken back.
+type Proposal { work: Work, all_marks: Map<Int, Mark> }
+
+// A dialog saves nothing that it hasn't shown her, even if another tab has saved meanwhile. Both
+// closures are run after catching up, so they see the latest work.
+fn commit_as_shown(undoes_other_tab: fn() -> Bool, propose: fn() -> Proposal) -> Outcome {
   was_behind = catch_up()
-  if @limits != opened_on { return false }
-  work = Work.within(limits, @plot, @stand.marks)
-  if was_behind and work.marks != @saved.value.marks { return false }
+  if undoes_other_tab() { return :would_undo_other_tab }
+  Proposal { work, all_marks } = propose()
+  if was_behind and work.marks != all_marks { return :would_take_back_unnamed_cuts }
   commit(work)
-  true
+  :done
 }
 
-// Returns false, and changes nothing, if that would take back a cut that the preview may not have
-// named, or replace the limits when it hadn't said so.
-pub fn load(survey: Survey) -> Bool {
-  shown = copy @limits
-  was_behind = catch_up()
-  if survey.limits == shown and @limits != shown { return false }
-  work = survey.work(@stand.limits)
-  if was_behind and work.marks != survey.marks { return false }
-  commit(work)
-  true
-}
+pub fn has_limits(limits: Limits) -> Bool { @limits == limits }
 
 pub fn has_tree(index: Int, tree: Tree) -> Bool { @stand.plot.trees.get(index) == tree }
 
-// Returns false, and changes nothing, if the tree at `index` is no longer the one that the form
-// shows, or if this would take back a cut that the form may not have named.
-pub fn correct(index: Int, tree: Tree, correction: Correction) -> Bool {
-  if tree.corrected(correction) == tree { return true }
-  was_behind = catch_up()
-  if not has_tree(index, tree) { return false }
-  work = Work.corrected(@stand, index, correction)
-  if was_behind and work.marks != @saved.value.marks { return false }
-  commit(work)
-  @picked = index
-  true
+pub fn set_limits(opened_on: Limits, limits: Limits) -> Outcome {
+  commit_as_shown(
+    () => not has_limits(opened_on),
+    () => Proposal {
+      work: Work.within(limits, @plot, @stand.marks),
+      all_marks: @saved.value.marks,
+    },
+  )
+}
+
+// A file may replace any limits, so long as its preview has said that it will.
+pub fn load(survey: Survey) -> Outcome {
+  was_warned = survey.replaces(@limits)
+  commit_as_shown(
+    () => survey.replaces(@limits) and not was_warned,
+    () => Proposal { work: survey.work(@limits), all_marks: survey.marks },
+  )
+}
+
+// `tree` is the one at `index` as it was when the form opened.
+pub fn correct(index: Int, tree: Tree, correction: Correction) -> Outcome {
+  if tree.corrected(correction) == tree { return :done }
+  outcome = commit_as_shown(
+    () => not has_tree(index, tree),
+    () => Proposal {
+      work: Work.corrected(@stand, index, correction),
+      all_marks: @saved.value.marks,
+    },
+  )
+  if outcome == :done { @picked = index }
+  outcome
 }
 
 // A tab that was asleep may have missed another's save, so each change begins with this. Returns
 // whether the work has changed.
 fn catch_up() -> Bool {
-  shown = copy @saved.value
+  before = copy @saved.value
   @saved.read_again()
-  not shown.is_same_as(@saved.value)
+  not before.is_same_as(@saved.value)
 }
 
 fn commit(work: Work) {
-  is_change = not work.is_same_as(Work { ..@saved.value, marks: @stand.marks })
-  if is_change { @history.record((@saved.value, @picked)) }
-  @saved.set(if is_change { work } else { @saved.value })
+  if work.is_same_as(Work { ..@saved.value, marks: @stand.marks }) {
+    // Nothing has changed, but the last save may have failed, so it's made again. Saving `work`
+    // would drop the cuts in `taken_back`, which are still to be named.
+    @saved.set(@saved.value)
+  } else {
+    @history.record((@saved.value, @picked))
+    @saved.set(work)
+  }
+
   @picked = none
 }
 

@@ -25,6 +25,9 @@ pub fn Survey.work(self, current: Limits) -> Work {
   Work.within(@limits else current, Frozen.of(@plot), @marks)
 }
 
+// Whether loading it would put other limits in place of these.
+pub fn Survey.replaces(self, current: Limits) -> Bool { @limits is some(own) and own != current }
+
 pub fn read_survey(name: Str, text: Str) -> Survey {
   rows = read_rows(text) catch csv.ParseError(e) { fail unreadable("This isn't valid CSV: {e}.") }
   if rows.trees.is_empty() { fail unreadable("There are no trees in it.") }

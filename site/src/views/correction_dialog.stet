@@ -18,7 +18,7 @@ pub view CorrectionDialog(index: Int, tree: Tree, on.close) {
   live is_stale = not session.has_tree(index, tree)
 
   fn apply() {
-    if session.correct(index, tree, @correction else return) { on.close() }
+    if session.correct(index, tree, @correction else return) == :done { on.close() }
   }
 
   <Dialog aria-label="Correct {words.tree_name(tree)}" on.close={on.close()}>

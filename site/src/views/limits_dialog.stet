@@ -17,10 +17,10 @@ pub view LimitsDialog(on.close) {
   var canopy: CanopyInches? = session.stand.limits.min_canopy_inches
   live chosen = limits_from(@density, @gap, @buffer, @canopy)
   live after = @chosen.map(limits => session.stand.remarked(limits, session.stand.marks))
-  live is_stale = session.stand.limits != @opened_on
+  live is_stale = not session.has_limits(@opened_on)
 
   fn apply() {
-    if session.set_limits(@opened_on, @chosen else return) { on.close() }
+    if session.set_limits(@opened_on, @chosen else return) == :done { on.close() }
   }
 
   <Dialog aria-label="Choose the limits" on.close={on.close()}>

@@ -49,7 +49,7 @@ pub view PlotDialog(on.close) {
 
   fn load() {
     :ready(survey) = @chosen else return
-    if session.load(survey) { on.close() }
+    if session.load(survey) == :done { on.close() }
   }
 
   <Dialog aria-label="Load a plot" on.close={on.close()}>
@@ -118,7 +118,7 @@ view Preview(survey: Survey) {
     if not survey.unused_columns.is_empty() {
       <p class="alert warning">"These columns aren't used: {survey.unused_columns.join(", ")}."</p>
     }
-    if limits != session.stand.limits {
+    if survey.replaces(session.stand.limits) {
       <p class="alert warning">
         "Its limits take the place of yours: a density of {limits.min_density} sq ft/acre, "
         "a gap of {limits.max_gap_feet} ft, a buffer of {limits.buffer_feet} ft "
