@@ -187,4 +187,9 @@ pub fn Plot.is_in_buffer(self, tree: Tree, buffer_feet: BufferFeet) -> Bool {
 
 pub fn Limits.is_canopy(self, tree: Tree) -> Bool { tree.diameter >= @min_canopy_inches * inch }
 
-pub fn Limits.gap_radius(self) -> Size { @max_gap_feet * foot / 2 }
+pub fn Limits.gap_radius(self) -> Size {
+  // The claims about gaps share this with the code, so a slip here would otherwise go unnoticed.
+  claim result == 5 * @max_gap_feet  // Half the limit, in tenths of a foot
+
+  @max_gap_feet * foot / 2
+}

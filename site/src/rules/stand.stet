@@ -6,7 +6,7 @@ import ./geometry { Circle, foot }
 import ./ground { Ground, Share, measure_ground, whole_share }
 import ./plot { BufferFeet, Correction, Footing, Limits, Plot, Tree }
 
-part proofs/stand
+part specs/stand, proofs/stand
 
 pub table Mark | label: Str {
   cut          | "Cut"
@@ -75,145 +75,6 @@ pub type Stand {
       }
     }
   }
-
-pub spec fn Stand.is_canopy(self, index: Int) -> Bool {
-  require 0 <= index < @plot.trees.size
-
-  @plot.trees[index].diameter >= @limits.min_canopy_inches * 10  // In tenths of an inch
-}
-
-pub spec fn Stand.is_protected(self, index: Int) -> Bool {
-  require 0 <= index < @plot.trees.size
-
-  @plot.trees[index].is_habitat or @plot.is_in_buffer(@plot.trees[index], @limits.buffer_feet)
-}
-
-pub spec fn Stand.stems_left(self, zone: Zone) -> Int {
-  uncut_stems(@plot, @limits.buffer_feet, zone, @marks, @plot.trees.size)
-}
-
-// The sizes of the zone's stems that aren't cut, among the first `count` trees. A tree over the
-// line is in neither zone.
-spec fn uncut_stems(
-  plot: Plot,
-  buffer: BufferFeet,
-  zone: Zone,
-  marks: Map<Int, Mark>,
-  count: Int,
-) -> Int {
-  if not (0 < count <= plot.trees.size) { return 0 }
-  uncut_stems(plot, buffer, zone, marks, count - 1)
-    + uncut_stem(plot, buffer, zone, marks, count - 1)
-}
-
-spec fn uncut_stem(
-  plot: Plot,
-  buffer: BufferFeet,
-  zone: Zone,
-  marks: Map<Int, Mark>,
-  index: Int,
-) -> Int {
-  require 0 <= index < plot.trees.size
-
-  tree = plot.trees[index]
-  is_in_zone =
-    not plot.is_over_line(tree) and (zone == :whole_plot or not plot.is_in_buffer(tree, buffer))
-  if is_in_zone and marks.get(index) != Mark.cut { tree.diameter * tree.diameter } else { 0 }
-}
-
-// Changing one tree's mark changes the sum by that tree's stem alone.
-proof fn one_stem_changes(
-  plot: Plot,
-  buffer: BufferFeet,
-  zone: Zone,
-  before: Map<Int, Mark>,
-  after: Map<Int, Mark>,
-  index: Int,
-  count: Int,
-) {
-  require 0 <= index < plot.trees.size and 0 <= count <= plot.trees.size
-  require every other: Int { other == index or after.get(other) == before.get(other) }
-
-  spec change =
-    uncut_stem(plot, buffer, zone, after, index) - uncut_stem(plot, buffer, zone, before, index)
-  claim uncut_stems(plot, buffer, zone, after, count)
-    == uncut_stems(plot, buffer, zone, before, count) + (if index < count { change } else { 0 })
-
-  if count > 0 {
-    one_stem_changes(plot, buffer, zone, before, after, index, count - 1)
-  }
-}
-
-pub spec fn Stand.is_dense_with(self, zone: Zone, stems: Int) -> Bool {
-  share = if zone == :whole_plot { whole_share } else { @ground.outside_share }
-  2 * stems * basal_area_factor * whole_share
-    >= @limits.min_density * 1000 * (@plot.twice_area() * share)
-}
-
-pub spec fn Stand.is_dense_without(self, zone: Zone, index: Int) -> Bool {
-  require 0 <= index < @plot.trees.size
-
-  @is_dense_with(
-    zone,
-    @stems_left(zone) - uncut_stem(@plot, @limits.buffer_feet, zone, @marks, index),
-  )
-}
-
-// Whether the circle is centered on the plot, and is at least as wide as the gap limit.
-pub spec fn Stand.must_be_closed(self, circle: Circle) -> Bool {
-  @plot.has(circle.center) and circle.radius >= @limits.gap_radius()
-}
-
-pub spec fn Stand.closes_gap(self, index: Int, circle: Circle) -> Bool {
-  require 0 <= index < @plot.trees.size
-
-  touches(@plot.trees[index], circle)
-}
-
-// The code shares `gap_radius` with its claims. So this says the same in plain arithmetic, and a
-// slip in it can't go unnoticed.
-pub proof fn gaps_are_measured_across(limits: Limits) {
-  claim limits.gap_radius() == 5 * limits.max_gap_feet  // Half the limit, in tenths
-}
-
-// Whether the tree at `other` can close a gap that this one leaves. Only a canopy tree does that
-// for a canopy tree.
-pub spec fn Stand.stands_in_for(self, other: Int, index: Int) -> Bool {
-  require 0 <= other < @plot.trees.size and 0 <= index < @plot.trees.size
-
-  other != index and not @is_cut(other) and (@is_canopy(other) or not @is_canopy(index))
-}
-
-// Whether each such circle that this tree touches is touched by one that stands in for it too.
-pub spec fn Stand.leaves_no_gap(self, index: Int) -> Bool {
-  require 0 <= index < @plot.trees.size
-
-  every circle: Circle {
-    if @must_be_closed(circle) and @closes_gap(index, circle) {
-      any other in 0..@plot.trees.size {
-        @stands_in_for(other, index) and @closes_gap(other, circle)
-      }
-    }
-  }
-}
-
-// All that the limits ask of a cut.
-pub spec fn Stand.may_cut(self, index: Int) -> Bool {
-  require 0 <= index < @plot.trees.size
-
-  @plot.footing_of(@plot.trees[index]) == :inside
-    and not @is_protected(index)
-    and @is_dense_without(:whole_plot, index)
-    and @is_dense_without(:outside_buffers, index)
-    and @leaves_no_gap(index)
-}
-
-pub spec fn Stand.refuses(self, index: Int, mark: Mark?) -> Bool {
-  require 0 <= index < @plot.trees.size
-
-  (mark == Mark.cut and not @may_cut(index))
-    or (mark is not none and @plot.is_over_line(@plot.trees[index]))
-}
 
 pub fn Stand.new(take plot: Plot, limits: Limits) -> Stand {
   ground = measure_ground(plot.boundary(), plot.streams, limits.buffer_feet * foot)
@@ -395,24 +256,7 @@ pub fn Stand.set_mark(edit self, index: Int, mark: Mark?) {
   // A changed verdict moves to the end, since it's now the latest.
   @marks.retain((other, _) => other != index)
   if mark is some(given) { @marks[index] = given }
-  proof one_stem_changes(
-    @plot,
-    @limits.buffer_feet,
-    :whole_plot,
-    old @marks,
-    @marks,
-    index,
-    @plot.trees.size,
-  )
-  proof one_stem_changes(
-    @plot,
-    @limits.buffer_feet,
-    :outside_buffers,
-    old @marks,
-    @marks,
-    index,
-    @plot.trees.size,
-  )
+  proof one_mark_changes(@plot, @limits.buffer_feet, old @marks, @marks, index)
 }
 
 pub fn Stand.marked(take plot: Plot, limits: Limits, marks: Map<Int, Mark>) -> Stand {
@@ -474,46 +318,4 @@ pub fn Stand.corrected(self, index: Int, correction: Correction) -> Stand {
   // A thicker stem may reach the boundary.
   footings[index] = plot.footing_of(plot.trees[index])
   Stand { ..self, plot, footings, marks: Map() }.remarked(@limits, @marks)
-}
-
-// Whether each tree has just the mark that it has in `marks`, but for those that are refused.
-pub spec fn Stand.keeps_what_it_can_of(self, marks: Map<Int, Mark>) -> Bool {
-  every index in 0..@plot.trees.size { @keeps_if_it_can(index, marks.get(index)) }
-}
-
-pub spec fn Stand.keeps_if_it_can(self, index: Int, mark: Mark?) -> Bool {
-  require 0 <= index < @plot.trees.size
-
-  @marks.get(index) == mark or (not @marks.has(index) and @refuses(index, mark))
-}
-
-// When a stand's own marks are given afresh, in any order, not one is lost.
-pub proof fn marks_are_restored(saved: Stand, restored: Stand) {
-  require restored.plot == saved.plot and restored.limits == saved.limits
-  require restored.keeps_what_it_can_of(saved.marks)
-  claim every index in 0..saved.plot.trees.size {
-    restored.marks.get(index) == saved.marks.get(index)
-  } by {
-    fewer_cuts_allow_more(restored, saved, index)
-  }
-
-  claim every index in 0..saved.plot.trees.size {
-    restored.may_cut(index) == saved.may_cut(index)
-  } by {
-    fewer_cuts_allow_more(restored, saved, index)
-    fewer_cuts_allow_more(saved, restored, index)
-  }
-}
-
-// Loosening the gap limit takes back no cut that's been made, and forbids none that could be.
-pub proof fn a_looser_gap_forbids_no_cut(tight: Stand, loose: Stand) {
-  require loose.plot == tight.plot and loose.limits.max_gap_feet >= tight.limits.max_gap_feet
-  require loose.limits == Limits { ..tight.limits, max_gap_feet: loose.limits.max_gap_feet }
-  require loose.keeps_what_it_can_of(tight.marks)
-  claim every index in 0..tight.plot.trees.size {
-    loose.marks.get(index) == tight.marks.get(index)
-      and (loose.may_cut(index) or not tight.may_cut(index))
-  } by {
-    fewer_cuts_allow_more(loose, tight, index)
-  }
 }
