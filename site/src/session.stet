@@ -44,7 +44,7 @@ live limits = @saved.value.limits
 live land = Plot { ..@plot.value, trees: [] }
 live bare_ground = Stand(@land, @limits)
 pub live unthinned = @bare_ground.with_trees(@plot.trees)
-pub live stand = @unthinned.remarked(@limits, @saved.value.marks)
+pub live stand = @unthinned.with_allowed_marks(@limits, @saved.value.marks)
 
 // Stored cuts that the limits forbid. They stay stored until her next change, and are named till
 // then.

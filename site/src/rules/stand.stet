@@ -1,4 +1,6 @@
 // A plot with the forester's verdicts. No Stand can hold a cut that breaks its limits.
+//
+// The terms that its claims use are defined in specs/stand, and their lemmas are in proofs/stand.
 import json { Json }
 import ./density { basal_area_factor, density_of, stem_size }
 import ./gaps { find_gap, touches }
@@ -78,9 +80,7 @@ pub type Stand {
 
 pub fn Stand.new(take plot: Plot, limits: Limits) -> Stand {
   ground = measure_ground(plot.boundary(), plot.streams, limits.buffer_feet * foot)
-  buffered = plot.trees.map(tree => plot.is_in_buffer(tree, limits.buffer_feet))
-  footings = plot.trees.map(tree => plot.footing_of(tree))
-  Stand { plot, limits, marks: Map(), footings, ground, buffered }
+  unmarked_on(ground, plot, limits)
 }
 
 // The same ground with these trees on it, and no marks. The ground isn't measured again.
@@ -88,10 +88,15 @@ pub fn Stand.with_trees(self, take trees: List<Tree>) -> Stand {
   claim result.plot == Plot { ..@plot, trees } and result.limits == @limits
   claim result.marks.is_empty()
 
-  plot = Plot { ..@plot, trees }
-  buffered = plot.trees.map(tree => plot.is_in_buffer(tree, @limits.buffer_feet))
+  unmarked_on(@ground, Plot { ..@plot, trees }, @limits)
+}
+
+fn unmarked_on(ground: Ground, take plot: Plot, limits: Limits) -> Stand {
+  proved require ground == measure_ground(plot.boundary(), plot.streams, limits.buffer_feet * foot)
+
+  buffered = plot.trees.map(tree => plot.is_in_buffer(tree, limits.buffer_feet))
   footings = plot.trees.map(tree => plot.footing_of(tree))
-  Stand { ..self, plot, marks: Map(), footings, buffered }
+  Stand { plot, limits, marks: Map(), footings, ground, buffered }
 }
 
 pub fn Stand.is_cut(self, index: Int) -> Bool { @marks.get(index) == Mark.cut }
@@ -259,18 +264,20 @@ pub fn Stand.set_mark(edit self, index: Int, mark: Mark?) {
   proof one_mark_changes(@plot, @limits.buffer_feet, old @marks, @marks, index)
 }
 
-pub fn Stand.marked(take plot: Plot, limits: Limits, marks: Map<Int, Mark>) -> Stand {
+// A new stand with those of the verdicts that its limits allow.
+pub fn Stand.from_allowed_marks(take plot: Plot, limits: Limits, marks: Map<Int, Mark>) -> Stand {
   claim result.plot == plot and result.limits == limits
   claim result.keeps_what_it_can_of(marks)
 
-  Stand(plot, limits).remarked(limits, marks)
+  Stand(plot, limits).with_allowed_marks(limits, marks)
 }
 
-// The same plot with these limits and verdicts. It's only measured again if the buffer has changed.
+// The same plot under these limits, with those of the verdicts that they allow in place of its own.
+// It's only measured again if the buffer has changed.
 //
 // This gives the verdicts in order, and leaves out any that are refused or name no tree. So when
 // the limits are tightened, the earliest cuts are the ones that stay.
-pub fn Stand.remarked(self, limits: Limits, marks: Map<Int, Mark>) -> Stand {
+pub fn Stand.with_allowed_marks(self, limits: Limits, marks: Map<Int, Mark>) -> Stand {
   claim result.plot == @plot and result.limits == limits
   claim result.keeps_what_it_can_of(marks)
 
@@ -317,5 +324,5 @@ pub fn Stand.corrected(self, index: Int, correction: Correction) -> Stand {
 
   // A thicker stem may reach the boundary.
   footings[index] = plot.footing_of(plot.trees[index])
-  Stand { ..self, plot, footings, marks: Map() }.remarked(@limits, @marks)
+  Stand { ..self, plot, footings, marks: Map() }.with_allowed_marks(@limits, @marks)
 }

@@ -49,7 +49,7 @@ test "two cuts that are each allowed can't be made together if they'd open a gap
   expect stand.set_mark(1, :cut) fails :gap
 
   // The opening is exactly 30 feet across, which isn't beyond a limit of 30.
-  wider = Stand.marked(stand.plot, Limits { ..loose, max_gap_feet: 30 }, stand.marks)
+  wider = Stand.from_allowed_marks(stand.plot, Limits { ..loose, max_gap_feet: 30 }, stand.marks)
   expect wider.obstacle(1) is none
 }
 
@@ -59,14 +59,14 @@ test "tighter limits take back the latest cuts, and keep the other verdicts" {
   stand.set_mark(2, :cut)
   stand.set_mark(0, :cut)
   stand.set_mark(3, :favored)
-  tighter = Stand.marked(stand.plot, Limits { ..loose, min_density: 10 }, stand.marks)
+  tighter = Stand.from_allowed_marks(stand.plot, Limits { ..loose, min_density: 10 }, stand.marks)
   expect tighter.marks.keys() == [2, 3]
 }
 
 test "a mark that's refused or names no tree doesn't stop the ones after it" {
   plot = square_plot([tree_at(20, 50, is_habitat: true)][..] + row_of_four())
   given = [(-1, Mark.cut), (0, Mark.cut), (5, Mark.leave), (4, Mark.cut), (1, Mark.leave)]
-  stand = Stand.marked(plot, loose, Map.of(given, it => it))
+  stand = Stand.from_allowed_marks(plot, loose, Map.of(given, it => it))
   expect stand.marks.keys() == [4, 1] and stand.marks.values() == [:cut, :leave]
 }
 
@@ -74,7 +74,7 @@ test "a tree over the line takes no mark, however it's given" {
   var stand = stand_of([tree_at(50, 50), tree_at(101, 50, is_habitat: true)])
   mark = each(Mark.all)
   expect stand.set_mark(1, mark) fails :over_line
-  expect Stand.marked(stand.plot, loose, Map.of([1], it => (it, mark))).marks.is_empty()
+  expect Stand.from_allowed_marks(stand.plot, loose, Map.of([1], it => (it, mark))).marks.is_empty()
 }
 
 test "trees over the line pay for no cut, in either zone" {

@@ -8,7 +8,7 @@ pub data Work { plot: Frozen<Plot>, limits: Limits = Limits {}, marks: Map<Int, 
 pub Work is Json
 
 // The saved verdicts are given afresh, so even ones that were edited by hand keep to the limits.
-pub fn Work.stand(self) -> Stand { Stand.marked(@plot.value, @limits, @marks) }
+pub fn Work.stand(self) -> Stand { Stand.from_allowed_marks(@plot.value, @limits, @marks) }
 
 // `==` ignores the order of the marks, which decides the cuts that tighter limits take back.
 pub fn Work.is_same_as(self, other: Work) -> Bool {
@@ -45,7 +45,7 @@ pub fn Work.within(limits: Limits, take plot: Frozen<Plot>, marks: Map<Int, Mark
     next.plot == plot.value and next.limits == limits and next.keeps_what_it_can_of(marks)
   }
 
-  kept = Stand.marked(plot.value, limits, marks)
+  kept = Stand.from_allowed_marks(plot.value, limits, marks)
   spec saved = kept
   work = Work { plot, limits, marks: kept.marks }
   proof if work.stand() returns next { marks_are_restored(saved, next) }

@@ -72,7 +72,7 @@ test "a correction takes back the latest cuts that it forbids, and correcting it
   var trees = [5, 45, 55, 65].map(x => tree_at(x, 50)).list()
   trees[0].position.x = 6
   marks = Map.of([(2, Mark.cut), (3, Mark.favored), (0, Mark.cut)], it => it)
-  shown = Stand.marked(square_plot(trees), Limits { ..loose, min_density: 6 }, marks)
+  shown = Stand.from_allowed_marks(square_plot(trees), Limits { ..loose, min_density: 6 }, marks)
   (index, mended, kept): (Int, Tree, List<Int>) = each(
     (2, tree_at(0, 0, is_habitat: true), [3, 0]),
     (3, tree_at(0, 0, is_habitat: true), [2, 3, 0]),

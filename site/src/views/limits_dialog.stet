@@ -16,7 +16,7 @@ pub view LimitsDialog(on.close) {
   var buffer: BufferFeet? = session.stand.limits.buffer_feet
   var canopy: CanopyInches? = session.stand.limits.min_canopy_inches
   live chosen = limits_from(@density, @gap, @buffer, @canopy)
-  live after = @chosen.map(limits => session.stand.remarked(limits, session.stand.marks))
+  live after = @chosen.map(limits => session.stand.with_allowed_marks(limits, session.stand.marks))
   live is_stale = not session.has_limits(@opened_on)
 
   fn apply() {
