@@ -3,7 +3,7 @@ import browser
 import csv
 import ./rules/columns { Column, Landmark }
 import ./rules/geometry { Point }
-import ./rules/plot { Limits, Plot, Tree }
+import ./rules/plot { Limits, Tree }
 import ./rules/stakes { places_to_stake }
 import ./rules/stand { Stand }
 import ./views/words { tenths }
